@@ -1,0 +1,27 @@
+// What every shader knows about the frame that it's drawing.
+import shading { Camera2d, Rgb, Vec2, rgb, smoothstep, vec2 }
+import ../storm/land
+
+pub const moonlight: Rgb = rgb(0.3, 0.42, 0.7)
+pub const firelight: Rgb = rgb(1, 0.2, 0.035)
+
+// `pixel` is the size of one pixel, in the world's units.
+pub data Stage { camera: Camera2d, pixel: F32, time: F32 }
+
+// The part of the world that a window shows, given its width over its height. A tall window gets
+// more sky and more lake, so that the plume still fits across it.
+pub fn camera_for(aspect: F32) -> Camera2d {
+  height = max(110, 84 / aspect)
+  size = vec2(height * aspect, height)
+  Camera2d { top_left: vec2(-size.x / 2, -2 - (height - 110) * 0.55), size }
+}
+
+pub fn Stage.uv_of(self, at: Vec2) -> Vec2 { (at - @camera.top_left) / @camera.size }
+
+// How much of a pixel a shape covers, if the pixel is this far outside it.
+pub fn Stage.coverage(self, distance: F32) -> F32 { smoothstep(@pixel, -@pixel, distance) }
+
+// The crater's light, as it is where no ash gets in the way.
+pub fn Stage.fire_at(self, at: Vec2) -> Rgb {
+  firelight / (1 + (at - land.vent).length_squared() / 70)
+}
