@@ -1,6 +1,9 @@
 // The page: a canvas that fills the window, with the instruments laid over it.
 import browser
+import site
 import ./session
+
+const config = site.Config { wasm: ["site/src/storm/storm"] }
 
 view Page() {
   <main class="dark">

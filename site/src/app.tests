@@ -4,8 +4,8 @@ import ./picture/stage
 
 with test_tabs
 
-const width = 800
-const height = 500
+const width = 480
+const height = 300
 
 fn open_world() -> BrowserTab {
   tab = open_blank_tab()
@@ -47,4 +47,11 @@ test "a dark volcano with streams of lava stands against the sky, and the lake m
 
   (mirrored_fire, open_water) = (color_at(tab, vec2(0, 99.5)), color_at(tab, vec2(-70, 97)))
   expect mirrored_fire.r > mirrored_fire.b and open_water.b > open_water.r + 15
+}
+
+test "the plume hides the sky, and glows from below" {
+  tab = open_world()
+  (cloud, sky) = (color_at(tab, vec2(0, 24)), color_at(tab, vec2(75, 24)))
+  expect sky.b > sky.r + 20 and cloud.b < cloud.r + 20
+  expect is_fiery(color_at(tab, vec2(0, 64)))
 }

@@ -2,10 +2,14 @@
 import browser
 import gpu
 import graphics
-import ./picture/painter
+import ./picture/painter { Painter }
+import ./storm/storm { Storm, step_seconds }
 
 // The plume is soft, so more pixels than this would only cost frames.
 const most_pixels = 2_400_000
+
+// The eruption is already under way when the page opens.
+const head_start_steps = 480
 
 pub var has_gpu: Bool? = none
 var screen: HTMLCanvasElement? = none
@@ -28,10 +32,22 @@ task find_gpu {
 task play {
   run while @has_gpu == true and @screen is some(canvas)
 
-  first_frame = await Window.next_frame()
+  var storm = Storm(u32(Random.below(1_000_000)))
+  for _ in 0..head_start_steps { storm.step() }
+  painter = Painter()
+  var last_frame = await Window.next_frame(), unspent = step_seconds / 4
   loop {
     now = await Window.next_frame()
+
+    // Steps are all the same length. A hidden tab gets no frames, so the gap is limited.
+    unspent = min(unspent + F32((now - last_frame) / 1000), 4.25 * step_seconds)
+    last_frame = now
+    while unspent >= step_seconds {
+      storm.step()
+      unspent -= step_seconds
+    }
+
     graphics.resize_to_display(canvas, most_pixels)
-    painter.draw(canvas, F32((now - first_frame) / 1000))
+    painter.draw(canvas, storm.snapshot())
   }
 }

@@ -1,12 +1,12 @@
 // What every shader knows about the frame that it's drawing.
-import shading { Camera2d, Rgb, Vec2, rgb, smoothstep, vec2 }
+import shading { Camera2d, Rgb, Vec2, noise, rgb, smoothstep, vec2 }
 import ../storm/land
 
 pub const moonlight: Rgb = rgb(0.3, 0.42, 0.7)
 pub const firelight: Rgb = rgb(1, 0.2, 0.035)
 
-// `pixel` is the size of one pixel, in the world's units.
-pub data Stage { camera: Camera2d, pixel: F32, time: F32 }
+// `pixel` is the size of one pixel, in the world's units, and `force` is the eruption's.
+pub data Stage { camera: Camera2d, pixel: F32, time: F32, force: F32 }
 
 // The part of the world that a window shows, given its width over its height. A tall window gets
 // more sky and more lake, so that the plume still fits across it.
@@ -23,5 +23,6 @@ pub fn Stage.coverage(self, distance: F32) -> F32 { smoothstep(@pixel, -@pixel, 
 
 // The crater's light, as it is where no ash gets in the way.
 pub fn Stage.fire_at(self, at: Vec2) -> Rgb {
-  firelight / (1 + (at - land.vent).length_squared() / 70)
+  flicker = 0.7 + noise(vec2(@time * 3, 0.5)) * 0.25
+  firelight * (@force * flicker) / (1 + (at - land.vent).length_squared() / 70)
 }

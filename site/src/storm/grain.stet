@@ -19,6 +19,9 @@ pub data Grain {
 
 pub fn Grain.is_large(self) -> Bool { @size >= large_size }
 
+// A number that looks random and lasts for the grain's flight, so that no two behave alike.
+pub fn Grain.phase(self) -> F32 { @size * 5000 }
+
 // Small grains gather ice as they age, and then sift down out of the cloud. This goes from 0 to 1.
 pub fn Grain.icing(self) -> F32 { smoothstep(12, 24, @age + @size * 14 - 3) }
 
@@ -35,7 +38,7 @@ fn Grain.drag(self) -> F32 {
 // a slow circle, which widens the plume. A small grain also has a wisp of warm gas, which rises to
 // its own level and spreads out there until it cools.
 pub fn Grain.local_air(self) -> Vec2 {
-  phase = @size * 5000
+  phase = @phase()
   eddy = direction(phase + @age * sin(phase * 1.7) * 0.9) * mix(3.4, 1.2, smoothstep(2, 8, @age))
   if @is_large() { return eddy }
 

@@ -20,6 +20,11 @@ pub fn Updraft.blow(self, edit wind: Wind, force: F32, seconds: F32) {
     along = (F32(k) + 0.3) / F32(pushes)
     (behind, ahead) = (land.vent.mix(bend, along), bend.mix(@aim, along))
     velocity = (ahead - behind).normalize_or_zero() * ((11 + force * 6) * mix(1, 0.65, along))
-    wind.push(behind.mix(ahead, along), mix(7, 16, along), velocity, mix(14, 0.5, along.sqrt()) * seconds)
+    wind.push(
+      behind.mix(ahead, along),
+      mix(7, 16, along),
+      velocity,
+      mix(14, 0.5, along.sqrt()) * seconds,
+    )
   }
 }
