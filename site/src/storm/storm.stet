@@ -1,7 +1,8 @@
 // The whole simulation. It knows nothing about drawing, and runs as Wasm in the page.
 import random { Rng }
-import shading { Vec2, direction, noise, sin, smoothstep, vec2 }
-import ./charges { GrainId, grain_count }
+import shading { sin, vec2 }
+import ./charges { Charges, grain_count }
+import ./crowd { Crowd }
 import ./grain { Grain }
 import ./updraft { Updraft }
 import ./vent { Vent }
@@ -9,8 +10,10 @@ import ./wind { Wind }
 
 pub const step_seconds: F32 = 1.0 / 60.0
 
+// A grain has the same position in `grains` as its charge has in `charges`.
 pub unique type Storm {
   grains: List<Grain>,
+  charges: Charges,
   wind: Wind,
   vent: Vent,
   updraft: Updraft,
@@ -24,6 +27,7 @@ pub data Snapshot { grains: List<Grain>, time: F32, force: F32 }
 export fn Storm.new(seed: u32) -> Storm {
   Storm {
     grains: List.filled(grain_count, Grain {}),
+    charges: Charges(),
     wind: Wind(),
     vent: Vent(),
     updraft: Updraft(),
@@ -40,6 +44,8 @@ export fn Storm.step(edit self) {
   @erupt()
   @move_air()
   @move_grains()
+  crowd = Crowd(@grains)
+  for hit in crowd.hits(@grains, step_seconds) { @charges.rub(hit.small, hit.large) }
 }
 
 fn Storm.time(self) -> F32 { F32(@steps) * step_seconds }
@@ -69,9 +75,12 @@ fn Storm.move_air(edit self) {
 }
 
 fn Storm.move_grains(edit self) {
-  for edit grain in @grains {
+  for id, edit grain in @grains {
     if not grain.is_aloft { continue }
     grain.fly(@wind.at(grain.at) + grain.local_air(), step_seconds)
-    if grain.has_landed() { grain.is_aloft = false }
+    if grain.has_landed() {
+      grain.is_aloft = false
+      @charges.earth(id)
+    }
   }
 }
