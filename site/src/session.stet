@@ -33,7 +33,7 @@ task play {
   run while @has_gpu == true and @screen is some(canvas)
 
   var storm = Storm(u32(Random.below(1_000_000)))
-  for _ in 0..head_start_steps { storm.step() }
+  for _ in 0..head_start_steps { _ = storm.step() }
   painter = Painter()
   var last_frame = await Window.next_frame(), unspent = step_seconds / 4
   loop {
@@ -43,7 +43,7 @@ task play {
     unspent = min(unspent + F32((now - last_frame) / 1000), 4.25 * step_seconds)
     last_frame = now
     while unspent >= step_seconds {
-      storm.step()
+      _ = storm.step()
       unspent -= step_seconds
     }
 

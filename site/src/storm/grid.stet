@@ -49,6 +49,14 @@ pub fn Grid.at(self, at: Vec2) -> F32 {
   mix(above, below, part.y)
 }
 
+// How fast `at` rises to the right and downward.
+pub fn Grid.slope_at(self, at: Vec2) -> Vec2 {
+  (cell, part) = surround(at)
+  (a, b) = (@cells[cell], @cells[cell + 1])
+  (c, d) = (@cells[cell + columns], @cells[cell + columns + 1])
+  vec2(mix(b - a, d - c, part.y), mix(c - a, d - b, part.x)) / cell_size
+}
+
 // Shares an amount among the four cells around a place.
 pub fn Grid.add(edit self, at: Vec2, amount: F32) {
   (cell, part) = surround(at)
@@ -61,10 +69,11 @@ pub fn Grid.add(edit self, at: Vec2, amount: F32) {
 // Going this many times as far as each cell asks for makes the grid settle much sooner.
 const overshoot: F32 = 1.85
 
-// Works toward the solution of Poisson's equation, in which each cell is the mean of its four
-// neighbors plus a quarter of its source. Pinned cells stay at zero, and nothing crosses the grid's
-// edge. Returns the most that any cell was out by.
-pub fn Grid.relax(edit self, sources: Grid, is_pinned: [Bool]) -> F32 {
+// Works toward the solution of Poisson's equation, in which what flows from each cell to its four
+// neighbors equals its source, less `leak` times its value. Pinned cells stay at zero, and nothing
+// crosses the grid's edge. Returns the most that any cell was out by.
+pub fn Grid.relax(edit self, sources: Grid, is_pinned: [Bool], leak: F32 = 0) -> F32 {
+  share = 1 / (4 + leak)
   var worst: F32 = 0
 
   // The cells take turns as the two colors of a chessboard, so that neither side is favored.
@@ -78,7 +87,7 @@ pub fn Grid.relax(edit self, sources: Grid, is_pinned: [Bool]) -> F32 {
           + @cells[below + column]
           + @cells[here + max(column - 1, 0)]
           + @cells[here + min(column + 1, columns - 1)]
-        error = (neighbors + sources.cells[here + column]) / 4 - @cells[here + column]
+        error = (neighbors + sources.cells[here + column]) * share - @cells[here + column]
         @cells[here + column] += error * overshoot
         if error.abs() > worst { worst = error.abs() }
       }

@@ -1,9 +1,13 @@
 // The whole simulation. It knows nothing about drawing, and runs as Wasm in the page.
 import random { Rng }
-import shading { sin, vec2 }
+import shading { Vec2, sin, vec2 }
+import ./bolt { Bolt, breakdown }
 import ./charges { Charges, grain_count }
 import ./crowd { Crowd }
+import ./field { Field }
 import ./grain { Grain }
+import ./lightning
+import ./strike { Strike }
 import ./updraft { Updraft }
 import ./vent { Vent }
 import ./wind { Wind }
@@ -14,6 +18,7 @@ pub const step_seconds: F32 = 1.0 / 60.0
 pub unique type Storm {
   grains: List<Grain>,
   charges: Charges,
+  field: Field,
   wind: Wind,
   vent: Vent,
   updraft: Updraft,
@@ -28,6 +33,7 @@ export fn Storm.new(seed: u32) -> Storm {
   Storm {
     grains: List.filled(grain_count, Grain {}),
     charges: Charges(),
+    field: Field(),
     wind: Wind(),
     vent: Vent(),
     updraft: Updraft(),
@@ -39,13 +45,23 @@ export fn Storm.snapshot(self) -> Snapshot {
   Snapshot { grains: @grains.filter(grain => grain.is_aloft), time: @time(), force: @vent.force() }
 }
 
-export fn Storm.step(edit self) {
+// Returns the lightning that struck during the step, if any did.
+export fn Storm.step(edit self) -> Strike? {
   @steps += 1
   @erupt()
   @move_air()
   @move_grains()
-  crowd = Crowd(@grains)
-  for hit in crowd.hits(@grains, step_seconds) { @charges.rub(hit.small, hit.large) }
+  for hit in Crowd(@grains).hits(@grains, step_seconds) { @charges.rub(hit.small, hit.large) }
+  @field.follow(@grains, @charges.grains)
+  bolt = try @strike()
+  Strike(bolt, @grains)
+}
+
+// The field lags a little behind the charges, so it's settled before it's trusted to start a bolt.
+fn Storm.strike(edit self) -> Bolt? {
+  if not (lightning.strongest_field(@grains, @field).1 > breakdown) { return none }
+  @field.settle()
+  lightning.strike(edit @charges, @grains, @field, edit @rng)
 }
 
 fn Storm.time(self) -> F32 { F32(@steps) * step_seconds }
@@ -77,10 +93,17 @@ fn Storm.move_air(edit self) {
 fn Storm.move_grains(edit self) {
   for id, edit grain in @grains {
     if not grain.is_aloft { continue }
-    grain.fly(@wind.at(grain.at) + grain.local_air(), step_seconds)
+    drift = electric_drift(@field.at(grain.at), @charges.grains[id])
+    grain.fly(@wind.at(grain.at) + grain.local_air() + drift, step_seconds)
     if grain.has_landed() {
       grain.is_aloft = false
       @charges.earth(id)
     }
   }
+}
+
+// How fast the field pulls a grain through the air. It levels off, as drag grows with speed.
+fn electric_drift(field: Vec2, charge: Int) -> Vec2 {
+  pull = field * (F32(charge) * 0.0005)
+  pull / (1 + pull.length() / 2)
 }

@@ -1,11 +1,11 @@
 fn after_seconds(seconds: Int, seed: u32 = 1) -> Storm {
   var storm = Storm(seed)
-  for _ in 0..seconds * 60 { storm.step() }
+  for _ in 0..seconds * 60 { _ = storm.step() }
   storm
 }
 
-fn center_of(grains: [Grain]) -> shading.Vec2 {
-  expect grains.size > 100
+fn center_of(grains: [Grain]) -> Vec2 {
+  expect grains.size >= 100
   vec2(grains.sum(grain => grain.at.x), grains.sum(grain => grain.at.y)) / F32(grains.size)
 }
 
@@ -17,7 +17,7 @@ test "the wind lifts the small grains above the large ones" {
 }
 
 test "collisions make small grains negative and large ones positive, and the fallen charge the ground" {
-  storm = after_seconds(6)
+  storm = after_seconds(4)
   for id, grain in storm.grains {
     charge = storm.charges.grains[id]
     expect if not grain.is_aloft {
@@ -31,4 +31,59 @@ test "collisions make small grains negative and large ones positive, and the fal
 
   expect storm.charges.grains.count(charge => charge != 0) > 1000
   expect storm.charges.ground > 0
+}
+
+// Sets two clouds of 100 grains 20 units apart, and rubs each grain against its twin in the other.
+fn with_two_clouds(rubs: Int) -> Storm {
+  var storm = Storm(1)
+  for k in 0..100 {
+    at = vec2(F32(k % 10) - 90, F32(k / 10) + 25)
+    storm.grains[k] = Grain { at, size: 0.1, is_aloft: true }
+    storm.grains[100 + k] = Grain { at: at + vec2(20, 0), size: 0.1, is_aloft: true }
+    for _ in 0..rubs { storm.charges.rub(k, 100 + k) }
+  }
+
+  storm
+}
+
+fn gap_after_a_second(take storm: Storm) -> F32 {
+  for _ in 0..60 { _ = storm.step() }
+  center_of(storm.grains[100..200]).x - center_of(storm.grains[..100]).x
+}
+
+test "clouds of opposite charge attract each other" {
+  expect gap_after_a_second(with_two_clouds(20)) < gap_after_a_second(with_two_clouds(0)) - 0.3
+}
+
+test "left alone, a storm strikes every few seconds, both in the cloud and to the ground" {
+  set_time_limit(2m)
+  var storm = Storm(each(1, 2)), strikes = List<Strike>()
+  for _ in 0..40 * 60 {
+    if storm.step() is some(strike) { strikes.push(strike) }
+  }
+
+  expect 8 <= strikes.size <= 30
+  expect strikes.any(strike => strike.is_earthed) and strikes.any(strike => not strike.is_earthed)
+  for strike in strikes { expect strike.jumps.all(jump => jump.length() < 13) }
+  expect strikes.count(forks) > strikes.size / 2
+}
+
+// Whether two sizable branches leave the same grain, other than the one where the bolt began.
+fn forks(strike: Strike) -> Bool {
+  branches = strike.jumps.filter(jump => jump.distance > 0 and jump.load > 5)
+  branches.any(a => branches.any(b => a.from == b.from and a.to != b.to))
+}
+
+test "the field left over from one bolt never starts another" {
+  var storm = with_two_clouds(60), bolts = 0
+  for _ in 0..100 {
+    var fresh = Field()
+    for _ in 0..50 { fresh.follow(storm.grains, storm.charges.grains) }
+    storm.field.follow(storm.grains, storm.charges.grains)
+    bolt = storm.strike() else continue
+    expect fresh.strength_at(storm.grains[bolt.grains[0]].at) > breakdown
+    bolts += 1
+  }
+
+  expect bolts > 0
 }

@@ -1,0 +1,36 @@
+// A record of where a bolt went, which stays put while its grains fly on.
+import shading { Vec2, vec2 }
+import ./bolt { Bolt }
+import ./grain { Grain }
+import ./land
+
+// `distance` is how far the leader had come when it made the jump, and `load` is the number of
+// grains whose charge flows through it.
+pub data Jump { from: Vec2, to: Vec2, distance: F32, load: Int }
+
+// The first jump has no length, and marks where the bolt began.
+pub data Strike { jumps: List<Jump>, is_earthed: Bool }
+
+pub fn Strike.new(bolt: Bolt, grains: [Grain]) -> Strike {
+  origin = grains[bolt.grains[0]].at
+  var jumps: List<Jump> = [Jump { from: origin, to: origin, distance: 0, load: 1 }]
+  for k in 1..bolt.grains.size {
+    jumps.push(jumps[bolt.parents[k]].on_to(grains[bolt.grains[k]].at, 1))
+  }
+
+  // The ground weighs as much as all the grains together, since they all drain into it.
+  if bolt.earthed_at is some(k) {
+    x = jumps[k].to.x
+    jumps.push(jumps[k].on_to(vec2(x, land.surface_y(x)), bolt.grains.size))
+    jumps[k].load += bolt.grains.size
+  }
+
+  for k in reverse 1..bolt.grains.size { jumps[bolt.parents[k]].load += jumps[k].load }
+  Strike { jumps, is_earthed: bolt.earthed_at is not none }
+}
+
+pub fn Jump.length(self) -> F32 { (@to - @from).length() }
+
+fn Jump.on_to(self, to: Vec2, load: Int) -> Jump {
+  Jump { from: @to, to, distance: @distance + @length(), load }
+}
