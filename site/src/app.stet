@@ -15,6 +15,7 @@ view Page() {
     ></canvas>
     <header>
       <h1>"Lightning in the Ash"</h1>
+      <p id="flashes">{session.flash_count.with_noun("flash", "flashes")}</p>
       if session.has_gpu == false { <p role="alert">"This page needs a browser with WebGPU."</p> }
     </header>
   </main>

@@ -1,19 +1,59 @@
 import shading { Vec2, vec2 }
 import test_tabs { BrowserTab, TestColor, css, open_blank_tab, open_tab, wait }
 import ./picture/stage
+import ./session
+import ./storm/storm { Storm }
+import ./storm/strike { Strike }
 
 with test_tabs
 
+const seed = 1
 const width = 480
 const height = 300
+const frame_time = 50ms
 
 fn open_world() -> BrowserTab {
   tab = open_blank_tab()
   tab.add_gpu()
   tab.resize(width, height)
-  tab.visit("/")
-  wait(50ms)
+  tab.set_frame_rate(20)
+  tab.visit("/?seed={seed}")
+  wait(frame_time * 3)
   tab
+}
+
+// Drawing in software is slow, so this only draws the last frames, once `steps` are over.
+fn skip_through(tab: BrowserTab, steps: fn()) {
+  tab.set_gpu_drawing(false)
+  steps()
+  tab.set_gpu_drawing(true)
+  wait(frame_time * 2)
+}
+
+// The same storm as the page has when it opens, which says where to look for things.
+fn twin_storm() -> Storm {
+  var twin = Storm(seed)
+  for _ in 0..session.head_start_steps { _ = twin.step() }
+  twin
+}
+
+fn next_strike(edit twin: Storm) -> Strike {
+  loop {
+    if twin.step() is some(strike) { return strike }
+  }
+}
+
+// Some places along a bolt's main channels.
+fn trunk_of(strike: Strike) -> List<Vec2> {
+  trunk = strike.jumps.filter(jump => jump.load > 60)
+  List.filled_by(10, k => trunk[k * trunk.size / 10].from)
+}
+
+fn skip_to_peak_of_flash(tab: BrowserTab, count: Str) {
+  skip_through(tab, () => {
+    while tab.texts(css("#flashes")) != [count] { wait(frame_time) }
+    wait(150ms)
+  })
 }
 
 // Where a place in the world is in the window.
@@ -34,12 +74,15 @@ fn colors_along(tab: BrowserTab, from: Vec2, to: Vec2, count: Size) -> List<Test
 
 fn is_fiery(color: TestColor) -> Bool { color.r > 150 and color.r > color.b + 60 }
 
+fn is_white(color: TestColor) -> Bool { color.r > 215 and color.g > 215 and color.b > 235 }
+
 test "without a GPU, the page says what it needs" {
   tab = open_tab("/")
   expect tab.is_visible("This page needs a browser with WebGPU.")
 }
 
 test "a dark volcano with streams of lava stands against the sky, and the lake mirrors it" {
+  set_time_limit(3m)
   tab = open_world()
   (sky, slope) = (color_at(tab, vec2(-40, 72)), color_at(tab, vec2(14, 79)))
   expect sky.b > sky.r + 20 and slope.b < sky.b - 20
@@ -50,8 +93,30 @@ test "a dark volcano with streams of lava stands against the sky, and the lake m
 }
 
 test "the plume hides the sky, and glows from below" {
+  set_time_limit(3m)
   tab = open_world()
   (cloud, sky) = (color_at(tab, vec2(0, 24)), color_at(tab, vec2(75, 24)))
   expect sky.b > sky.r + 20 and cloud.b < cloud.r + 20
   expect is_fiery(color_at(tab, vec2(0, 64)))
+}
+
+test "a bolt shows where it struck, lights the plume around it, and fades" {
+  set_time_limit(3m)
+  var twin = twin_storm()
+  trunk = trunk_of(next_strike(edit twin))
+  beside = trunk[0] + vec2(6, -6)
+  tab = open_world()
+  expect tab.texts(css("#flashes")) == ["0 flashes"]
+  unlit = color_at(tab, beside)
+
+  skip_to_peak_of_flash(tab, "1 flash")
+
+  // Here and there, the bolt passes behind a thick puff.
+  expect trunk.count(at => is_white(color_at(tab, at))) >= 7
+  expect trunk.count(at => is_white(color_at(tab, at + vec2(-2, 1)))) <= 2
+  expect color_at(tab, beside).b > unlit.b + 60
+
+  skip_through(tab, () => wait(1500ms))
+  expect not trunk.any(at => is_white(color_at(tab, at)))
+  expect color_at(tab, beside).b < unlit.b + 30
 }

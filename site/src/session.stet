@@ -2,6 +2,7 @@
 import browser
 import gpu
 import graphics
+import router
 import ./picture/painter { Painter }
 import ./storm/storm { Storm, step_seconds }
 
@@ -9,9 +10,10 @@ import ./storm/storm { Storm, step_seconds }
 const most_pixels = 2_400_000
 
 // The eruption is already under way when the page opens.
-const head_start_steps = 480
+pub const head_start_steps = 480
 
 pub var has_gpu: Bool? = none
+pub var flash_count = 0
 var screen: HTMLCanvasElement? = none
 
 pub fn show_on(canvas: HTMLCanvasElement) { @screen = canvas }
@@ -32,9 +34,9 @@ task find_gpu {
 task play {
   run while @has_gpu == true and @screen is some(canvas)
 
-  var storm = Storm(u32(Random.below(1_000_000)))
+  var storm = Storm(choose_seed())
   for _ in 0..head_start_steps { _ = storm.step() }
-  painter = Painter()
+  var painter = Painter()
   var last_frame = await Window.next_frame(), unspent = step_seconds / 4
   loop {
     now = await Window.next_frame()
@@ -43,7 +45,12 @@ task play {
     unspent = min(unspent + F32((now - last_frame) / 1000), 4.25 * step_seconds)
     last_frame = now
     while unspent >= step_seconds {
-      _ = storm.step()
+      painter.step(step_seconds)
+      if storm.step() is some(strike) {
+        painter.add_flash(strike)
+        @flash_count += 1
+      }
+
       unspent -= step_seconds
     }
 
@@ -51,3 +58,6 @@ task play {
     painter.draw(canvas, storm.snapshot())
   }
 }
+
+// An address such as /?seed=7 always gives the same eruption.
+fn choose_seed() -> u32 { u32.wrap(router.query("seed")?.to_int() else Random.below(1_000_000)) }

@@ -1,48 +1,75 @@
 // Puts the picture together, from far to near.
 import browser
 import gpu
-import graphics { Frame, RenderPass, Texture }
-import shading { Rgb, Vec2, black, exp, transparent }
+import graphics { Frame, RenderPass, Sampler, Texture }
+import shading { Rgb, Vec2, black, transparent }
 import ../storm/grain { Grain }
 import ../storm/land
 import ../storm/storm { Snapshot }
+import ../storm/strike { Strike }
 import ./billows
+import ./flash { Flash }
 import ./lake
+import ./lens
 import ./plume { Plume }
 import ./sky
 import ./sparks
 import ./stage { Stage, camera_for }
 import ./volcano
 
-// What's kept on the GPU from frame to frame.
-pub type Painter { billows: Texture }
+pub type Painter { billows: Texture, flashes: List<Flash> = [] }
 
 pub fn Painter.new() -> Painter { Painter { billows: billows.new() } }
 
+pub fn Painter.add_flash(edit self, strike: Strike) { @flashes.push(Flash(strike)) }
+
+pub fn Painter.step(edit self, seconds: F32) {
+  for edit flash in @flashes { flash.grow_older(seconds) }
+  @flashes.retain(flash => not flash.is_over())
+}
+
 pub fn Painter.draw(self, canvas: HTMLCanvasElement, storm: Snapshot) {
   var frame = Frame.new(canvas)
-  camera = camera_for(F32(frame.width) / F32(frame.height))
-  stage = Stage {
-    camera,
-    pixel: camera.size.y / F32(frame.height),
-    time: storm.time,
-    force: storm.force,
-  }
+  stage = @stage_for(frame, storm)
+  plume = Plume(edit frame, stage, @billows, storm.grains, @flashes)
+  bolts = frame.render_to_texture(frame.width, frame.height, transparent, (edit pass) => {
+    pass.camera = stage.camera
+    for flash in @flashes { flash.draw_channel(edit pass, stage) }
+  })
 
-  plume = Plume(edit frame, stage, @billows, storm.grains)
   scene = frame.render_to_texture(
     frame.width,
     frame.height,
     transparent,
-    (edit pass) => draw_scene(edit pass, stage, plume, storm.grains),
+    sampler: Sampler { repeats: false },
+    (edit pass) => draw_scene(edit pass, stage, plume, bolts, storm.grains),
   )
+  halo = lens.halo(edit frame, stage, scene)
   frame.render_to_screen(black, (edit pass) => {
-    pass.camera = camera
-    pass.fill(pixel => finish(stage, scene, pixel.position_2d()))
+    pass.camera = stage.camera
+    pass.fill(pixel => lens.expose(light_at(stage, scene, halo, pixel.position_2d())))
   })
 }
 
-fn draw_scene(edit pass: RenderPass, stage: Stage, plume: Plume, grains: [Grain]) {
+fn Painter.stage_for(self, frame: Frame, storm: Snapshot) -> Stage {
+  camera = camera_for(F32(frame.width) / F32(frame.height))
+  var light: F32 = 0, weighted_origins = Vec2.zero()
+  for flash in @flashes {
+    light += flash.light()
+    weighted_origins += flash.origin * flash.light()
+  }
+
+  Stage {
+    camera,
+    pixel: camera.size.y / F32(frame.height),
+    time: storm.time,
+    force: storm.force,
+    flash: light,
+    flash_at: weighted_origins / max(light, 0.0001),
+  }
+}
+
+fn draw_scene(edit pass: RenderPass, stage: Stage, plume: Plume, bolts: Texture, grains: [Grain]) {
   pass.camera = stage.camera
   pass.fill(pixel => {
     at = pixel.position_2d()
@@ -50,6 +77,12 @@ fn draw_scene(edit pass: RenderPass, stage: Stage, plume: Plume, grains: [Grain]
   })
 
   pass.fill_with_alpha(:premultiplied, pixel => plume.color_at(stage, pixel.position_2d()))
+  pass.fill_with_alpha(
+    :add,
+    pixel => bolts.sample(pixel.uv)
+      .rgb()
+      .with_alpha(plume.bolt_clearness(stage, pixel.position_2d())),
+  )
   pass.draw_quads(
     gpu.Buffer.of(grains),
     :add,
@@ -59,15 +92,7 @@ fn draw_scene(edit pass: RenderPass, stage: Stage, plume: Plume, grains: [Grain]
   pass.fill_with_alpha(:alpha, pixel => volcano.color_at(stage, pixel.position_2d()))
 }
 
-fn finish(stage: Stage, scene: Texture, at: Vec2) -> Rgb {
-  light = if at.y > land.shore_y {
-    lake.color_at(stage, scene, at)
-  } else {
-    scene.sample(stage.uv_of(at)).rgb()
-  }
-
-  light.map(film_curve)
+fn light_at(stage: Stage, scene: Texture, halo: Texture, at: Vec2) -> Rgb {
+  if at.y > land.shore_y { return lake.color_at(stage, scene, at) }
+  (scene.sample(stage.uv_of(at)) + halo.sample(stage.uv_of(at))).rgb()
 }
-
-// Lets bright colors fade gently to white.
-fn film_curve(light: F32) -> F32 { 1 - exp(-light * 1.4) }

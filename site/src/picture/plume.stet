@@ -8,7 +8,8 @@ import shading {
 }
 import ../storm/grain { Grain }
 import ../storm/land
-import ./stage { Stage, firelight, moonlight }
+import ./flash { Flash }
+import ./stage { Stage, firelight, flashlight, moonlight }
 
 const toward_moon: Vec2 = vec2(-0.7, -0.7)
 const shadow_steps = 10
@@ -18,9 +19,16 @@ data Puff { at: Vec2, radius: F32, turn: Vec2, patch: Vec2, softness: F32, opaci
 
 // In `relief`, red and green say which way the surface leans, and blue is how thick the nearest
 // puff is. In `shadows`, red is the moonlight that gets through, and green is the crater's.
-pub type Plume { relief: Texture, shadows: Texture }
+// `lightning` is what the flashes' `draw_light` adds up to.
+pub type Plume { relief: Texture, shadows: Texture, lightning: Texture }
 
-pub fn Plume.new(edit frame: Frame, stage: Stage, billows: Texture, grains: [Grain]) -> Plume {
+pub fn Plume.new(
+  edit frame: Frame,
+  stage: Stage,
+  billows: Texture,
+  grains: [Grain],
+  flashes: [Flash],
+) -> Plume {
   puffs = gpu.Buffer.of(grains.filter_map(puff_around))
   relief = frame.render_to_texture(frame.width, frame.height, transparent, (edit pass) => {
     pass.camera = stage.camera
@@ -37,7 +45,12 @@ pub fn Plume.new(edit frame: Frame, stage: Stage, billows: Texture, grains: [Gra
     pass.fill(pixel => shadows_at(stage, relief, pixel.position_2d()))
   })
 
-  Plume { relief, shadows }
+  lightning = frame.render_to_texture(160, 100, transparent, (edit pass) => {
+    pass.camera = stage.camera
+    for flash in flashes { flash.draw_light(edit pass) }
+  })
+
+  Plume { relief, shadows, lightning }
 }
 
 // A puff swells as it ages, so fewer are needed, and two in three fade away early.
@@ -88,13 +101,28 @@ pub fn Plume.color_at(self, stage: Stage, at: Vec2) -> Rgba {
   (lean, thickness) =
     (relief.rg() / max(relief.a, 0.001), saturate(relief.b / max(relief.a, 0.001)))
 
-  moon = moonlight * (facing(lean, toward_moon) * shadows.r * 0.3 + 0.006 + thickness * 0.008)
-  fire = stage.fire_at(at) * (facing(lean, (land.vent - at).normalize_or_zero()) * shadows.g * 3.2)
+  moon = moonlight * (facing(lean, toward_moon) * (shadows.r * 0.42 + 0.025) + 0.008 + thickness * 0.01)
+  fire = stage.fire_at(at) * (facing(lean, (land.vent - at).normalize_or_zero()) * shadows.g * 4)
 
   // Near the vent, the fire inside shows through the cracks between puffs.
   cracks = firelight
     * (exp(-(at - land.vent).length() / (2.6 * stage.force.sqrt())) * 14 * exp(-thickness * 3))
-  ((moon + fire + cracks) * relief.a).with_alpha(relief.a)
+  flash = lit_from_inside(@lightning.sample(stage.uv_of(at)), lean, thickness)
+  ((moon + fire + cracks + flash) * relief.a).with_alpha(relief.a)
+}
+
+// Puffs in front of a bolt shine at their thin edges, and those farther off on the side that faces
+// it.
+fn lit_from_inside(lightning: Rgba, lean: Vec2, thickness: F32) -> Rgb {
+  toward_bolt = lightning.gb() / max(lightning.r, 0.0001)
+  through = exp(-thickness * 4) * lightning.r * 32
+  flashlight * (lightning.r * (facing(lean, toward_bolt) * 2.6 + through))
+}
+
+// How much of a bolt shows here. It weaves in and out of the cloud, passing behind thick puffs.
+pub fn Plume.bolt_clearness(self, stage: Stage, at: Vec2) -> F32 {
+  depth = @relief.sample(stage.uv_of(at)).b * shading.noise(at * 0.11 + stage.time * 0.1)
+  exp(-smoothstep(0.15, 0.5, depth) * 3)
 }
 
 // Light wraps a good way round a cloud, so the side that faces away isn't black.

@@ -17,7 +17,7 @@ pub fn color_at(stage: Stage, at: Vec2) -> Rgb {
     + rgb(0.022, 0.04, 0.045) * exp(-altitude / 11)
   overhead = (at - pole).rotate(direction(stage.time * turning))
   heavens = (star(stage, overhead) + milky_way(overhead)) * smoothstep(4, 45, altitude)
-  air + heavens + stage.fire_at(at) * 0.1
+  air + heavens + stage.fire_at(at) * 0.1 + stage.lightning_at(at) * 0.05
 }
 
 // Each square of the sky has one star, and most are faint.

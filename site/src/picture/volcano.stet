@@ -39,7 +39,9 @@ fn rock(stage: Stage, at: Vec2) -> Rgb {
   // This is positive where the rock faces right, and negative where it faces left.
   facing = (relief - rough_noise(gullies + vec2(0.12, 0))) * 5 + gullies.x * 0.06
   light = moonlight * (0.12 + saturate(0.3 - facing) * 0.55) + stage.fire_at(at) * (relief * 1.6)
-  light * (0.025 + relief * 0.04)
+  toward_flash = (stage.flash_at - at).normalize_or_zero()
+  flash = stage.lightning_at(at) * (saturate(0.35 + facing * toward_flash.x * 2) * 4)
+  (light + flash) * (0.025 + relief * 0.04)
 }
 
 // Streams of lava creep down some of the gullies, and cool as they go.
