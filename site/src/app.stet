@@ -12,9 +12,15 @@ view Page() {
       role="img"
       aria-label="A volcano erupts at night, beyond a lake."
       on.mount={session.show_on(element)}
+      on.pointerdown={session.press(event)}
+      on.pointermove={session.move(event)}
+      on.pointerup={session.let_go()}
+      on.pointercancel={session.let_go()}
+      on.pointerleave={session.let_go()}
     ></canvas>
     <header>
       <h1>"Lightning in the Ash"</h1>
+      <p>"Sweep through the plume to stir it. Press and hold to steer its updraft."</p>
       <p id="flashes">{session.flash_count.with_noun("flash", "flashes")}</p>
       if session.has_gpu == false { <p role="alert">"This page needs a browser with WebGPU."</p> }
     </header>

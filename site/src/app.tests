@@ -74,6 +74,8 @@ fn colors_along(tab: BrowserTab, from: Vec2, to: Vec2, count: Size) -> List<Test
 
 fn is_fiery(color: TestColor) -> Bool { color.r > 150 and color.r > color.b + 60 }
 
+fn is_open_sky(color: TestColor) -> Bool { color.b > color.r + 25 and color.r < 70 }
+
 fn is_white(color: TestColor) -> Bool { color.r > 215 and color.g > 215 and color.b > 235 }
 
 test "without a GPU, the page says what it needs" {
@@ -119,4 +121,20 @@ test "a bolt shows where it struck, lights the plume around it, and fades" {
   skip_through(tab, () => wait(1500ms))
   expect not trunk.any(at => is_white(color_at(tab, at)))
   expect color_at(tab, beside).b < unlit.b + 30
+}
+
+test "holding the pointer bends the plume toward it" {
+  set_time_limit(3m)
+  tab = open_world()
+  (near_hand, far_side) = (vec2(55, 48), vec2(-55, 55))
+  expect is_open_sky(color_at(tab, near_hand))
+
+  (x, y) = pixel_of(vec2(70, 52))
+  tab.point_at(css("#world"), x, y)
+  tab.pointer_down()
+  skip_through(tab, () => wait(500ms))
+  expect colors_along(tab, vec2(58, 44), vec2(58, 54), 25).any(wisp => wisp.r > wisp.b)
+
+  skip_through(tab, () => wait(5s))
+  expect not is_open_sky(color_at(tab, near_hand)) and is_open_sky(color_at(tab, far_side))
 }

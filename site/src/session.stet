@@ -3,8 +3,11 @@ import browser
 import gpu
 import graphics
 import router
+import shading { vec2 }
 import ./picture/painter { Painter }
+import ./picture/stage
 import ./storm/storm { Storm, step_seconds }
+import ./storm/updraft { Hand }
 
 // The plume is soft, so more pixels than this would only cost frames.
 const most_pixels = 2_400_000
@@ -14,9 +17,27 @@ pub const head_start_steps = 480
 
 pub var has_gpu: Bool? = none
 pub var flash_count = 0
+var hand: Hand? = none
 var screen: HTMLCanvasElement? = none
 
 pub fn show_on(canvas: HTMLCanvasElement) { @screen = canvas }
+
+pub fn press(event: PointerEvent) {
+  @hand = Hand { at: place_of(event), is_pressed: event.button == 0 }
+}
+
+pub fn move(event: PointerEvent) {
+  @hand = Hand { at: place_of(event), is_pressed: @hand?.is_pressed == true }
+}
+
+// The hand is forgotten, so that a finger that lands elsewhere doesn't stir the air on its way.
+pub fn let_go() { @hand = none }
+
+fn place_of(event: PointerEvent) -> shading.Vec2 {
+  size = vec2(F32(max(event.width, 1)), F32(max(event.height, 1)))
+  camera = stage.camera_for(size.x / size.y)
+  camera.top_left + camera.size * vec2(F32(event.x), F32(event.y)) / size
+}
 
 // A browser may take its GPU away, as after a long sleep, and then have none for a while.
 task find_gpu {
@@ -42,8 +63,10 @@ task play {
     now = await Window.next_frame()
 
     // Steps are all the same length. A hidden tab gets no frames, so the gap is limited.
-    unspent = min(unspent + F32((now - last_frame) / 1000), 4.25 * step_seconds)
+    seconds = F32((now - last_frame) / 1000)
+    unspent = min(unspent + seconds, 4.25 * step_seconds)
     last_frame = now
+    storm.point(@hand, seconds)
     while unspent >= step_seconds {
       painter.step(step_seconds)
       if storm.step() is some(strike) {
@@ -60,4 +83,6 @@ task play {
 }
 
 // An address such as /?seed=7 always gives the same eruption.
-fn choose_seed() -> u32 { u32.wrap(router.query("seed")?.to_int() else Random.below(1_000_000)) }
+fn choose_seed() -> u32 {
+  u32.wrap(router.query("seed")?.to_int() else Random.below(1_000_000))
+}

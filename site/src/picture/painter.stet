@@ -3,7 +3,6 @@ import browser
 import gpu
 import graphics { Frame, RenderPass, Sampler, Texture }
 import shading { Rgb, Vec2, black, transparent }
-import ../storm/grain { Grain }
 import ../storm/land
 import ../storm/storm { Snapshot }
 import ../storm/strike { Strike }
@@ -16,6 +15,7 @@ import ./sky
 import ./sparks
 import ./stage { Stage, camera_for }
 import ./volcano
+import ./wisps
 
 pub type Painter { billows: Texture, flashes: List<Flash> = [] }
 
@@ -42,7 +42,7 @@ pub fn Painter.draw(self, canvas: HTMLCanvasElement, storm: Snapshot) {
     frame.height,
     transparent,
     sampler: Sampler { repeats: false },
-    (edit pass) => draw_scene(edit pass, stage, plume, bolts, storm.grains),
+    (edit pass) => draw_scene(edit pass, stage, plume, bolts, storm),
   )
   halo = lens.halo(edit frame, stage, scene)
   frame.render_to_screen(black, (edit pass) => {
@@ -69,7 +69,7 @@ fn Painter.stage_for(self, frame: Frame, storm: Snapshot) -> Stage {
   }
 }
 
-fn draw_scene(edit pass: RenderPass, stage: Stage, plume: Plume, bolts: Texture, grains: [Grain]) {
+fn draw_scene(edit pass: RenderPass, stage: Stage, plume: Plume, bolts: Texture, storm: Snapshot) {
   pass.camera = stage.camera
   pass.fill(pixel => {
     at = pixel.position_2d()
@@ -84,11 +84,12 @@ fn draw_scene(edit pass: RenderPass, stage: Stage, plume: Plume, bolts: Texture,
       .with_alpha(plume.bolt_clearness(stage, pixel.position_2d())),
   )
   pass.draw_quads(
-    gpu.Buffer.of(grains),
+    gpu.Buffer.of(storm.grains),
     :add,
     grain => sparks.quad(stage, grain),
     (pixel, grain) => sparks.color_at(stage, grain, pixel.position_2d()),
   )
+  wisps.draw(edit pass, stage, storm.updraft)
   pass.fill_with_alpha(:alpha, pixel => volcano.color_at(stage, pixel.position_2d()))
 }
 

@@ -101,7 +101,8 @@ pub fn Plume.color_at(self, stage: Stage, at: Vec2) -> Rgba {
   (lean, thickness) =
     (relief.rg() / max(relief.a, 0.001), saturate(relief.b / max(relief.a, 0.001)))
 
-  moon = moonlight * (facing(lean, toward_moon) * (shadows.r * 0.42 + 0.025) + 0.008 + thickness * 0.01)
+  moon =
+    moonlight * (facing(lean, toward_moon) * (shadows.r * 0.42 + 0.025) + 0.008 + thickness * 0.01)
   fire = stage.fire_at(at) * (facing(lean, (land.vent - at).normalize_or_zero()) * shadows.g * 4)
 
   // Near the vent, the fire inside shows through the cracks between puffs.

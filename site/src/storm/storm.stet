@@ -8,7 +8,7 @@ import ./field { Field }
 import ./grain { Grain }
 import ./lightning
 import ./strike { Strike }
-import ./updraft { Updraft }
+import ./updraft { Hand, Updraft }
 import ./vent { Vent }
 import ./wind { Wind }
 
@@ -23,11 +23,12 @@ pub unique type Storm {
   vent: Vent,
   updraft: Updraft,
   rng: Rng,
+  hand: Hand? = none,
   steps: Int = 0,
 } where grains.size == grain_count
 
 // What the page needs in order to draw the storm.
-pub data Snapshot { grains: List<Grain>, time: F32, force: F32 }
+pub data Snapshot { grains: List<Grain>, time: F32, force: F32, updraft: Updraft }
 
 export fn Storm.new(seed: u32) -> Storm {
   Storm {
@@ -36,13 +37,27 @@ export fn Storm.new(seed: u32) -> Storm {
     field: Field(),
     wind: Wind(),
     vent: Vent(),
-    updraft: Updraft(),
+    updraft: Updraft {},
     rng: random.new(seed),
   }
 }
 
 export fn Storm.snapshot(self) -> Snapshot {
-  Snapshot { grains: @grains.filter(grain => grain.is_aloft), time: @time(), force: @vent.force() }
+  Snapshot {
+    grains: @grains.filter(grain => grain.is_aloft),
+    time: @time(),
+    force: @vent.force(),
+    updraft: @updraft,
+  }
+}
+
+// Says where the pointer is, `seconds` after it was last said.
+export fn Storm.point(edit self, hand: Hand?, seconds: F32) {
+  if @hand is some(before) and hand is some(now) {
+    updraft.stir(edit @wind, before.at, now.at, max(seconds, 0.001))
+  }
+
+  @hand = hand
 }
 
 // Returns the lightning that struck during the step, if any did.
@@ -76,7 +91,7 @@ fn Storm.erupt(edit self) {
 
 fn Storm.move_air(edit self) {
   time = @time()
-  @updraft.sway(time, step_seconds)
+  @updraft.steer(@hand, time, step_seconds)
   @updraft.blow(edit @wind, @vent.force(), step_seconds)
 
   // Gusts come where the ash is thickest, and keep it churning.

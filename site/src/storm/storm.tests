@@ -87,3 +87,39 @@ test "the field left over from one bolt never starts another" {
 
   expect bolts > 0
 }
+
+test "a held pointer draws the plume toward it, and one that only hovers doesn't" {
+  (x, is_pressed) = each((F32(-60), true), (F32(60), true), (F32(60), false))
+  var storm = Storm(1)
+  storm.point(Hand { at: vec2(x, 35), is_pressed }, step_seconds)
+  for _ in 0..5 * 60 { _ = storm.step() }
+  share = center_of(storm.grains.filter(grain => grain.is_aloft)).x / x
+  expect if is_pressed { share > 0.3 } else { share.abs() < 0.1 }
+}
+
+test "a sweep of the pointer drags the air along" {
+  var storm = Storm(1)
+  for k in 0..20 {
+    storm.point(Hand { at: vec2(F32(k) - 70, 30), is_pressed: false }, step_seconds)
+    _ = storm.step()
+  }
+
+  expect storm.wind.at(vec2(-55, 30)).x > 15 and storm.wind.at(vec2(55, 30)).length() < 3
+}
+
+test "wild stirring loses no grain, and leaves the wind sane" {
+  set_time_limit(2m)
+  var storm = Storm(1), rng = random.new(1)
+  for _ in 0..15 * 60 {
+    (x, y) = rng.normal32_pair()
+    storm.point(
+      Hand { at: vec2(x * 100, 40 + y * 60), is_pressed: rng.chance(0.5) },
+      F32(rng.below(2)) / 60,
+    )
+    _ = storm.step()
+  }
+
+  for grain in storm.grains.filter(grain => grain.is_aloft) {
+    expect grain.at.x.abs() <= 120 and -30 < grain.at.y < 95 and grain.velocity.length() < 120
+  }
+}
