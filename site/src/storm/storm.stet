@@ -14,6 +14,9 @@ import ./wind { Wind }
 
 pub const step_seconds: F32 = 1.0 / 60.0
 
+// The air rests this long after a bolt, which keeps a fierce storm from strobing.
+const rest_steps = 42
+
 // A grain has the same position in `grains` as its charge has in `charges`.
 pub unique type Storm {
   grains: List<Grain>,
@@ -25,6 +28,7 @@ pub unique type Storm {
   rng: Rng,
   hand: Hand? = none,
   steps: Int = 0,
+  rested_at: Int = 0,
 } where grains.size == grain_count
 
 // What the page needs in order to draw the storm.
@@ -55,6 +59,7 @@ export fn Storm.snapshot(self) -> Snapshot {
 export fn Storm.point(edit self, hand: Hand?, seconds: F32) {
   if @hand is some(before) and hand is some(now) {
     updraft.stir(edit @wind, before.at, now.at, max(seconds, 0.001))
+    @vent.fan((now.at - before.at).length() / 200)
   }
 
   @hand = hand
@@ -68,7 +73,10 @@ export fn Storm.step(edit self) -> Strike? {
   @move_grains()
   for hit in Crowd(@grains).hits(@grains, step_seconds) { @charges.rub(hit.small, hit.large) }
   @field.follow(@grains, @charges.grains)
+  if @steps < @rested_at { return none }
+
   bolt = try @strike()
+  @rested_at = @steps + rest_steps
   Strike(bolt, @grains)
 }
 
@@ -92,6 +100,7 @@ fn Storm.erupt(edit self) {
 fn Storm.move_air(edit self) {
   time = @time()
   @updraft.steer(@hand, time, step_seconds)
+  @vent.fan(@updraft.grip * step_seconds)
   @updraft.blow(edit @wind, @vent.force(), step_seconds)
 
   // Gusts come where the ash is thickest, and keep it churning.

@@ -123,3 +123,20 @@ test "wild stirring loses no grain, and leaves the wind sane" {
     expect grain.at.x.abs() <= 120 and -30 < grain.at.y < 95 and grain.velocity.length() < 120
   }
 }
+
+fn steps_with_strikes(hand: Hand?) -> List<Int> {
+  var storm = Storm(1), steps = List<Int>()
+  storm.point(hand, step_seconds)
+  for step in 0..20 * 60 {
+    if storm.step() is not none { steps.push(step) }
+  }
+
+  steps
+}
+
+test "a held updraft fans the storm, but its bolts stay 0.7 seconds apart" {
+  set_time_limit(2m)
+  fanned = steps_with_strikes(Hand { at: vec2(10, 20), is_pressed: true })
+  expect fanned.size > steps_with_strikes(none).size * 3 / 2
+  for k in 1..fanned.size { expect fanned[k] - fanned[k - 1] >= 42 }
+}

@@ -7,19 +7,22 @@ import ./land
 const grains_a_second: F32 = 215
 const share_that_are_large = 0.42
 
-// `surge` jumps to 1 at a blast, and dies away. `grains_due` carries fractions from step to step.
-pub type Vent { surge: F32 = 1, until_blast: F32 = 15, grains_due: F32 = 0 }
+// `surge` jumps to 1 at a blast, and `draft` rises toward 1 as the fire is fanned. Both die away. `grains_due` carries fractions from step to step.
+pub type Vent { surge: F32 = 1, draft: F32 = 0, until_blast: F32 = 15, grains_due: F32 = 0 }
 
 pub fn Vent.new() -> Vent { Vent {} }
 
 // How hard the volcano is erupting, where 1 is usual.
-pub fn Vent.force(self) -> F32 { 0.85 + @surge * 1.6 }
+pub fn Vent.force(self) -> F32 { 0.85 + @surge * 1.6 + @draft * 0.75 }
 
 pub fn Vent.blast(edit self) { @surge = 1 }
+
+pub fn Vent.fan(edit self, amount: F32) { @draft = min(@draft + amount, 1) }
 
 // Returns how many grains to throw out.
 pub fn Vent.step(edit self, edit rng: Rng, seconds: F32) -> Int {
   @surge *= exp(-seconds / 1.6)
+  @draft *= exp(-seconds / 2)
   @until_blast -= seconds
   if @until_blast < 0 {
     @blast()
