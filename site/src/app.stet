@@ -1,6 +1,7 @@
 // The page: a canvas that fills the window, with the instruments laid over it.
 import browser
 import site
+import ./prints { Prints }
 import ./session
 
 const config = site.Config { wasm: ["site/src/storm/storm"] }
@@ -21,8 +22,8 @@ view Page() {
     <header>
       <h1>"Lightning in the Ash"</h1>
       <p>"Sweep through the plume to stir it. Press and hold to steer its updraft."</p>
-      <p id="flashes">{session.flash_count.with_noun("flash", "flashes")}</p>
       if session.has_gpu == false { <p role="alert">"This page needs a browser with WebGPU."</p> }
     </header>
+    <Prints/>
   </main>
 }

@@ -49,9 +49,9 @@ fn trunk_of(strike: Strike) -> List<Vec2> {
   List.filled_by(10, k => trunk[k * trunk.size / 10].from)
 }
 
-fn skip_to_peak_of_flash(tab: BrowserTab, count: Str) {
+fn skip_to_peak_of_flash(tab: BrowserTab, caption: Str) {
   skip_through(tab, () => {
-    while tab.texts(css("#flashes")) != [count] { wait(frame_time) }
+    while tab.texts(css(".print span")) != [caption] { wait(frame_time) }
     wait(150ms)
   })
 }
@@ -66,6 +66,11 @@ fn pixel_of(at: Vec2) -> (F64, F64) {
 fn color_at(tab: BrowserTab, at: Vec2) -> TestColor {
   (x, y) = pixel_of(at)
   tab.color_at(css("#world"), x, y)
+}
+
+fn color_on_print(tab: BrowserTab, at: Vec2, print: Str = ".print canvas") -> TestColor {
+  ((x, y), box) = (pixel_of(at), tab.bounding_box(css(print)))
+  tab.color_at(css(print), x * box.width / F64(width), y * box.height / F64(height))
 }
 
 fn colors_along(tab: BrowserTab, from: Vec2, to: Vec2, count: Size) -> List<TestColor> {
@@ -102,16 +107,17 @@ test "the plume hides the sky, and glows from below" {
   expect is_fiery(color_at(tab, vec2(0, 64)))
 }
 
-test "a bolt shows where it struck, lights the plume around it, and fades" {
+test "a bolt shows where it struck, lights the plume, fades, and stays on the photograph" {
   set_time_limit(3m)
   var twin = twin_storm()
   trunk = trunk_of(next_strike(edit twin))
   beside = trunk[0] + vec2(6, -6)
   tab = open_world()
-  expect tab.texts(css("#flashes")) == ["0 flashes"]
+  expect tab.texts(css(".print span")) == ["No. 1 · 0 flashes"]
   unlit = color_at(tab, beside)
+  unexposed = trunk.map(at => color_on_print(tab, at).b)
 
-  skip_to_peak_of_flash(tab, "1 flash")
+  skip_to_peak_of_flash(tab, "No. 1 · 1 flash")
 
   // Here and there, the bolt passes behind a thick puff.
   expect trunk.count(at => is_white(color_at(tab, at))) >= 7
@@ -121,6 +127,7 @@ test "a bolt shows where it struck, lights the plume around it, and fades" {
   skip_through(tab, () => wait(1500ms))
   expect not trunk.any(at => is_white(color_at(tab, at)))
   expect color_at(tab, beside).b < unlit.b + 30
+  expect trunk.sum(at => color_on_print(tab, at).b) > unexposed.sum() + 60 * trunk.size
 }
 
 test "holding the pointer bends the plume toward it" {

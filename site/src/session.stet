@@ -4,6 +4,7 @@ import gpu
 import graphics
 import router
 import shading { vec2 }
+import ./album
 import ./picture/painter { Painter }
 import ./picture/stage
 import ./storm/storm { Storm, step_seconds }
@@ -16,7 +17,6 @@ const most_pixels = 2_400_000
 pub const head_start_steps = 480
 
 pub var has_gpu: Bool? = none
-pub var flash_count = 0
 var hand: Hand? = none
 var screen: HTMLCanvasElement? = none
 
@@ -46,6 +46,7 @@ task find_gpu {
     if @has_gpu == true {
       await gpu.lost()
       @has_gpu = none
+      album.clear()
     }
 
     await sleep(2s)
@@ -58,6 +59,8 @@ task play {
   var storm = Storm(choose_seed())
   for _ in 0..head_start_steps { _ = storm.step() }
   var painter = Painter()
+  graphics.resize_to_display(canvas, most_pixels)
+  album.wind_on(canvas)
   var last_frame = await Window.next_frame(), unspent = step_seconds / 4
   loop {
     now = await Window.next_frame()
@@ -71,14 +74,15 @@ task play {
       painter.step(step_seconds)
       if storm.step() is some(strike) {
         painter.add_flash(strike)
-        @flash_count += 1
+        album.count_flash(canvas)
       }
 
       unspent -= step_seconds
     }
 
     graphics.resize_to_display(canvas, most_pixels)
-    painter.draw(canvas, storm.snapshot())
+    exposure = album.exposures.last() else panic("the shutter is always open")
+    painter.draw(canvas, storm.snapshot(), exposure.photograph)
   }
 }
 

@@ -2,7 +2,7 @@
 import browser
 import gpu
 import graphics { Frame, RenderPass, Sampler, Texture }
-import shading { Rgb, Vec2, black, transparent }
+import shading { Quad, Rgb, Vec2, black, transparent }
 import ../storm/land
 import ../storm/storm { Snapshot }
 import ../storm/strike { Strike }
@@ -10,6 +10,7 @@ import ./billows
 import ./flash { Flash }
 import ./lake
 import ./lens
+import ./photograph { Photograph }
 import ./plume { Plume }
 import ./sky
 import ./sparks
@@ -28,7 +29,7 @@ pub fn Painter.step(edit self, seconds: F32) {
   @flashes.retain(flash => not flash.is_over())
 }
 
-pub fn Painter.draw(self, canvas: HTMLCanvasElement, storm: Snapshot) {
+pub fn Painter.draw(self, canvas: HTMLCanvasElement, storm: Snapshot, photograph: Photograph) {
   var frame = Frame.new(canvas)
   stage = @stage_for(frame, storm)
   plume = Plume(edit frame, stage, @billows, storm.grains, @flashes)
@@ -44,10 +45,12 @@ pub fn Painter.draw(self, canvas: HTMLCanvasElement, storm: Snapshot) {
     sampler: Sampler { repeats: false },
     (edit pass) => draw_scene(edit pass, stage, plume, bolts, storm),
   )
-  halo = lens.halo(edit frame, stage, scene)
+  layers = Layers { scene, bolts, halo: lens.halo(edit frame, stage, scene) }
+  record(photograph, stage, layers)
   frame.render_to_screen(black, (edit pass) => {
     pass.camera = stage.camera
-    pass.fill(pixel => lens.expose(light_at(stage, scene, halo, pixel.position_2d())))
+    pass.fill(pixel => lens.expose(layers.light_at(stage, pixel.position_2d())))
+    wisps.draw(edit pass, stage, storm.updraft)
   })
 }
 
@@ -89,11 +92,27 @@ fn draw_scene(edit pass: RenderPass, stage: Stage, plume: Plume, bolts: Texture,
     grain => sparks.quad(stage, grain),
     (pixel, grain) => sparks.color_at(stage, grain, pixel.position_2d()),
   )
-  wisps.draw(edit pass, stage, storm.updraft)
   pass.fill_with_alpha(:alpha, pixel => volcano.color_at(stage, pixel.position_2d()))
 }
 
-fn light_at(stage: Stage, scene: Texture, halo: Texture, at: Vec2) -> Rgb {
-  if at.y > land.shore_y { return lake.color_at(stage, scene, at) }
-  (scene.sample(stage.uv_of(at)) + halo.sample(stage.uv_of(at))).rgb()
+// `scene` has all that's above the shore, and `bolts` has the lightning's channels alone.
+data Layers { scene: Texture, bolts: Texture, halo: Texture }
+
+fn Layers.light_at(self, stage: Stage, at: Vec2) -> Rgb {
+  if at.y > land.shore_y { return lake.color_at(stage, @scene, at) }
+  (@scene.sample(stage.uv_of(at)) + @halo.sample(stage.uv_of(at))).rgb()
+}
+
+// The camera stops down during a flash, or the lit cloud would wash out the earlier bolts.
+fn record(photograph: Photograph, stage: Stage, layers: Layers) {
+  aperture = 0.6 / (1 + stage.flash * 3)
+  photograph.plate.redraw(none, (edit pass) => {
+    pass.camera = photograph.camera
+
+    // The window may have changed shape since the shutter opened.
+    pass.draw_quads(gpu.Buffer.of([stage.camera]), :max, seen => Quad.rectangle(seen.top_left + seen.size / 2, seen.size, 0), (pixel, _) => {
+      light = layers.light_at(stage, pixel.position_2d()) * aperture
+      lens.expose(light + layers.bolts.sample(pixel.uv).rgb() * 0.45).opaque()
+    })
+  })
 }
