@@ -12,3 +12,10 @@ main > header p { margin: 0.25rem 0 0; font-size: 0.8rem; color: #b4bccf; }
 
 .print { position: fixed; right: 1.25rem; bottom: 1rem; width: min(15rem, 24vw); margin: 0; padding: 5px 5px 2px; display: block; border-radius: 2px; background: #cfc8ba; color: #27231f; font: italic 0.8rem/1.6 var(--font-heading); text-align: center; box-shadow: 0 6px 24px #000a; }
 .print canvas { display: block; width: 100%; }
+.print:hover { background: #eee7d8; }
+
+dialog.album { width: fit-content; max-width: 98vw; max-height: 98dvh; padding: 0.75rem; }
+.album figure { width: min(88vw, (94dvh - 6rem) * var(--shape)); margin: 0 auto; }
+.album canvas { display: block; width: 100%; }
+.album .row { --gap: 0.25rem; margin-top: 0.5rem; }
+.album h2 { margin: 0; font-size: 1rem; font-style: italic; font-weight: 400; }

@@ -1,5 +1,5 @@
 import shading { Vec2, vec2 }
-import test_tabs { BrowserTab, TestColor, css, open_blank_tab, open_tab, wait }
+import test_tabs { BrowserTab, TestColor, becomes_true, css, open_blank_tab, open_tab, wait }
 import ./picture/stage
 import ./session
 import ./storm/storm { Storm }
@@ -128,6 +128,62 @@ test "a bolt shows where it struck, lights the plume, fades, and stays on the ph
   expect not trunk.any(at => is_white(color_at(tab, at)))
   expect color_at(tab, beside).b < unlit.b + 30
   expect trunk.sum(at => color_on_print(tab, at).b) > unexposed.sum() + 60 * trunk.size
+
+  tab.click("Open the album")
+  wait(frame_time * 2)
+  expect trunk.all(at => is_white(color_on_print(tab, at, print: ".album canvas")))
+  expect not is_white(color_on_print(tab, beside, print: ".album canvas"))
+}
+
+test "a new exposure starts blank, and the old one can still be seen and saved" {
+  set_time_limit(3m)
+  var twin = twin_storm()
+  trunk = trunk_of(next_strike(edit twin))
+  tab = open_world()
+  skip_to_peak_of_flash(tab, "No. 1 · 1 flash")
+  skip_through(tab, () => {
+    wait(1500ms)
+    tab.click("Open the album")
+    tab.click("New exposure")
+    wait(frame_time)
+    tab.click("Open the album")
+  })
+
+  expect tab.texts(css(".album h2")) == ["No. 2 · 0 flashes"] and tab.is_disabled("Later")
+  expect not trunk.any(at => is_white(color_on_print(tab, at, print: ".album canvas")))
+
+  tab.click("Earlier")
+  wait(frame_time * 2)
+  expect tab.texts(css(".album h2")) == ["No. 1 · 1 flash"] and tab.is_disabled("Earlier")
+  expect trunk.all(at => is_white(color_on_print(tab, at, print: ".album canvas")))
+
+  tab.click("Save")
+  expect becomes_true(1s, () => tab.downloads().size == 1)
+  file = tab.downloads()[0]
+  expect file.name == "lightning-in-the-ash-1.png" and file.body[1..4] == "PNG"
+  expect file.body.be32(16) == width and file.body.size > 30_000
+}
+
+test "the film winds on at the ninth flash" {
+  set_time_limit(4m)
+  tab = open_world()
+  tab.set_gpu_drawing(false)
+  var captions = Set<Text>()
+  while captions.size < 10 {
+    captions.add(tab.texts(css(".print span"))[0])
+    wait(500ms)
+  }
+
+  expect captions.has("No. 1 · 8 flashes") and captions.has("No. 2 · 1 flash")
+}
+
+test "the eruption starts afresh when a lost GPU comes back" {
+  set_time_limit(3m)
+  tab = open_world()
+  tab.lose_gpu(missing_for: 1s)
+  expect not tab.is_visible("Open the album")
+  wait(2s + frame_time * 4)
+  expect is_fiery(color_at(tab, vec2(0, 64))) and tab.is_visible("Open the album")
 }
 
 test "holding the pointer bends the plume toward it" {

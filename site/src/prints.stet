@@ -1,24 +1,63 @@
-// The photograph in the corner of the page.
+// The photograph in the corner of the page, and the album that opens from it.
 import browser
-import graphics
+import extra/zoomable { Zoomable }
+import icons { Icon }
+import widgets/dialog { Dialog }
 import ./album { Exposure }
+import ./session
 
 pub view Prints() {
-  latest = album.exposures.last() else return
+  var open_at: Int? = none
 
-  <figure class="print">
-    <Print exposure={latest} key={latest.number}/>
+  latest = album.exposures.last() else return
+  <button class="plain print" aria-label="Open the album" on.click={@open_at = latest.number}>
+    <Print exposure={latest} shrink={4} key={latest.number}/>
     <span>{latest.caption()}</span>
-  </figure>
+  </button>
+  if @open_at is some(number) {
+    <Album number={number} on.turn={@open_at = value} on.close={@open_at = none}/>
+  }
 }
 
-view Print(exposure: Exposure) {
+view Album(number: Int, on.turn: Int, on.close) {
+  // If the picture has just dropped out of the album, the oldest one takes its place.
+  index = album.exposures.find_where(exposure => exposure.number == number) else 0
+  shown = album.exposures.get(index) else return
+  plate = shown.photograph.plate
+
+  <Dialog class="album" aria-label="Album" on.close={on.close()}>
+    <figure style.--shape={F64(plate.width) / F64(plate.height)}>
+      <Zoomable label="Photograph" index={index} count={album.exposures.size} on.swipe={on.turn(album.exposures[value].number)}>
+        <Print exposure={shown} key={shown.number}/>
+      </Zoomable>
+    </figure>
+    <div class="row">
+      <button class="ghost icon" aria-label="Earlier" disabled={index == 0} on.click={on.turn(shown.number - 1)}><Icon name={icons.chevron_left}/></button>
+      <h2>{shown.caption()}</h2>
+      <button class="ghost icon" aria-label="Later" disabled={index == album.exposures.size - 1} on.click={on.turn(shown.number + 1)}><Icon name={icons.chevron_right}/></button>
+      <button class="ghost end" on.click={
+        session.start_new_exposure()
+        on.close()
+      }><Icon name={icons.aperture}/>"New exposure"</button>
+      <button class="primary" on.click={await save(shown)}><Icon name={icons.download}/>"Save"</button>
+      <button class="ghost" autofocus on.click={on.close()}>"Close"</button>
+    </div>
+  </Dialog>
+}
+
+fn save(exposure: Exposure) {
+  picture = await exposure.photograph.to_png()
+  Files.download(File([picture], "lightning-in-the-ash-{exposure.number}.png"))
+}
+
+view Print(exposure: Exposure, shrink: Int = 1) {
   plate = exposure.photograph.plate
 
   <canvas
     role="img"
     aria-label="A long exposure of the eruption"
-    style.aspect-ratio="{plate.width} / {plate.height}"
+    width={plate.width.ceil_div(shrink)}
+    height={plate.height.ceil_div(shrink)}
     on.mount={await keep_printing(element, exposure)}
   ></canvas>
 }
@@ -27,7 +66,6 @@ view Print(exposure: Exposure) {
 fn keep_printing(canvas: HTMLCanvasElement, exposure: Exposure) {
   loop {
     _ = await Window.next_frame()
-    graphics.resize_to_display(canvas)
     exposure.photograph.print(canvas)
   }
 }

@@ -18,9 +18,12 @@ pub const head_start_steps = 480
 
 pub var has_gpu: Bool? = none
 var hand: Hand? = none
+var wants_new_exposure = false
 var screen: HTMLCanvasElement? = none
 
 pub fn show_on(canvas: HTMLCanvasElement) { @screen = canvas }
+
+pub fn start_new_exposure() { @wants_new_exposure = true }
 
 pub fn press(event: PointerEvent) {
   @hand = Hand { at: place_of(event), is_pressed: event.button == 0 }
@@ -83,6 +86,12 @@ task play {
     graphics.resize_to_display(canvas, most_pixels)
     exposure = album.exposures.last() else panic("the shutter is always open")
     painter.draw(canvas, storm.snapshot(), exposure.photograph)
+
+    // A bolt that has been counted has to reach its plate first.
+    if @wants_new_exposure and not painter.is_about_to_flash() {
+      @wants_new_exposure = false
+      album.wind_on(canvas)
+    }
   }
 }
 

@@ -67,6 +67,8 @@ fn zigzag(jump: Jump, farthest: F32, edit rng: Rng) -> List<Segment> {
 
 pub fn Flash.grow_older(edit self, seconds: F32) { @age += seconds }
 
+pub fn Flash.has_blazed(self) -> Bool { @age >= leader_time }
+
 pub fn Flash.is_over(self) -> Bool { @age > lifetime }
 
 // How bright the channel is, where 1 is its peak. A second, weaker surge follows the first.

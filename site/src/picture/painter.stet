@@ -24,6 +24,8 @@ pub fn Painter.new() -> Painter { Painter { billows: billows.new() } }
 
 pub fn Painter.add_flash(edit self, strike: Strike) { @flashes.push(Flash(strike)) }
 
+pub fn Painter.is_about_to_flash(self) -> Bool { @flashes.any(flash => not flash.has_blazed()) }
+
 pub fn Painter.step(edit self, seconds: F32) {
   for edit flash in @flashes { flash.grow_older(seconds) }
   @flashes.retain(flash => not flash.is_over())

@@ -19,3 +19,12 @@ pub fn Photograph.new(width: Extent, height: Extent) -> Photograph {
 pub fn Photograph.print(self, canvas: HTMLCanvasElement) {
   Frame.new(canvas).render_to_screen(black, (edit pass) => pass.fill(pixel => pixel.sample(@plate, pixel.uv).rgb()))
 }
+
+pub fn Photograph.to_png(self) -> Blob {
+  var bytes = List<u8>()
+  for pixel in await @plate.read() { bytes.put_le32(pixel) }
+  paper = OffscreenCanvas(@plate.width, @plate.height)
+  pen = paper.get_context("2d") else panic("a new canvas has a 2D context")
+  pen.put_image_data(ImageData(Uint8ClampedArray(bytes), @plate.width), 0, 0)
+  await paper.convert_to_blob(type: "image/png")
+}
