@@ -15,7 +15,17 @@ main > header p { margin: 0.25rem 0 0; font-size: 0.8rem; color: #b4bccf; }
 .print:hover { background: #eee7d8; }
 
 dialog.album { width: fit-content; max-width: 98vw; max-height: 98dvh; padding: 0.75rem; }
-.album figure { width: min(88vw, (94dvh - 6rem) * var(--shape)); margin: 0 auto; }
-.album canvas { display: block; width: 100%; }
+.album figure { --width: min(88vw, (94dvh - 6rem) * var(--shape)); width: var(--width); margin: 0 auto; }
+.album canvas { display: block; width: var(--width); }
 .album .row { --gap: 0.25rem; margin-top: 0.5rem; }
 .album h2 { margin: 0; font-size: 1rem; font-style: italic; font-weight: 400; }
+
+.instruments { position: fixed; left: 1.25rem; bottom: 1rem; width: 11rem; font-size: 0.75rem; line-height: 1.35; font-variant-numeric: tabular-nums; color: #b4bccf; pointer-events: none; }
+.instruments dl { display: block; margin: 0; }
+.instruments dl > div { display: flex; justify-content: space-between; }
+.instruments :is(dt, dd, label, span) { margin: 0; font: inherit; color: inherit; }
+.instruments .negative { color: #7cc7ff; }
+.instruments .positive { color: #ffb27a; }
+.instruments .total { margin-top: 2px; padding-top: 2px; border-top: 1px solid #fff3; color: #f1e7dc; }
+.instruments label { margin-top: 0.4rem; gap: 3px; }
+.instruments progress { --primary: #b9aaff; width: 100%; height: 3px; }

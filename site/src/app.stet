@@ -1,6 +1,7 @@
 // The page: a canvas that fills the window, with the instruments laid over it.
 import browser
 import site
+import ./instruments { Instruments }
 import ./prints { Prints }
 import ./session
 
@@ -24,6 +25,7 @@ view Page() {
       <p>"Sweep through the plume to stir it. Press and hold to steer its updraft."</p>
       if session.has_gpu == false { <p role="alert">"This page needs a browser with WebGPU."</p> }
     </header>
+    if session.reading is some(reading) { <Instruments reading={reading}/> }
     <Prints/>
   </main>
 }

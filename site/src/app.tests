@@ -201,3 +201,31 @@ test "holding the pointer bends the plume toward it" {
   skip_through(tab, () => wait(5s))
   expect not is_open_sky(color_at(tab, near_hand)) and is_open_sky(color_at(tab, far_side))
 }
+
+fn number_in(text: Str) -> Int {
+  text.replace("−", "-").replace(",", "").to_int() else panic("{text} isn't a number")
+}
+
+test "the instruments show the storm's own charges, and keep up with them" {
+  set_time_limit(3m)
+  tab = open_world()
+  tab.set_gpu_drawing(false)
+  wait(1s)
+  expect tab.texts(css(".instruments dt"))
+    == ["Small grains", "Large grains", "Ground", "Total charge"]
+  [small, large, ground, total] = tab.texts(css(".instruments dd")).map(text => number_in(text))
+    else panic("there are four figures")
+  expect small < 0 and large > 0 and total == 0
+
+  var twin = twin_storm()
+  readings = List.filled_by(75, _ => {
+    _ = twin.step()
+    twin.reading()
+  })
+
+  shown = readings[45..].first_where(
+    reading => (reading.small_grains, reading.large_grains, reading.ground)
+      == (small, large, ground)
+  ) else panic("the figures aren't from the last half second")
+  expect tab.is_visible("Field at {shown.strongest_field.floor().to_fixed(0)}% of breakdown")
+}

@@ -7,7 +7,7 @@ import shading { vec2 }
 import ./album
 import ./picture/painter { Painter }
 import ./picture/stage
-import ./storm/storm { Storm, step_seconds }
+import ./storm/storm { Reading, Storm, step_seconds }
 import ./storm/updraft { Hand }
 
 // The plume is soft, so more pixels than this would only cost frames.
@@ -16,7 +16,11 @@ const most_pixels = 2_400_000
 // The eruption is already under way when the page opens.
 pub const head_start_steps = 480
 
+// Figures that changed more often than this would be a blur.
+const reading_ms = 200.0
+
 pub var has_gpu: Bool? = none
+pub var reading: Reading? = none
 var hand: Hand? = none
 var wants_new_exposure = false
 var screen: HTMLCanvasElement? = none
@@ -61,6 +65,7 @@ task play {
 
   var storm = Storm(choose_seed())
   for _ in 0..head_start_steps { _ = storm.step() }
+  @reading = storm.reading()
   var painter = Painter()
   graphics.resize_to_display(canvas, most_pixels)
   album.wind_on(canvas)
@@ -71,6 +76,7 @@ task play {
     // Steps are all the same length. A hidden tab gets no frames, so the gap is limited.
     seconds = F32((now - last_frame) / 1000)
     unspent = min(unspent + seconds, 4.25 * step_seconds)
+    if (now / reading_ms).floor() != (last_frame / reading_ms).floor() { @reading = storm.reading() }
     last_frame = now
     storm.point(@hand, seconds)
     while unspent >= step_seconds {

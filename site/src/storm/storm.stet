@@ -34,6 +34,9 @@ pub unique type Storm {
 // What the page needs in order to draw the storm.
 pub data Snapshot { grains: List<Grain>, time: F32, force: F32, updraft: Updraft }
 
+// The charge that each part of the world holds, and the field at the grain where it's strongest.
+pub data Reading { small_grains: Int, large_grains: Int, ground: Int, strongest_field: F32 }
+
 export fn Storm.new(seed: u32) -> Storm {
   Storm {
     grains: List.filled(grain_count, Grain {}),
@@ -53,6 +56,19 @@ export fn Storm.snapshot(self) -> Snapshot {
     force: @vent.force(),
     updraft: @updraft,
   }
+}
+
+export fn Storm.reading(self) -> Reading {
+  claim result.small_grains + result.large_grains + result.ground == 0
+
+  var small_grains = 0, large_grains = 0
+  for id, charge in @charges.grains {
+    invariant small_grains + large_grains == @charges.grains[..id].sum()
+    if @grains[id].is_large() { large_grains += charge } else { small_grains += charge }
+  }
+
+  (_, strongest_field) = lightning.strongest_field(@grains, @field)
+  Reading { small_grains, large_grains, ground: @charges.ground, strongest_field }
 }
 
 // Says where the pointer is, `seconds` after it was last said.
