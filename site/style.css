@@ -6,7 +6,7 @@ html, body { height: 100%; overflow: hidden; background: #04060d; }
 
 #world { position: fixed; inset: 0; width: 100%; height: 100%; touch-action: none; cursor: crosshair; }
 
-main > header { position: fixed; top: 1rem; left: 1.25rem; max-width: 19rem; pointer-events: none; text-shadow: 0 1px 6px black; }
+main > header { position: fixed; top: 1rem; left: 1.25rem; max-width: 15rem; pointer-events: none; text-shadow: 0 1px 6px black; }
 main > header h1 { margin: 0; font-size: 1.4rem; font-weight: 400; letter-spacing: 0.02em; color: #f1e7dc; }
 main > header p { margin: 0.25rem 0 0; font-size: 0.8rem; color: #b4bccf; }
 
@@ -28,4 +28,9 @@ dialog.album { width: fit-content; max-width: 98vw; max-height: 98dvh; padding: 
 .instruments .positive { color: #ffb27a; }
 .instruments .total { margin-top: 2px; padding-top: 2px; border-top: 1px solid #fff3; color: #f1e7dc; }
 .instruments label { margin-top: 0.4rem; gap: 3px; }
-.instruments progress { --primary: #b9aaff; width: 100%; height: 3px; }
+.instruments progress { width: 100%; height: 3px; }
+
+.controls { --gap: 0.4rem; position: fixed; top: 1rem; right: 1.25rem; }
+.controls button { border: 1px solid #fff3; border-radius: 2rem; background: #0a0e1ab0; color: #d5dae6; }
+.controls button:hover { border-color: #fff6; }
+.controls button[aria-pressed="true"] { border-color: #b9aaff; background: #3a3266c0; color: white; }

@@ -1,6 +1,7 @@
 // The page: a canvas that fills the window, with the instruments laid over it.
 import browser
 import site
+import ./controls { Controls }
 import ./instruments { Instruments }
 import ./prints { Prints }
 import ./session
@@ -8,7 +9,7 @@ import ./session
 const config = site.Config { wasm: ["site/src/storm/storm"] }
 
 view Page() {
-  <main class="dark">
+  <main class="dark" on.keydown={controls.press_key(event)}>
     <canvas
       id="world"
       role="img"
@@ -25,7 +26,10 @@ view Page() {
       <p>"Sweep through the plume to stir it. Press and hold to steer its updraft."</p>
       if session.has_gpu == false { <p role="alert">"This page needs a browser with WebGPU."</p> }
     </header>
-    if session.reading is some(reading) { <Instruments reading={reading}/> }
+    if session.reading is some(reading) {
+      <Controls/>
+      <Instruments reading={reading}/>
+    }
     <Prints/>
   </main>
 }

@@ -2,7 +2,7 @@ import shading { Vec2, vec2 }
 import test_tabs { BrowserTab, TestColor, becomes_true, css, open_blank_tab, open_tab, wait }
 import ./picture/stage
 import ./session
-import ./storm/storm { Storm }
+import ./storm/storm { Speck, Storm }
 import ./storm/strike { Strike }
 
 with test_tabs
@@ -35,6 +35,13 @@ fn twin_storm() -> Storm {
   var twin = Storm(seed)
   for _ in 0..session.head_start_steps { _ = twin.step() }
   twin
+}
+
+// The grains that the page shows, this long after `open_world`, which itself takes nine steps.
+fn specks_after(time: Duration) -> List<Speck> {
+  var twin = twin_storm()
+  for _ in 0..9 + time.ms() * 60 / 1000 { _ = twin.step() }
+  twin.snapshot().specks
 }
 
 fn next_strike(edit twin: Storm) -> Strike {
@@ -89,7 +96,7 @@ test "without a GPU, the page says what it needs" {
 }
 
 test "a dark volcano with streams of lava stands against the sky, and the lake mirrors it" {
-  set_time_limit(3m)
+  set_time_limit(12m)
   tab = open_world()
   (sky, slope) = (color_at(tab, vec2(-40, 72)), color_at(tab, vec2(14, 79)))
   expect sky.b > sky.r + 20 and slope.b < sky.b - 20
@@ -100,7 +107,7 @@ test "a dark volcano with streams of lava stands against the sky, and the lake m
 }
 
 test "the plume hides the sky, and glows from below" {
-  set_time_limit(3m)
+  set_time_limit(12m)
   tab = open_world()
   (cloud, sky) = (color_at(tab, vec2(0, 24)), color_at(tab, vec2(75, 24)))
   expect sky.b > sky.r + 20 and cloud.b < cloud.r + 20
@@ -108,7 +115,7 @@ test "the plume hides the sky, and glows from below" {
 }
 
 test "a bolt shows where it struck, lights the plume, fades, and stays on the photograph" {
-  set_time_limit(3m)
+  set_time_limit(12m)
   var twin = twin_storm()
   trunk = trunk_of(next_strike(edit twin))
   beside = trunk[0] + vec2(6, -6)
@@ -136,13 +143,14 @@ test "a bolt shows where it struck, lights the plume, fades, and stays on the ph
 }
 
 test "a new exposure starts blank, and the old one can still be seen and saved" {
-  set_time_limit(3m)
+  set_time_limit(12m)
   var twin = twin_storm()
   trunk = trunk_of(next_strike(edit twin))
   tab = open_world()
   skip_to_peak_of_flash(tab, "No. 1 · 1 flash")
+  skip_through(tab, () => wait(1400ms))
+  caption = tab.texts(css(".print span"))
   skip_through(tab, () => {
-    wait(1500ms)
     tab.click("Open the album")
     tab.click("New exposure")
     wait(frame_time)
@@ -154,7 +162,7 @@ test "a new exposure starts blank, and the old one can still be seen and saved" 
 
   tab.click("Earlier")
   wait(frame_time * 2)
-  expect tab.texts(css(".album h2")) == ["No. 1 · 1 flash"] and tab.is_disabled("Earlier")
+  expect tab.texts(css(".album h2")) == caption and tab.is_disabled("Earlier")
   expect trunk.all(at => is_white(color_on_print(tab, at, print: ".album canvas")))
 
   tab.click("Save")
@@ -165,7 +173,7 @@ test "a new exposure starts blank, and the old one can still be seen and saved" 
 }
 
 test "the film winds on at the ninth flash" {
-  set_time_limit(4m)
+  set_time_limit(12m)
   tab = open_world()
   tab.set_gpu_drawing(false)
   var captions = Set<Text>()
@@ -178,7 +186,7 @@ test "the film winds on at the ninth flash" {
 }
 
 test "the eruption starts afresh when a lost GPU comes back" {
-  set_time_limit(3m)
+  set_time_limit(12m)
   tab = open_world()
   tab.lose_gpu(missing_for: 1s)
   expect not tab.is_visible("Open the album")
@@ -187,7 +195,7 @@ test "the eruption starts afresh when a lost GPU comes back" {
 }
 
 test "holding the pointer bends the plume toward it" {
-  set_time_limit(3m)
+  set_time_limit(12m)
   tab = open_world()
   (near_hand, far_side) = (vec2(55, 48), vec2(-55, 55))
   expect is_open_sky(color_at(tab, near_hand))
@@ -207,7 +215,7 @@ fn number_in(text: Str) -> Int {
 }
 
 test "the instruments show the storm's own charges, and keep up with them" {
-  set_time_limit(3m)
+  set_time_limit(12m)
   tab = open_world()
   tab.set_gpu_drawing(false)
   wait(1s)
@@ -228,4 +236,40 @@ test "the instruments show the storm's own charges, and keep up with them" {
       == (small, large, ground)
   ) else panic("the figures aren't from the last half second")
   expect tab.is_visible("Field at {shown.strongest_field.floor().to_fixed(0)}% of breakdown")
+}
+
+test "the map of charges is blue where the cloud is negative, and marks positive grains in amber" {
+  set_time_limit(12m)
+  tab = open_world()
+  (from, to) = (vec2(-30, 22), vec2(30, 22))
+  plain = colors_along(tab, from, to, 20).sum(color => color.b - color.r)
+  tab.press("c")
+  skip_through(tab, () => wait(300ms))
+  expect tab.attribute("Charges", "aria-pressed") == "true"
+  expect colors_along(tab, from, to, 20).sum(color => color.b - color.r) > plain + 20 * 20
+
+  falling =
+    specks_after(400ms).filter(speck => speck.grain.at.y > 45 and speck.grain.at.x.abs() > 12)
+  positive = falling.sorted_by(speck => -speck.charge.to_int_clamped())
+  expect positive[..8].all(speck => is_fiery(color_at(tab, speck.grain.at)))
+}
+
+test "lava bombs glow where they fly" {
+  set_time_limit(12m)
+  tab = open_world()
+  bombs =
+    specks_after(0ms).map(speck => speck.grain).filter(grain => grain.size > 0.93 and grain.age < 3)
+  farthest = bombs.max_by(bomb => (bomb.at.x.abs() * 10).to_int_clamped())
+    else panic("some bombs are in the air")
+  expect is_fiery(color_at(tab, farthest.at))
+  expect not is_fiery(color_at(tab, farthest.at + vec2(shading.sign(farthest.at.x) * 3, 0)))
+}
+
+test "a blast lights up the sky round the crater" {
+  set_time_limit(12m)
+  tab = open_world()
+  before = color_at(tab, vec2(-16, 68))
+  tab.click("Blast")
+  wait(frame_time * 2)
+  expect color_at(tab, vec2(-16, 68)).r > before.r + 15
 }

@@ -1,7 +1,7 @@
 // The photograph in the corner of the page, and the album that opens from it.
 import browser
-import extra/zoomable { Zoomable }
 import icons { Icon }
+import extra/zoomable { Zoomable }
 import widgets/dialog { Dialog }
 import ./album { Exposure }
 import ./session
@@ -10,6 +10,7 @@ pub view Prints() {
   var open_at: Int? = none
 
   latest = album.exposures.last() else return
+
   <button class="plain print" aria-label="Open the album" on.click={@open_at = latest.number}>
     <Print exposure={latest} shrink={4} key={latest.number}/>
     <span>{latest.caption()}</span>
@@ -27,19 +28,45 @@ view Album(number: Int, on.turn: Int, on.close) {
 
   <Dialog class="album" aria-label="Album" on.close={on.close()}>
     <figure style.--shape={F64(plate.width) / F64(plate.height)}>
-      <Zoomable label="Photograph" index={index} count={album.exposures.size} on.swipe={on.turn(album.exposures[value].number)}>
+      <Zoomable
+        label="Photograph"
+        index={index}
+        count={album.exposures.size}
+        on.swipe={on.turn(album.exposures[value].number)}
+      >
         <Print exposure={shown} key={shown.number}/>
       </Zoomable>
     </figure>
     <div class="row">
-      <button class="ghost icon" aria-label="Earlier" disabled={index == 0} on.click={on.turn(shown.number - 1)}><Icon name={icons.chevron_left}/></button>
+      <button
+        class="ghost icon"
+        aria-label="Earlier"
+        disabled={index == 0}
+        on.click={on.turn(shown.number - 1)}
+      >
+        <Icon name={icons.chevron_left}/>
+      </button>
       <h2>{shown.caption()}</h2>
-      <button class="ghost icon" aria-label="Later" disabled={index == album.exposures.size - 1} on.click={on.turn(shown.number + 1)}><Icon name={icons.chevron_right}/></button>
-      <button class="ghost end" on.click={
-        session.start_new_exposure()
-        on.close()
-      }><Icon name={icons.aperture}/>"New exposure"</button>
-      <button class="primary" on.click={await save(shown)}><Icon name={icons.download}/>"Save"</button>
+      <button
+        class="ghost icon"
+        aria-label="Later"
+        disabled={index == album.exposures.size - 1}
+        on.click={on.turn(shown.number + 1)}
+      >
+        <Icon name={icons.chevron_right}/>
+      </button>
+      <button
+        class="ghost end"
+        on.click={
+          session.start_new_exposure()
+          on.close()
+        }
+      >
+        <Icon name={icons.aperture}/>"New exposure"
+      </button>
+      <button class="primary" on.click={await save(shown)}>
+        <Icon name={icons.download}/>"Save"
+      </button>
       <button class="ghost" autofocus on.click={on.close()}>"Close"</button>
     </div>
   </Dialog>

@@ -21,6 +21,8 @@ const reading_ms = 200.0
 
 pub var has_gpu: Bool? = none
 pub var reading: Reading? = none
+pub var shows_charges = false
+var wants_blast = false
 var hand: Hand? = none
 var wants_new_exposure = false
 var screen: HTMLCanvasElement? = none
@@ -28,6 +30,16 @@ var screen: HTMLCanvasElement? = none
 pub fn show_on(canvas: HTMLCanvasElement) { @screen = canvas }
 
 pub fn start_new_exposure() { @wants_new_exposure = true }
+
+pub fn toggle_charges() { @shows_charges = not @shows_charges }
+
+// The volcano takes a few seconds to build up pressure again.
+pub action blast() {
+  skip if running
+
+  @wants_blast = true
+  await sleep(4s)
+}
 
 pub fn press(event: PointerEvent) {
   @hand = Hand { at: place_of(event), is_pressed: event.button == 0 }
@@ -76,11 +88,15 @@ task play {
     // Steps are all the same length. A hidden tab gets no frames, so the gap is limited.
     seconds = F32((now - last_frame) / 1000)
     unspent = min(unspent + seconds, 4.25 * step_seconds)
-    if (now / reading_ms).floor() != (last_frame / reading_ms).floor() { @reading = storm.reading() }
+    if (now / reading_ms).floor() != (last_frame / reading_ms).floor() {
+      @reading = storm.reading()
+    }
+
     last_frame = now
     storm.point(@hand, seconds)
+    if replace(edit @wants_blast, false) { storm.blast() }
     while unspent >= step_seconds {
-      painter.step(step_seconds)
+      painter.step(step_seconds, @shows_charges)
       if storm.step() is some(strike) {
         painter.add_flash(strike)
         album.count_flash(canvas)

@@ -2,11 +2,12 @@
 import browser
 import gpu
 import graphics { Frame, RenderPass, Sampler, Texture }
-import shading { Quad, Rgb, Vec2, black, transparent }
+import shading { Quad, Rgb, Vec2, black, saturate, transparent }
 import ../storm/land
-import ../storm/storm { Snapshot }
+import ../storm/storm { Snapshot, Speck }
 import ../storm/strike { Strike }
 import ./billows
+import ./charge_map
 import ./flash { Flash }
 import ./lake
 import ./lens
@@ -18,7 +19,7 @@ import ./stage { Stage, camera_for }
 import ./volcano
 import ./wisps
 
-pub type Painter { billows: Texture, flashes: List<Flash> = [] }
+pub type Painter { billows: Texture, flashes: List<Flash> = [], map_strength: F32 = 0 }
 
 pub fn Painter.new() -> Painter { Painter { billows: billows.new() } }
 
@@ -26,7 +27,8 @@ pub fn Painter.add_flash(edit self, strike: Strike) { @flashes.push(Flash(strike
 
 pub fn Painter.is_about_to_flash(self) -> Bool { @flashes.any(flash => not flash.has_blazed()) }
 
-pub fn Painter.step(edit self, seconds: F32) {
+pub fn Painter.step(edit self, seconds: F32, shows_charges: Bool) {
+  @map_strength = saturate(@map_strength + (if shows_charges { seconds } else { -seconds }) * 4)
   for edit flash in @flashes { flash.grow_older(seconds) }
   @flashes.retain(flash => not flash.is_over())
 }
@@ -34,7 +36,8 @@ pub fn Painter.step(edit self, seconds: F32) {
 pub fn Painter.draw(self, canvas: HTMLCanvasElement, storm: Snapshot, photograph: Photograph) {
   var frame = Frame.new(canvas)
   stage = @stage_for(frame, storm)
-  plume = Plume(edit frame, stage, @billows, storm.grains, @flashes)
+  plume = Plume(edit frame, stage, @billows, storm.specks, @flashes)
+  specks = gpu.Buffer.of(storm.specks)
   bolts = frame.render_to_texture(frame.width, frame.height, transparent, (edit pass) => {
     pass.camera = stage.camera
     for flash in @flashes { flash.draw_channel(edit pass, stage) }
@@ -45,13 +48,19 @@ pub fn Painter.draw(self, canvas: HTMLCanvasElement, storm: Snapshot, photograph
     frame.height,
     transparent,
     sampler: Sampler { repeats: false },
-    (edit pass) => draw_scene(edit pass, stage, plume, bolts, storm),
+    (edit pass) => draw_scene(edit pass, stage, plume, bolts, specks),
   )
   layers = Layers { scene, bolts, halo: lens.halo(edit frame, stage, scene) }
   record(photograph, stage, layers)
   frame.render_to_screen(black, (edit pass) => {
     pass.camera = stage.camera
-    pass.fill(pixel => lens.expose(layers.light_at(stage, pixel.position_2d())))
+    pass.fill(
+      pixel => lens.expose(layers.light_at(stage, pixel.position_2d()) * (1 - @map_strength * 0.6))
+    )
+
+    // These only help the viewer, so they're left off the photograph.
+    charge_map.draw_field(edit pass, stage, storm.potential, @map_strength)
+    charge_map.draw_grains(edit pass, stage, specks, @map_strength)
     wisps.draw(edit pass, stage, storm.updraft)
   })
 }
@@ -74,7 +83,13 @@ fn Painter.stage_for(self, frame: Frame, storm: Snapshot) -> Stage {
   }
 }
 
-fn draw_scene(edit pass: RenderPass, stage: Stage, plume: Plume, bolts: Texture, storm: Snapshot) {
+fn draw_scene(
+  edit pass: RenderPass,
+  stage: Stage,
+  plume: Plume,
+  bolts: Texture,
+  specks: gpu.Buffer<Speck>,
+) {
   pass.camera = stage.camera
   pass.fill(pixel => {
     at = pixel.position_2d()
@@ -88,12 +103,7 @@ fn draw_scene(edit pass: RenderPass, stage: Stage, plume: Plume, bolts: Texture,
       .rgb()
       .with_alpha(plume.bolt_clearness(stage, pixel.position_2d())),
   )
-  pass.draw_quads(
-    gpu.Buffer.of(storm.grains),
-    :add,
-    grain => sparks.quad(stage, grain),
-    (pixel, grain) => sparks.color_at(stage, grain, pixel.position_2d()),
-  )
+  sparks.draw(edit pass, stage, specks)
   pass.fill_with_alpha(:alpha, pixel => volcano.color_at(stage, pixel.position_2d()))
 }
 
@@ -112,9 +122,14 @@ fn record(photograph: Photograph, stage: Stage, layers: Layers) {
     pass.camera = photograph.camera
 
     // The window may have changed shape since the shutter opened.
-    pass.draw_quads(gpu.Buffer.of([stage.camera]), :max, seen => Quad.rectangle(seen.top_left + seen.size / 2, seen.size, 0), (pixel, _) => {
-      light = layers.light_at(stage, pixel.position_2d()) * aperture
-      lens.expose(light + layers.bolts.sample(pixel.uv).rgb() * 0.45).opaque()
-    })
+    pass.draw_quads(
+      gpu.Buffer.of([stage.camera]),
+      :max,
+      seen => Quad.rectangle(seen.top_left + seen.size / 2, seen.size, 0),
+      (pixel, _) => {
+        light = layers.light_at(stage, pixel.position_2d()) * aperture
+        lens.expose(light + layers.bolts.sample(pixel.uv).rgb() * 0.45).opaque()
+      },
+    )
   })
 }

@@ -11,13 +11,23 @@ pub type Photograph { pub readonly plate: Texture, pub readonly camera: Camera2d
 // It shows what a window of this size shows.
 pub fn Photograph.new(width: Extent, height: Extent) -> Photograph {
   Photograph {
-    plate: graphics.create_texture_by_drawing(width, height, black.opaque(), format: :rgba8, sampler: Sampler { repeats: false }, (edit _) => {}),
+    plate: graphics.create_texture_by_drawing(
+      width,
+      height,
+      black.opaque(),
+      format: :rgba8,
+      sampler: Sampler { repeats: false },
+      (edit _) => {},
+    ),
     camera: camera_for(F32(width) / F32(height)),
   }
 }
 
 pub fn Photograph.print(self, canvas: HTMLCanvasElement) {
-  Frame.new(canvas).render_to_screen(black, (edit pass) => pass.fill(pixel => pixel.sample(@plate, pixel.uv).rgb()))
+  Frame.new(canvas).render_to_screen(
+    black,
+    (edit pass) => pass.fill(pixel => pixel.sample(@plate, pixel.uv).rgb()),
+  )
 }
 
 pub fn Photograph.to_png(self) -> Blob {

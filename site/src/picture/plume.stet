@@ -8,6 +8,7 @@ import shading {
 }
 import ../storm/grain { Grain }
 import ../storm/land
+import ../storm/storm { Speck }
 import ./flash { Flash }
 import ./stage { Stage, firelight, flashlight, moonlight }
 
@@ -26,10 +27,10 @@ pub fn Plume.new(
   edit frame: Frame,
   stage: Stage,
   billows: Texture,
-  grains: [Grain],
+  specks: [Speck],
   flashes: [Flash],
 ) -> Plume {
-  puffs = gpu.Buffer.of(grains.filter_map(puff_around))
+  puffs = gpu.Buffer.of(specks.filter_map(speck => puff_around(speck.grain)))
   relief = frame.render_to_texture(frame.width, frame.height, transparent, (edit pass) => {
     pass.camera = stage.camera
     pass.draw_quads(

@@ -1,6 +1,9 @@
-// The grains themselves. Large ones leave the vent red hot, and cool as they fly.
-import shading { Quad, Rgb, Rgba, Vec2, exp, mix, rgb, smoothstep }
+// Large grains leave the vent red hot, and cool as they fly.
+import gpu
+import graphics { RenderPass }
+import shading { Quad, Rgb, Vec2, exp, mix, rgb, smoothstep }
 import ../storm/grain { Grain, large_size }
+import ../storm/storm { Speck }
 import ./patterns { distance_to_line }
 import ./stage { Stage }
 
@@ -13,13 +16,16 @@ fn radius(stage: Stage, grain: Grain) -> F32 {
   max(0.1 + grain.size.powi(6) * 0.16, stage.pixel * 1.2)
 }
 
-pub fn quad(stage: Stage, grain: Grain) -> Quad {
-  Quad.stroke(tail(grain), grain.at, radius(stage, grain))
-}
-
-pub fn color_at(stage: Stage, grain: Grain, at: Vec2) -> Rgba {
-  distance = distance_to_line(at, tail(grain), grain.at)
-  heat_glow(grain).with_alpha(smoothstep(radius(stage, grain), 0, distance))
+pub fn draw(edit pass: RenderPass, stage: Stage, specks: gpu.Buffer<Speck>) {
+  pass.draw_quads(
+    specks,
+    :add,
+    speck => Quad.stroke(tail(speck.grain), speck.grain.at, radius(stage, speck.grain)),
+    (pixel, speck) => {
+      distance = distance_to_line(pixel.position_2d(), tail(speck.grain), speck.grain.at)
+      heat_glow(speck.grain).with_alpha(smoothstep(radius(stage, speck.grain), 0, distance))
+    },
+  )
 }
 
 // The larger a grain is, the longer it stays hot.

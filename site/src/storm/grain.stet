@@ -28,7 +28,7 @@ pub fn Grain.icing(self) -> F32 { smoothstep(12, 24, @age + @size * 14 - 3) }
 // The share of the difference between its velocity and the air's that a grain loses each second.
 fn Grain.drag(self) -> F32 {
   if @is_large() {
-    mix(3, 0.12, smoothstep(large_size, 1, @size))
+    mix(2, 0.12, smoothstep(large_size, 1, @size))
   } else {
     1 / mix(0.02, 0.6, @icing())
   }

@@ -6,6 +6,7 @@ import ./charges { Charges, grain_count }
 import ./crowd { Crowd }
 import ./field { Field }
 import ./grain { Grain }
+import ./grid { Grid }
 import ./lightning
 import ./strike { Strike }
 import ./updraft { Hand, Updraft }
@@ -31,8 +32,11 @@ pub unique type Storm {
   rested_at: Int = 0,
 } where grains.size == grain_count
 
+// A grain that's aloft, together with its charge.
+pub data Speck { grain: Grain, charge: F32 }
+
 // What the page needs in order to draw the storm.
-pub data Snapshot { grains: List<Grain>, time: F32, force: F32, updraft: Updraft }
+pub data Snapshot { specks: List<Speck>, potential: Grid, time: F32, force: F32, updraft: Updraft }
 
 // The charge that each part of the world holds, and the field at the grain where it's strongest.
 pub data Reading { small_grains: Int, large_grains: Int, ground: Int, strongest_field: F32 }
@@ -50,8 +54,16 @@ export fn Storm.new(seed: u32) -> Storm {
 }
 
 export fn Storm.snapshot(self) -> Snapshot {
+  var specks = List<Speck>()
+  for id, grain in @grains {
+    if grain.is_aloft {
+      specks.push(Speck { grain, charge: F32(@charges.grains[id]) })
+    }
+  }
+
   Snapshot {
-    grains: @grains.filter(grain => grain.is_aloft),
+    specks,
+    potential: @field.potential,
     time: @time(),
     force: @vent.force(),
     updraft: @updraft,
@@ -64,12 +76,15 @@ export fn Storm.reading(self) -> Reading {
   var small_grains = 0, large_grains = 0
   for id, charge in @charges.grains {
     invariant small_grains + large_grains == @charges.grains[..id].sum()
+
     if @grains[id].is_large() { large_grains += charge } else { small_grains += charge }
   }
 
   (_, strongest_field) = lightning.strongest_field(@grains, @field)
   Reading { small_grains, large_grains, ground: @charges.ground, strongest_field }
 }
+
+export fn Storm.blast(edit self) { @vent.blast() }
 
 // Says where the pointer is, `seconds` after it was last said.
 export fn Storm.point(edit self, hand: Hand?, seconds: F32) {

@@ -7,7 +7,8 @@ import ./land
 const grains_a_second: F32 = 215
 const share_that_are_large = 0.42
 
-// `surge` jumps to 1 at a blast, and `draft` rises toward 1 as the fire is fanned. Both die away. `grains_due` carries fractions from step to step.
+// `surge` jumps to 1 at a blast, and `draft` rises toward 1 as the fire is fanned. Both die away.
+// `grains_due` carries fractions from step to step.
 pub type Vent { surge: F32 = 1, draft: F32 = 0, until_blast: F32 = 15, grains_due: F32 = 0 }
 
 pub fn Vent.new() -> Vent { Vent {} }

@@ -1,0 +1,44 @@
+// The buttons along the top, and their keys.
+import icons { Icon }
+import widgets/shortcuts { Command }
+import widgets/tooltips { Tooltips }
+import ./session
+
+type Control = blast | charges
+
+const commands = [
+  Command { id: Control.blast, label: "Blast", keys: "b" },
+  Command { id: Control.charges, label: "Charges", keys: "c" },
+]
+
+var listener = shortcuts.Listener()
+
+pub fn press_key(event: KeyEvent) {
+  control = @listener.press(event, commands) else return
+  match control {
+    :blast => session.blast()
+    :charges => session.toggle_charges()
+  }
+}
+
+pub view Controls() {
+  <div class="controls row">
+    <button
+      data-tip="Set off an explosion in the crater"
+      data-tip-keys="B"
+      aria-disabled={session.blast.running}
+      on.click={session.blast()}
+    >
+      <Icon name={icons.flame}/>"Blast"
+    </button>
+    <button
+      data-tip="See the grains' charges and their field"
+      data-tip-keys="C"
+      aria-pressed={session.shows_charges}
+      on.click={session.toggle_charges()}
+    >
+      <Icon name={icons.zap}/>"Charges"
+    </button>
+  </div>
+  <Tooltips/>
+}
