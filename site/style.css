@@ -34,3 +34,10 @@ dialog.album { width: fit-content; max-width: 98vw; max-height: 98dvh; padding: 
 .controls button { border: 1px solid #fff3; border-radius: 2rem; background: #0a0e1ab0; color: #d5dae6; }
 .controls button:hover { border-color: #fff6; }
 .controls button[aria-pressed="true"] { border-color: #b9aaff; background: #3a3266c0; color: white; }
+
+@media (max-width: 640px) {
+  main > header { max-width: none; }
+  .controls { top: 5.6rem; right: auto; left: 1.25rem; }
+}
+
+@media (orientation: portrait) { .print { width: min(24vw, 11dvh); font-size: 0.65rem; } }

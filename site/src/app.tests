@@ -95,15 +95,18 @@ test "without a GPU, the page says what it needs" {
   expect tab.is_visible("This page needs a browser with WebGPU.")
 }
 
-test "a dark volcano with streams of lava stands against the sky, and the lake mirrors it" {
+test "a volcano with streams of lava stands over a lake that mirrors it, and a camp of watchers" {
   set_time_limit(12m)
   tab = open_world()
   (sky, slope) = (color_at(tab, vec2(-40, 72)), color_at(tab, vec2(14, 79)))
   expect sky.b > sky.r + 20 and slope.b < sky.b - 20
   expect colors_along(tab, vec2(-6, 70), vec2(6, 70), 30).any(is_fiery)
 
-  (mirrored_fire, open_water) = (color_at(tab, vec2(0, 99.5)), color_at(tab, vec2(-70, 97)))
-  expect mirrored_fire.r > mirrored_fire.b and open_water.b > open_water.r + 15
+  (mirrored_fire, open_water) = (color_at(tab, vec2(0, 100.2)), color_at(tab, vec2(-70, 97)))
+  expect is_fiery(mirrored_fire) and open_water.b > open_water.r + 15
+
+  (tent, coat) = (color_at(tab, vec2(-35, 99.4)), color_at(tab, vec2(-26, 97.5)))
+  expect is_fiery(tent) and coat.b < 12 and color_at(tab, vec2(-28, 96)).b > 20
 }
 
 test "the plume hides the sky, and glows from below" {
@@ -272,4 +275,15 @@ test "a blast lights up the sky round the crater" {
   tab.click("Blast")
   wait(frame_time * 2)
   expect color_at(tab, vec2(-16, 68)).r > before.r + 15
+}
+
+test "nothing overlaps on a phone" {
+  set_time_limit(12m)
+  tab = open_world()
+  tab.set_gpu_drawing(false)
+  tab.resize(360, 720)
+  boxes = tab.bounding_boxes(css("main > header, .controls, .instruments, .print"))
+  for k, box in boxes {
+    expect box.x + box.width <= 360 and not boxes[..k].any(other => other.overlaps(box))
+  }
 }

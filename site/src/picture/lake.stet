@@ -26,5 +26,8 @@ pub fn color_at(stage: Stage, scene: Texture, at: Vec2) -> Rgb {
     sum += scene.sample(stage.uv_of(mirrored + smear)).rgb()
   }
 
-  sum * rgb(0.55, 0.62, 0.7) / F32(samples) + rgb(0.002, 0.005, 0.01) * (1 + ripple.y)
+  // The reflection fades before it would need sky from above the window.
+  reflection = sum * rgb(0.55, 0.62, 0.7) * (smoothstep(34, 8, nearness) / F32(samples))
+  mist = rgb(0.006, 0.013, 0.024) * smoothstep(20, 4, nearness) * smoothstep(0, 5, nearness)
+  reflection + (mist + rgb(0.002, 0.005, 0.01)) * (1 + ripple.y)
 }

@@ -17,6 +17,7 @@ import ./sky
 import ./sparks
 import ./stage { Stage, camera_for }
 import ./volcano
+import ./watchers
 import ./wisps
 
 pub type Painter { billows: Texture, flashes: List<Flash> = [], map_strength: F32 = 0 }
@@ -58,7 +59,8 @@ pub fn Painter.draw(self, canvas: HTMLCanvasElement, storm: Snapshot, photograph
       pixel => lens.expose(layers.light_at(stage, pixel.position_2d()) * (1 - @map_strength * 0.6))
     )
 
-    // These only help the viewer, so they're left off the photograph.
+    // The camera doesn't see these, so they're left off the photograph.
+    watchers.draw(edit pass, stage)
     charge_map.draw_field(edit pass, stage, storm.potential, @map_strength)
     charge_map.draw_grains(edit pass, stage, specks, @map_strength)
     wisps.draw(edit pass, stage, storm.updraft)

@@ -13,7 +13,7 @@ pub data Stage { camera: Camera2d, pixel: F32, time: F32, force: F32, flash: F32
 // The part of the world that a window shows, given its width over its height. A tall window gets
 // more sky and more lake, so that the plume still fits across it.
 pub fn camera_for(aspect: F32) -> Camera2d {
-  height = max(110, 84 / aspect)
+  height = max(110, 104 / aspect)
   size = vec2(height * aspect, height)
   Camera2d { top_left: vec2(-size.x / 2, -2 - (height - 110) * 0.55), size }
 }
