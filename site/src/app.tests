@@ -287,3 +287,12 @@ test "nothing overlaps on a phone" {
     expect box.x + box.width <= 360 and not boxes[..k].any(other => other.overlaps(box))
   }
 }
+
+test "thunder is off until it's asked for, and the storm goes on with it" {
+  set_time_limit(12m)
+  tab = open_world()
+  expect tab.attribute("Thunder", "aria-pressed") == "false"
+  tab.click("Thunder")
+  skip_to_peak_of_flash(tab, "No. 1 · 1 flash")
+  expect tab.attribute("Thunder", "aria-pressed") == "true"
+}

@@ -3,12 +3,14 @@ import icons { Icon }
 import widgets/shortcuts { Command }
 import widgets/tooltips { Tooltips }
 import ./session
+import ./speaker
 
-type Control = blast | charges
+type Control = blast | charges | thunder
 
 const commands = [
   Command { id: Control.blast, label: "Blast", keys: "b" },
   Command { id: Control.charges, label: "Charges", keys: "c" },
+  Command { id: Control.thunder, label: "Thunder", keys: "t" },
 ]
 
 var listener = shortcuts.Listener()
@@ -18,6 +20,7 @@ pub fn press_key(event: KeyEvent) {
   match control {
     :blast => session.blast()
     :charges => session.toggle_charges()
+    :thunder => speaker.toggle()
   }
 }
 
@@ -39,6 +42,7 @@ pub view Controls() {
     >
       <Icon name={icons.zap}/>"Charges"
     </button>
+    <button data-tip="Hear each bolt" data-tip-keys="T" aria-pressed={speaker.is_on} on.click={speaker.toggle()}><Icon name={if speaker.is_on { icons.volume_2 } else { icons.volume_x }}/>"Thunder"</button>
   </div>
   <Tooltips/>
 }

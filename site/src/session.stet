@@ -7,6 +7,7 @@ import shading { vec2 }
 import ./album
 import ./picture/painter { Painter }
 import ./picture/stage
+import ./speaker
 import ./storm/storm { Reading, Storm, step_seconds }
 import ./storm/updraft { Hand }
 
@@ -100,6 +101,7 @@ task play {
       if storm.step() is some(strike) {
         painter.add_flash(strike)
         album.count_flash(canvas)
+        speaker.play_thunder(strike)
       }
 
       unspent -= step_seconds

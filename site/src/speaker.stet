@@ -1,0 +1,28 @@
+// Plays the thunder, once it has been asked for.
+import browser
+import ./storm/strike { Strike }
+import ./thunder
+
+pub var is_on = false
+var audio: AudioContext? = none
+
+// A browser allows sound only after a click or a key press.
+pub fn toggle() {
+  if @audio is none and window.supports("AudioContext") { @audio = AudioContext() }
+  @is_on = not @is_on
+}
+
+pub fn play_thunder(strike: Strike) {
+  if not @is_on { return }
+  context = @audio else return
+  samples = thunder.samples(strike)
+  if samples.is_empty() { return }
+
+  buffer = AudioBuffer(length: samples.size, sample_rate: thunder.samples_a_second)
+  buffer.copy_to_channel(samples, 0)
+  source = AudioBufferSourceNode(context, buffer: buffer)
+  side = StereoPannerNode(context, pan: F64(strike.jumps[0].from.x / 120))
+  source.connect(side)
+  side.connect(context.destination)
+  source.start()
+}
