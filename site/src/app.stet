@@ -3,6 +3,7 @@ import browser
 import site
 import ./controls { Controls }
 import ./instruments { Instruments }
+import ./pointer
 import ./prints { Prints }
 import ./session
 
@@ -15,11 +16,11 @@ view Page() {
       role="img"
       aria-label="A volcano erupts at night, beyond a lake."
       on.mount={session.show_on(element)}
-      on.pointerdown={session.press(event)}
-      on.pointermove={session.move(event)}
-      on.pointerup={session.let_go()}
-      on.pointercancel={session.let_go()}
-      on.pointerleave={session.let_go()}
+      on.pointerdown={pointer.press(event)}
+      on.pointermove={pointer.move(event)}
+      on.pointerup={pointer.let_go()}
+      on.pointercancel={pointer.let_go()}
+      on.pointerleave={pointer.let_go()}
     ></canvas>
     <header>
       <h1>"Lightning in the Ash"</h1>

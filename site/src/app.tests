@@ -296,3 +296,21 @@ test "thunder is off until it's asked for, and the storm goes on with it" {
   skip_to_peak_of_flash(tab, "No. 1 · 1 flash")
   expect tab.attribute("Thunder", "aria-pressed") == "true"
 }
+
+test "a sweep of the pointer pulls a streamer of ash out of the plume" {
+  set_time_limit(12m)
+  tab = open_world()
+
+  // A falling grain may twinkle at any one place, so this looks at several.
+  (from, to) = (vec2(24, 54), vec2(32, 54))
+  expect colors_along(tab, from, to, 8).count(is_open_sky) >= 6
+  skip_through(tab, () => {
+    for k in 0..24 {
+      (x, y) = pixel_of(vec2(F32(k) * 2 - 8, 54))
+      tab.point_at(css("#world"), x, y)
+      wait(frame_time)
+    }
+  })
+
+  expect colors_along(tab, from, to, 8).count(is_open_sky) == 0
+}

@@ -42,7 +42,14 @@ pub view Controls() {
     >
       <Icon name={icons.zap}/>"Charges"
     </button>
-    <button data-tip="Hear each bolt" data-tip-keys="T" aria-pressed={speaker.is_on} on.click={speaker.toggle()}><Icon name={if speaker.is_on { icons.volume_2 } else { icons.volume_x }}/>"Thunder"</button>
+    <button
+      data-tip="Hear each bolt"
+      data-tip-keys="T"
+      aria-pressed={speaker.is_on}
+      on.click={speaker.toggle()}
+    >
+      <Icon name={if speaker.is_on { icons.volume_2 } else { icons.volume_x }}/>"Thunder"
+    </button>
   </div>
   <Tooltips/>
 }

@@ -3,13 +3,11 @@ import browser
 import gpu
 import graphics
 import router
-import shading { vec2 }
 import ./album
 import ./picture/painter { Painter }
-import ./picture/stage
+import ./pointer
 import ./speaker
 import ./storm/storm { Reading, Storm, step_seconds }
-import ./storm/updraft { Hand }
 
 // The plume is soft, so more pixels than this would only cost frames.
 const most_pixels = 2_400_000
@@ -24,7 +22,6 @@ pub var has_gpu: Bool? = none
 pub var reading: Reading? = none
 pub var shows_charges = false
 var wants_blast = false
-var hand: Hand? = none
 var wants_new_exposure = false
 var screen: HTMLCanvasElement? = none
 
@@ -42,23 +39,6 @@ pub action blast() {
   await sleep(4s)
 }
 
-pub fn press(event: PointerEvent) {
-  @hand = Hand { at: place_of(event), is_pressed: event.button == 0 }
-}
-
-pub fn move(event: PointerEvent) {
-  @hand = Hand { at: place_of(event), is_pressed: @hand?.is_pressed == true }
-}
-
-// The hand is forgotten, so that a finger that lands elsewhere doesn't stir the air on its way.
-pub fn let_go() { @hand = none }
-
-fn place_of(event: PointerEvent) -> shading.Vec2 {
-  size = vec2(F32(max(event.width, 1)), F32(max(event.height, 1)))
-  camera = stage.camera_for(size.x / size.y)
-  camera.top_left + camera.size * vec2(F32(event.x), F32(event.y)) / size
-}
-
 // A browser may take its GPU away, as after a long sleep, and then have none for a while.
 task find_gpu {
   loop {
@@ -66,6 +46,7 @@ task find_gpu {
     if @has_gpu == true {
       await gpu.lost()
       @has_gpu = none
+      @reading = none
       album.clear()
     }
 
@@ -76,50 +57,54 @@ task find_gpu {
 task play {
   run while @has_gpu == true and @screen is some(canvas)
 
-  var storm = Storm(choose_seed())
-  for _ in 0..head_start_steps { _ = storm.step() }
+  var storm = start_storm(), painter = Painter()
   @reading = storm.reading()
-  var painter = Painter()
   graphics.resize_to_display(canvas, most_pixels)
   album.wind_on(canvas)
+
   var last_frame = await Window.next_frame(), unspent = step_seconds / 4
   loop {
     now = await Window.next_frame()
+    seconds = F32((now - last_frame) / 1000)
+    if (now / reading_ms).floor() > (last_frame / reading_ms).floor() { @reading = storm.reading() }
+    last_frame = now
+    storm.point(pointer.hand, seconds)
 
     // Steps are all the same length. A hidden tab gets no frames, so the gap is limited.
-    seconds = F32((now - last_frame) / 1000)
     unspent = min(unspent + seconds, 4.25 * step_seconds)
-    if (now / reading_ms).floor() != (last_frame / reading_ms).floor() {
-      @reading = storm.reading()
-    }
-
-    last_frame = now
-    storm.point(@hand, seconds)
-    if replace(edit @wants_blast, false) { storm.blast() }
     while unspent >= step_seconds {
-      painter.step(step_seconds, @shows_charges)
-      if storm.step() is some(strike) {
-        painter.add_flash(strike)
-        album.count_flash(canvas)
-        speaker.play_thunder(strike)
-      }
-
+      step(edit storm, edit painter, canvas)
       unspent -= step_seconds
     }
 
-    graphics.resize_to_display(canvas, most_pixels)
-    exposure = album.exposures.last() else panic("the shutter is always open")
-    painter.draw(canvas, storm.snapshot(), exposure.photograph)
-
-    // A bolt that has been counted has to reach its plate first.
-    if @wants_new_exposure and not painter.is_about_to_flash() {
-      @wants_new_exposure = false
-      album.wind_on(canvas)
-    }
+    draw(storm, painter, canvas)
   }
 }
 
 // An address such as /?seed=7 always gives the same eruption.
-fn choose_seed() -> u32 {
-  u32.wrap(router.query("seed")?.to_int() else Random.below(1_000_000))
+fn start_storm() -> Storm {
+  var storm = Storm(u32.wrap(router.query("seed")?.to_int() else Random.below(1_000_000)))
+  for _ in 0..head_start_steps { _ = storm.step() }
+  storm
+}
+
+fn step(edit storm: Storm, edit painter: Painter, canvas: HTMLCanvasElement) {
+  if replace(edit @wants_blast, false) { storm.blast() }
+  painter.step(step_seconds, @shows_charges)
+  strike = storm.step() else return
+  painter.add_flash(strike)
+  album.count_flash(canvas)
+  speaker.play_thunder(strike)
+}
+
+fn draw(storm: Storm, painter: Painter, canvas: HTMLCanvasElement) {
+  graphics.resize_to_display(canvas, most_pixels)
+  exposure = album.exposures.last() else panic("the shutter is always open")
+  painter.draw(canvas, storm.snapshot(), exposure.photograph)
+
+  // A bolt that has been counted has to reach its plate first.
+  if @wants_new_exposure and not painter.is_about_to_flash() {
+    @wants_new_exposure = false
+    album.wind_on(canvas)
+  }
 }
