@@ -314,3 +314,16 @@ test "a sweep of the pointer pulls a streamer of ash out of the plume" {
 
   expect colors_along(tab, from, to, 8).count(is_open_sky) == 0
 }
+
+test "for someone who prefers less motion, a bolt still shows but hardly lights the plume" {
+  set_time_limit(12m)
+  var twin = twin_storm()
+  trunk = trunk_of(next_strike(edit twin))
+  beside = trunk[0] + vec2(6, -6)
+  tab = open_world()
+  tab.set_reduced_motion(true)
+  unlit = color_at(tab, beside)
+  skip_to_peak_of_flash(tab, "No. 1 · 1 flash")
+  expect trunk.count(at => is_white(color_at(tab, at))) >= 5
+  expect color_at(tab, beside).b < unlit.b + 60
+}

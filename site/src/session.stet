@@ -92,7 +92,7 @@ fn step(edit storm: Storm, edit painter: Painter, canvas: HTMLCanvasElement) {
   if replace(edit @wants_blast, false) { storm.blast() }
   painter.step(step_seconds, @shows_charges)
   strike = storm.step() else return
-  painter.add_flash(strike)
+  painter.add_flash(strike, Window.matches_media("(prefers-reduced-motion: reduce)"))
   album.count_flash(canvas)
   speaker.play_thunder(strike)
 }

@@ -29,7 +29,8 @@ pub type Flash {
   age: F32 = 0,
 }
 
-pub fn Flash.new(strike: Strike) -> Flash {
+// A gentle flash doesn't flicker, and throws much less light.
+pub fn Flash.new(strike: Strike, is_gentle: Bool) -> Flash {
   var rng = random.new(strike.jumps.size), segments = List<Segment>()
   farthest =
     strike.jumps.map(jump => jump.distance + jump.length()).max() else panic("a strike has a jump")
@@ -42,8 +43,8 @@ pub fn Flash.new(strike: Strike) -> Flash {
     segments: gpu.Buffer.of(segments),
     lamps: gpu.Buffer.of(channel.map(jump => jump.to)),
     origin: strike.jumps[0].from,
-    power: mix(0.15, 1, saturate(farthest / 60)),
-    restrike_time: mix(0.2, 0.4, F32(rng.float())),
+    power: if is_gentle { 0.15 } else { mix(0.15, 1, saturate(farthest / 60)) },
+    restrike_time: if is_gentle { 0 } else { mix(0.2, 0.4, F32(rng.float())) },
   }
 }
 

@@ -24,7 +24,9 @@ pub type Painter { billows: Texture, flashes: List<Flash> = [], map_strength: F3
 
 pub fn Painter.new() -> Painter { Painter { billows: billows.new() } }
 
-pub fn Painter.add_flash(edit self, strike: Strike) { @flashes.push(Flash(strike)) }
+pub fn Painter.add_flash(edit self, strike: Strike, is_gentle: Bool) {
+  @flashes.push(Flash(strike, is_gentle))
+}
 
 pub fn Painter.is_about_to_flash(self) -> Bool { @flashes.any(flash => not flash.has_blazed()) }
 
