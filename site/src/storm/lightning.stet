@@ -30,7 +30,7 @@ pub fn strongest_field(grains: [Grain], field: Field) -> (GrainId, F32) {
   (place, strongest)
 }
 
-spec fn is_breaking_down(grain: Grain, field: Field) -> Bool {
+pub spec fn is_breaking_down(grain: Grain, field: Field) -> Bool {
   grain.is_aloft and field.strength_at(grain.at) > breakdown
 }
 

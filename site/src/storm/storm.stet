@@ -113,6 +113,12 @@ export fn Storm.step(edit self) -> Strike? {
 
 // The field lags a little behind the charges, so it's settled before it's trusted to start a bolt.
 fn Storm.strike(edit self) -> Bolt? {
+  claim if result is some(bolt) { lightning.is_breaking_down(@grains[bolt.grains[0]], @field) }
+  claim every id in 0..grain_count {
+    @charges.grains[id] == (old @charges).grains[id]
+      or (result is some(bolt) and bolt.grains.has(id))
+  }
+
   if not (lightning.strongest_field(@grains, @field).1 > breakdown) { return none }
   @field.settle()
   lightning.strike(edit @charges, @grains, @field, edit @rng)
