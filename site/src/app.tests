@@ -188,6 +188,21 @@ test "the film winds on at the ninth flash" {
   expect captions.has("No. 1 · 8 flashes") and captions.has("No. 2 · 1 flash")
 }
 
+test "the album keeps the last twelve photographs" {
+  set_time_limit(12m)
+  tab = open_world()
+  tab.set_gpu_drawing(false)
+  for number in 2..=13 {
+    tab.click("Open the album")
+    tab.click("New exposure")
+    expect becomes_true(1s, () => tab.has_text(css(".print"), "No. {number} "))
+  }
+
+  tab.click("Open the album")
+  for _ in 0..11 { tab.click("Earlier") }
+  expect tab.has_text(css(".album h2"), "No. 2 ") and tab.is_disabled("Earlier")
+}
+
 test "the eruption starts afresh when a lost GPU comes back" {
   set_time_limit(12m)
   tab = open_world()

@@ -74,7 +74,7 @@ fn forks(strike: Strike) -> Bool {
   branches.any(a => branches.any(b => a.from == b.from and a.to != b.to))
 }
 
-test "the field left over from one bolt never starts another" {
+test "each bolt starts where a field worked out afresh passes the threshold" {
   var storm = with_two_clouds(60), bolts = 0
   for _ in 0..100 {
     var fresh = Field()
@@ -139,4 +139,13 @@ test "a held updraft fans the storm, but its bolts stay 0.7 seconds apart" {
   fanned = steps_with_strikes(Hand { at: vec2(10, 20), is_pressed: true })
   expect fanned.size > steps_with_strikes(none).size * 3 / 2
   for k in 1..fanned.size { expect fanned[k] - fanned[k - 1] >= 42 }
+}
+
+test "a field that lingers after its charges have gone starts no bolt" {
+  var storm = with_two_clouds(600)
+  for _ in 0..50 { storm.field.follow(storm.grains, storm.charges.grains) }
+  for id in 0..200 { storm.charges.earth(id) }
+  storm.field.follow(storm.grains, storm.charges.grains)
+  expect storm.reading().strongest_field > breakdown
+  expect storm.strike() is none
 }
