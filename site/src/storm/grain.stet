@@ -56,6 +56,4 @@ pub fn Grain.fly(edit self, air: Vec2, seconds: F32) {
 }
 
 // A grain that blows past either side of the sky comes down somewhere out of sight.
-pub fn Grain.has_landed(self) -> Bool {
-  (land.is_underground(@at) and @velocity.y > 0) or abs(@at.x) > grid.extent.x / 2
-}
+pub fn Grain.has_landed(self) -> Bool { land.is_underground(@at) or abs(@at.x) > grid.extent.x / 2 }

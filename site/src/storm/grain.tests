@@ -14,3 +14,13 @@ test "old dust sifts down through still air" {
   for _ in 0..40 * 60 { dust.fly(vec2(0, 0), 1.0 / 60.0) }
   expect dust.has_landed()
 }
+
+test "a grain that's blown into the slope lands, even if it's rising" {
+  var dust = Grain { at: vec2(20, 76), size: 0.1 }
+  while not land.is_underground(dust.at) {
+    expect not dust.has_landed()
+    dust.fly(vec2(-30, -1), 1.0 / 60.0)
+  }
+
+  expect dust.velocity.y < 0 and dust.has_landed()
+}

@@ -1,3 +1,5 @@
+import ./land
+
 fn after_seconds(seconds: Int, seed: u32 = 1) -> Storm {
   var storm = Storm(seed)
   for _ in 0..seconds * 60 { _ = storm.step() }
@@ -121,6 +123,20 @@ test "wild stirring loses no grain, and leaves the wind sane" {
 
   for grain in storm.grains.filter(grain => grain.is_aloft) {
     expect grain.at.x.abs() <= 120 and -30 < grain.at.y < 95 and grain.velocity.length() < 120
+  }
+}
+
+// Loops through the plume and over the volcano's slopes.
+fn sweeping_hand(step: Int) -> Hand {
+  Hand { at: vec2(sin(F32(step) / 20) * 40, 50 + sin(F32(step) / 33) * 30), is_pressed: false }
+}
+
+test "ash that's swept against the mountain doesn't fly on inside it" {
+  var storm = Storm(4)
+  for step in 0..10 * 60 {
+    storm.point(sweeping_hand(step), step_seconds)
+    _ = storm.step()
+    expect not storm.grains.any(grain => grain.is_aloft and grain.at.y > land.surface_y(grain.at.x))
   }
 }
 
