@@ -32,11 +32,14 @@ pub fn Crowd.new(grains: [Grain]) -> Crowd {
   Crowd { ids, starts }
 }
 
+// It looks at `is_aloft` again, so that no proof has to rely on the sort.
 pub fn Crowd.each_near(self, grains: [Grain], at: Vec2, radius: F32, visit: fn(GrainId)) {
   (left, right) = (grid.column_at(at.x - radius), grid.column_at(at.x + radius))
   for row in grid.row_at(at.y - radius)..=grid.row_at(at.y + radius) {
     for id in @ids[@starts[row * columns + left]..@starts[row * columns + right + 1]] {
-      if (grains[id].at - at).length_squared() < radius * radius { visit(id) }
+      if (grains[id].at - at).length_squared() < radius * radius and grains[id].is_aloft {
+        visit(id)
+      }
     }
   }
 }

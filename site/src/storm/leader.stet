@@ -31,11 +31,17 @@ const drive_per_grain: F32 = 95
 // All that a bolt has to find its way through.
 pub data Cloud { grains: [Grain], charges: [Int], crowd: read Crowd, field: read Field }
 
+pub spec fn Cloud.holds(self, bolt: Bolt) -> Bool {
+  every id in bolt.grains { id < @grains.size and @grains[id].is_aloft }
+}
+
 // The growing end of a branch, which is at position `joint` on the bolt. `polarity` is 1 if it's
 // positive and runs with the field, and -1 if it runs against it.
 data Tip { joint: Size, at: Vec2, heading: Vec2, polarity: F32, drive: F32 }
 
 pub fn grow(edit bolt: Bolt, cloud: Cloud, edit rng: Rng) {
+  proved require cloud.holds(bolt)
+  claim cloud.holds(bolt)
   claim bolt.grains[0] == old bolt.grains[0]
 
   var tips = first_tips(cloud, bolt.grains[0]), is_burnt = List.filled(grid.cell_count, false)
@@ -76,6 +82,8 @@ fn Tip.can_reach_ground(self) -> Bool {
 
 // The grain that's most nearly ahead. Branches repel each other, so none enters a burnt cell.
 fn Tip.choose_grain(self, cloud: Cloud, is_burnt: [Bool], edit rng: Rng) -> GrainId? {
+  claim if result is some(id) { id < cloud.grains.size and cloud.grains[id].is_aloft }
+
   (across, down) = rng.normal32_pair()
   pull = cloud.field.at(@at) * (@polarity / breakdown)
   wanted = (@heading + pull * 0.4 + vec2(across, down) * 0.38).normalize_or_zero()
@@ -122,6 +130,8 @@ fn Tip.fork(self, edit rng: Rng) -> Tip {
 
 // Short sparks reach out from the channel to the charged grains beside it.
 fn add_streamers(edit bolt: Bolt, cloud: Cloud) {
+  proved require cloud.holds(bolt)
+  claim cloud.holds(bolt)
   claim bolt.grains[0] == old bolt.grains[0]
 
   for joint in 0..bolt.grains.size {

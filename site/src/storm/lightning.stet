@@ -40,6 +40,10 @@ pub fn strike(edit charges: Charges, grains: [Grain], field: Field, edit rng: Rn
   claim if result is none { identical(charges, old charges) }
   claim if result is some(bolt) { is_breaking_down(grains[bolt.grains[0]], field) }
   claim if result is some(bolt) {
+    every id in bolt.grains { grains[id].is_aloft }
+  }
+
+  claim if result is some(bolt) {
     every id in 0..grain_count {
       bolt.grains.has(id) or charges.grains[id] == (old charges).grains[id]
     }
