@@ -11,7 +11,33 @@ pub data Jump { from: Vec2, to: Vec2, distance: F32, load: Int }
 // The first jump has no length, and marks where the bolt began.
 pub data Strike { jumps: List<Jump>, is_earthed: Bool }
 
+// Whether these are the bolt's own branches. They begin at its first grain, reach each of the
+// others from the grain that it jumped from, and go nowhere else, except straight down to the
+// ground if it did.
+pub spec fn Strike.traces(self, bolt: Bolt, grains: [Grain]) -> Bool {
+  require every id in bolt.grains { id < grains.size }
+
+  (count, origin) = (bolt.grains.size, grains[bolt.grains[0]].at)
+  @is_earthed == (bolt.earthed_at is not none)
+    and @jumps.size == (if @is_earthed { count + 1 } else { count })
+    and @jumps[0].joins(origin, origin)
+    and every k in 1..count {
+      @jumps[k].joins(grains[bolt.grains[bolt.parents[k]]].at, grains[bolt.grains[k]].at)
+    }
+    and if bolt.earthed_at is some(k) {
+      last = grains[bolt.grains[k]].at
+      @jumps[count].joins(last, vec2(last.x, land.surface_y(last.x)))
+    }
+}
+
+pub spec fn Jump.joins(self, from: Vec2, to: Vec2) -> Bool {
+  identical(@from, from) and identical(@to, to)
+}
+
 pub fn Strike.new(bolt: Bolt, grains: [Grain]) -> Strike {
+  proved require every id in bolt.grains { id < grains.size }
+  claim result.traces(bolt, grains)
+
   origin = grains[bolt.grains[0]].at
   var jumps: List<Jump> = [Jump { from: origin, to: origin, distance: 0, load: 1 }]
   for k in 1..bolt.grains.size {
