@@ -47,19 +47,20 @@ pub fn Charges.earth(edit self, grain: GrainId) {
 // otherwise they share their charge evenly.
 pub fn Charges.discharge(edit self, bolt: Bolt) {
   claim every id in 0..grain_count { bolt.grains.has(id) or @grains[id] == (old @grains)[id] }
-  claim if bolt.earthed_at is not none {
-    every id in bolt.grains { @grains[id] == 0 }
-  }
-
   claim if bolt.earthed_at is none { @ground == old @ground }
-  claim every a in bolt.grains {
-    every b in bolt.grains { @grains[a] - @grains[b] <= 1 }
-  }
+  claim @is_discharged(bolt)
 
   // The ground holds the pooled charge while it's being shared out.
   ground_before = @ground
   @drain(bolt)
   if bolt.earthed_at is none { @share(@ground - ground_before, bolt) }
+}
+
+pub spec fn Charges.is_discharged(self, bolt: Bolt) -> Bool {
+  every a in bolt.grains {
+    (bolt.earthed_at is none or @grains[a] == 0)
+      and every b in bolt.grains { @grains[a] - @grains[b] <= 1 }
+  }
 }
 
 fn Charges.drain(edit self, bolt: Bolt) {

@@ -12,6 +12,17 @@ pub type Crowd { ids: List<GrainId>, starts: List<Int> }
 
 pub data Hit { small: GrainId, large: GrainId }
 
+// Whether it's between a small grain and a large one that are touching in the air.
+pub spec fn Hit.is_contact(self, grains: [Grain]) -> Bool {
+  grains.get(@small) is some(small)
+    and grains.get(@large) is some(large)
+    and small.is_aloft
+    and not small.is_large()
+    and large.is_aloft
+    and large.is_large()
+    and (small.at - large.at).length_squared() < touching * touching
+}
+
 pub fn Crowd.new(grains: [Grain]) -> Crowd {
   var starts = List.filled(cell_count + 1, 0)
   for grain in grains {
@@ -46,6 +57,8 @@ pub fn Crowd.each_near(self, grains: [Grain], at: Vec2, radius: F32, visit: fn(G
 
 // Each small grain that touches a large one now, and didn't `seconds` ago.
 pub fn Crowd.hits(self, grains: [Grain], seconds: F32) -> List<Hit> {
+  claim every hit in result { hit.is_contact(grains) }
+
   var hits = List<Hit>()
   for large, grain in grains {
     if not (grain.is_aloft and grain.is_large()) { continue }

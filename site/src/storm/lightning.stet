@@ -49,6 +49,7 @@ pub fn strike(edit charges: Charges, grains: [Grain], field: Field, edit rng: Rn
     }
   }
 
+  claim if result is some(bolt) { charges.is_discharged(bolt) }
   claim if result is some(bolt) and bolt.earthed_at is none { charges.ground == old charges.ground }
 
   (origin, strength) = strongest_field(grains, field)

@@ -2,11 +2,12 @@
 import random { Rng }
 import shading { Vec2, sin, vec2 }
 import ./bolt { Bolt, breakdown }
-import ./charges { Charges, grain_count }
-import ./crowd { Crowd }
+import ./charges { Charges, charge_per_hit, grain_count }
+import ./crowd { Crowd, Hit }
 import ./field { Field }
 import ./grain { Grain }
 import ./grid { Grid }
+import ./land
 import ./lightning
 import ./strike { Strike }
 import ./updraft { Hand, Updraft }
@@ -31,6 +32,8 @@ pub unique type Storm {
   steps: Int = 0,
   rested_at: Int = 0,
 } where grains.size == grain_count
+  // A grain that has landed holds no charge.
+  claim every id in 0..grain_count { @grains[id].is_aloft or @charges.grains[id] == 0 }
 
 // A grain that's aloft, together with its charge.
 pub data Speck { grain: Grain, charge: F32 }
@@ -40,6 +43,11 @@ pub data Snapshot { specks: List<Speck>, potential: Grid, time: F32, force: F32,
 
 // The charge that each part of the world holds, and the field at the grain where it's strongest.
 pub data Reading { small_grains: Int, large_grains: Int, ground: Int, strongest_field: F32 }
+
+// Only a step moves charge, so its claims cover all that the page can do to a storm.
+claim never uses Charges.rub except [Storm.step]
+claim never uses Charges.earth except [Storm.step]
+claim never uses Charges.discharge except [Storm.step]
 
 export fn Storm.new(seed: u32) -> Storm {
   Storm {
@@ -98,11 +106,35 @@ export fn Storm.point(edit self, hand: Hand?, seconds: F32) {
 
 // Returns the lightning that struck during the step, if any did.
 export fn Storm.step(edit self) -> Strike? {
+  // Off the branches that the page is given, only landing and collisions change a grain's charge.
+  claim last Crowd.hits returned hits and every id, grain in @grains {
+    not grain.is_aloft
+      or @charges.grains[id] == (old @charges).grains[id] + gained_in(hits, id)
+      or (result is some(strike) and strike.reaches(grain.at))
+  }
+
+  claim last Crowd.hits returned hits and every hit in hits { hit.is_contact(@grains) }
+
+  // Those branches are the bolt's. It starts where the air breaks down, and discharges its grains,
+  // which are all aloft.
+  claim if result is some(strike) {
+    last lightning.strike returned some(bolt)
+      and strike.traces(bolt, @grains)
+      and lightning.is_breaking_down(@grains[bolt.grains[0]], @field)
+      and @charges.is_discharged(bolt)
+      and every id in bolt.grains { @grains[id].is_aloft }
+  }
+
+  // No grain that's aloft is inside the mountain or the lake.
+  claim every grain in @grains {
+    not (grain.is_aloft and grain.at.y > land.surface_y(grain.at.x))
+  }
+
   @steps += 1
   @erupt()
   @move_air()
   @move_grains()
-  for hit in Crowd(@grains).hits(@grains, step_seconds) { @charges.rub(hit.small, hit.large) }
+  @collide(Crowd(@grains).hits(@grains, step_seconds))
   @field.follow(@grains, @charges.grains)
   if @steps < @rested_at { return none }
 
@@ -152,6 +184,12 @@ fn Storm.move_air(edit self) {
 }
 
 fn Storm.move_grains(edit self) {
+  claim every id, grain in @grains {
+    if grain.is_aloft {
+      not grain.has_landed() and @charges.grains[id] == (old @charges).grains[id]
+    }
+  }
+
   for id, edit grain in @grains {
     if not grain.is_aloft { continue }
     drift = electric_drift(@field.at(grain.at), @charges.grains[id])
@@ -161,6 +199,25 @@ fn Storm.move_grains(edit self) {
       @charges.earth(id)
     }
   }
+}
+
+fn Storm.collide(edit self, hits: [Hit]) {
+  proved require every hit in hits { @grains[hit.small].is_aloft and @grains[hit.large].is_aloft }
+  claim every id in 0..grain_count {
+    @charges.grains[id] == (old @charges).grains[id] + gained_in(hits, id)
+  }
+
+  for done, hit in hits {
+    invariant every id in 0..grain_count {
+      @charges.grains[id] == (old @charges).grains[id] + gained_in(hits[..done], id)
+    }
+
+    @charges.rub(hit.small, hit.large)
+  }
+}
+
+spec fn gained_in(hits: [Hit], id: Int) -> Int {
+  (hits.count(hit => hit.large == id) - hits.count(hit => hit.small == id)) * charge_per_hit
 }
 
 // How fast the field pulls a grain through the air. It levels off, as drag grows with speed.

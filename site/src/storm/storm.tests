@@ -1,5 +1,3 @@
-import ./land
-
 fn after_seconds(seconds: Int, seed: u32 = 1) -> Storm {
   var storm = Storm(seed)
   for _ in 0..seconds * 60 { _ = storm.step() }
@@ -164,4 +162,60 @@ test "a field that lingers after its charges have gone starts no bolt" {
   storm.field.follow(storm.grains, storm.charges.grains)
   expect storm.reading().strongest_field > breakdown
   expect storm.strike() is none
+}
+
+type Stirring = left_alone | steered | swept | wild
+
+fn stir(edit storm: Storm, stirring: Stirring, edit rng: Rng) {
+  (x, y) = rng.normal32_pair()
+  hand: Hand? = match stirring {
+    :left_alone => none
+    :steered => Hand { at: vec2(sin(F32(storm.steps) / 100) * 70, 50), is_pressed: true }
+    :swept => sweeping_hand(storm.steps)
+    :wild => Hand { at: vec2(x * 100, 40 + y * 60), is_pressed: rng.chance(0.5) }
+  }
+
+  storm.point(hand, step_seconds)
+  if stirring is :wild and storm.steps % 240 == 0 { storm.blast() }
+}
+
+// What a step's landings and collisions make of the charges, found by looking at every pair of
+// grains.
+fn charges_before_bolt(grains: [Grain], take charges: List<Int>) -> List<Int> {
+  for id, grain in grains {
+    if not grain.is_aloft { charges[id] = 0 }
+    if not (grain.is_aloft and grain.size >= 0.5) { continue }
+
+    for other_id, other in grains {
+      if not (other.is_aloft and other.size < 0.5) { continue }
+      gap = other.at - grain.at
+      if gap.length_squared() < 0.25
+          and (gap - (other.velocity - grain.velocity) * step_seconds).length() >= 0.5 {
+        charges[id] += 5
+        charges[other_id] -= 5
+      }
+    }
+  }
+
+  charges
+}
+
+test "in an eruption, each bolt changes only the grains on its branches" {
+  set_time_limit(5m)
+  stirring = each(Stirring.left_alone, :steered, :swept, :wild)
+  var storm = Storm(8), rng = random.new(8), bolts = 0
+  for _ in 0..30 * 60 {
+    stir(edit storm, stirring, edit rng)
+    at_start = storm.charges.grains
+    strike = storm.step() else continue
+    before = charges_before_bolt(storm.grains, at_start)
+    expect storm.charges.grains != before
+    for id, grain in storm.grains {
+      expect storm.charges.grains[id] == before[id] or strike.jumps.any(jump => jump.to == grain.at)
+    }
+
+    bolts += 1
+  }
+
+  expect bolts >= 8
 }

@@ -30,6 +30,10 @@ pub spec fn Strike.traces(self, bolt: Bolt, grains: [Grain]) -> Bool {
     }
 }
 
+pub spec fn Strike.reaches(self, at: Vec2) -> Bool {
+  any jump in @jumps { identical(jump.to, at) }
+}
+
 pub spec fn Jump.joins(self, from: Vec2, to: Vec2) -> Bool {
   identical(@from, from) and identical(@to, to)
 }
