@@ -13,6 +13,10 @@ const leak: F32 = 0.012
 const tolerance: F32 = 0.02
 const most_sweeps = 600
 
+// A settled field's strength is taken to be out by no more than this, which is ten times the most
+// that has been seen in an eruption.
+pub const uncertainty: F32 = 0.1
+
 pub type Field { pub readonly potential: Grid, sources: Grid }
 
 pub fn Field.new() -> Field { Field { potential: Grid(), sources: Grid() } }

@@ -3,7 +3,7 @@ import random { Rng }
 import ./bolt { Bolt, breakdown }
 import ./charges { Charges, GrainId, grain_count }
 import ./crowd { Crowd }
-import ./field { Field }
+import ./field { Field, uncertainty }
 import ./grain { Grain }
 import ./leader { Cloud }
 
@@ -30,8 +30,9 @@ pub fn strongest_field(grains: [Grain], field: Field) -> (GrainId, F32) {
   (place, strongest)
 }
 
+// The field has to pass the threshold by more than it could be out by.
 pub spec fn is_breaking_down(grain: Grain, field: Field) -> Bool {
-  grain.is_aloft and field.strength_at(grain.at) > breakdown
+  grain.is_aloft and field.strength_at(grain.at) > breakdown + uncertainty
 }
 
 pub fn strike(edit charges: Charges, grains: [Grain], field: Field, edit rng: Rng) -> Bolt? {
@@ -53,6 +54,8 @@ pub fn strike(edit charges: Charges, grains: [Grain], field: Field, edit rng: Rn
   claim if result is some(bolt) and bolt.earthed_at is none { charges.ground == old charges.ground }
 
   (origin, strength) = strongest_field(grains, field)
+  if not (strength > breakdown + uncertainty) { return none }
+
   var bolt = try Bolt.start(origin, strength)
   crowd = Crowd(grains)
   leader.grow(edit bolt, Cloud { grains, charges: charges.grains, crowd, field }, edit rng)

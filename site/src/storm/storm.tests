@@ -1,3 +1,5 @@
+import ./exact_field { ExactField }
+
 fn after_seconds(seconds: Int, seed: u32 = 1) -> Storm {
   var storm = Storm(seed)
   for _ in 0..seconds * 60 { _ = storm.step() }
@@ -200,7 +202,7 @@ fn charges_before_bolt(grains: [Grain], take charges: List<Int>) -> List<Int> {
   charges
 }
 
-test "in an eruption, each bolt changes only the grains on its branches" {
+test "in an eruption, each bolt starts where the exact field passes the threshold, and changes only its own grains" {
   set_time_limit(5m)
   stirring = each(Stirring.left_alone, :steered, :swept, :wild)
   var storm = Storm(8), rng = random.new(8), bolts = 0
@@ -214,8 +216,38 @@ test "in an eruption, each bolt changes only the grains on its branches" {
       expect storm.charges.grains[id] == before[id] or strike.jumps.any(jump => jump.to == grain.at)
     }
 
+    origin = strike.jumps[0].from
+    exact = ExactField(storm.grains.map(grain => grain.at), before).strength_at(origin)
+    expect exact > 100
+    expect (F64(storm.field.strength_at(origin)) - exact).abs() < 0.05
     bolts += 1
   }
 
   expect bolts >= 8
+}
+
+test "a field that's a hair under the threshold starts no bolt, and one just over it does" {
+  places = [vec2(-60, 40), vec2(F32(each(-80, -75, -45, -40)), F32(each(35, 40, 45)))]
+  (strength, starts_bolt) = each((100.0, false), (100.2, true))
+  var storm = Storm(1)
+  for id, at in places { storm.grains[id] = Grain { at, is_aloft: true } }
+
+  // The first grain is charged until one more rub would take the field at the second past
+  // `strength`.
+  per_rub = ExactField(places, [-50_000, 0]).strength_at(places[1]) / 10_000
+  for _ in 0..(strength / per_rub).floor().to_int_clamped() { storm.charges.rub(0, 2) }
+  storm.charges.earth(2)
+
+  // The storm's own field comes to these charges from below, or from above.
+  earlier = storm.charges.grains[0] * each(0, 2)
+  for _ in 0..50 { storm.field.follow(storm.grains, [earlier]) }
+
+  // It swings about as it catches up, so a bolt may come a few steps late.
+  var has_struck = false
+  for _ in 0..15 {
+    storm.field.follow(storm.grains, storm.charges.grains)
+    if storm.strike() is not none { has_struck = true }
+  }
+
+  expect has_struck == starts_bolt
 }
