@@ -125,6 +125,28 @@ export fn Storm.step(edit self) -> Strike? {
       and every id in bolt.grains { @grains[id].is_aloft }
   }
 
+  // The field that starts it was worked out from the grains and charges of that moment, and
+  // settled.
+  claim before lightning.strike(charges, grains, field, _) {
+    last Field.follow(_, followed_grains, followed_charges) returned _
+      and identical(followed_grains, grains)
+      and followed_charges == charges.grains
+      and after Field.follow returned _ {
+        any Field.settle(settled) returned _ { identical(settled, field) }
+      }
+  }
+
+  // No grain moves or lands once the field has been worked out.
+  claim last Field.follow(_, followed, _) returned _ and identical(followed, @grains[..])
+
+  // Bolts are at least 0.7 seconds apart, and the page is told of every one.
+  claim @steps == old @steps + 1
+  claim if result is none {
+    @rested_at == old @rested_at and lightning.strike never returned some(_)
+  } else {
+    @steps >= old @rested_at and @rested_at == @steps + 42
+  }
+
   // No grain that's aloft is inside the mountain or the lake.
   claim every grain in @grains {
     not (grain.is_aloft and grain.at.y > land.surface_y(grain.at.x))
