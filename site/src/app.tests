@@ -7,12 +7,11 @@ import ./storm/strike { Strike }
 
 with test_tabs
 
-const seed = 1
 const width = 480
 const height = 300
 const frame_time = 50ms
 
-fn open_world() -> BrowserTab {
+fn open_world(seed: u32 = 1) -> BrowserTab {
   tab = open_blank_tab()
   tab.add_gpu()
   tab.resize(width, height)
@@ -31,7 +30,7 @@ fn skip_through(tab: BrowserTab, steps: fn()) {
 }
 
 // The same storm as the page has when it opens, which says where to look for things.
-fn twin_storm() -> Storm {
+fn twin_storm(seed: u32 = 1) -> Storm {
   var twin = Storm(seed)
   for _ in 0..session.head_start_steps { _ = twin.step() }
   twin
@@ -173,6 +172,36 @@ test "a new exposure starts blank, and the old one can still be seen and saved" 
   file = tab.downloads()[0]
   expect file.name == "lightning-in-the-ash-1.png" and file.body[1..4] == "PNG"
   expect file.body.be32(16) == width and file.body.size > 30_000
+}
+
+fn colors_in_album(tab: BrowserTab, places: [Vec2]) -> List<TestColor> {
+  places.map(at => color_on_print(tab, at, print: ".album canvas"))
+}
+
+test "a flash that's under way when a new exposure starts is on the old photograph alone" {
+  set_time_limit(12m)
+  var twin = twin_storm(seed: 11)
+  trunk = trunk_of(next_strike(edit twin))
+  tab = open_world(seed: 11)
+  tab.click("Open the album")
+  tab.set_gpu_drawing(false)
+  while tab.texts(css(".print span")) != ["No. 1 · 1 flash"] { wait(frame_time) }
+  tab.set_gpu_drawing(true)
+  tab.click("New exposure")
+  expect becomes_true(400ms, () => tab.texts(css(".print span")) == ["No. 2 · 0 flashes"])
+
+  tab.click("Open the album")
+  wait(frame_time * 2)
+  expect tab.texts(css(".album h2")) == ["No. 2 · 0 flashes"]
+
+  // The bolt still glows in the sky, but the new picture has only the crater's light there.
+  expect trunk.all(at => color_at(tab, at).b > 160)
+  expect colors_in_album(tab, trunk).all(color => color.r > color.b + 60)
+
+  tab.click("Earlier")
+  wait(frame_time * 2)
+  expect tab.texts(css(".album h2")) == ["No. 1 · 1 flash"]
+  expect colors_in_album(tab, trunk).all(is_white)
 }
 
 test "the film winds on at the ninth flash" {

@@ -100,7 +100,7 @@ fn step(edit storm: Storm, edit painter: Painter, canvas: HTMLCanvasElement) {
 fn draw(storm: Storm, painter: Painter, canvas: HTMLCanvasElement) {
   graphics.resize_to_display(canvas, most_pixels)
   exposure = album.exposures.last() else panic("the shutter is always open")
-  painter.draw(canvas, storm.snapshot(), exposure.photograph)
+  painter.draw(canvas, storm.snapshot(), exposure.photograph, exposure.flashes)
 
   // A bolt that has been counted has to reach its plate first.
   if @wants_new_exposure and not painter.is_about_to_flash() {

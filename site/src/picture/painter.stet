@@ -36,25 +36,23 @@ pub fn Painter.step(edit self, seconds: F32, shows_charges: Bool) {
   @flashes.retain(flash => not flash.is_over())
 }
 
-pub fn Painter.draw(self, canvas: HTMLCanvasElement, storm: Snapshot, photograph: Photograph) {
+// The photograph takes only the latest `flash_count` flashes, which struck since its shutter opened.
+pub fn Painter.draw(self, canvas: HTMLCanvasElement, storm: Snapshot, photograph: Photograph, flash_count: Int) {
   var frame = Frame.new(canvas)
-  stage = @stage_for(frame, storm)
-  plume = Plume(edit frame, stage, @billows, storm.specks, @flashes)
+  stage = stage_for(frame, storm, @flashes)
+  var plume = Plume(edit frame, stage, @billows, storm.specks, @flashes)
   specks = gpu.Buffer.of(storm.specks)
-  bolts = frame.render_to_texture(frame.width, frame.height, transparent, (edit pass) => {
-    pass.camera = stage.camera
-    for flash in @flashes { flash.draw_channel(edit pass, stage) }
-  })
+  layers = Layers(edit frame, stage, plume, @flashes, specks)
+  if @flashes.size <= flash_count {
+    record(photograph, stage, layers)
+  } else {
+    // An earlier photograph's flash is still fading, so this one gets the scene without it.
+    own_flashes = @flashes[@flashes.size - flash_count..]
+    own_stage = stage_for(frame, storm, own_flashes)
+    plume.relight(edit frame, own_stage, own_flashes)
+    record(photograph, own_stage, Layers(edit frame, own_stage, plume, own_flashes, specks))
+  }
 
-  scene = frame.render_to_texture(
-    frame.width,
-    frame.height,
-    transparent,
-    sampler: Sampler { repeats: false },
-    (edit pass) => draw_scene(edit pass, stage, plume, bolts, specks),
-  )
-  layers = Layers { scene, bolts, halo: lens.halo(edit frame, stage, scene) }
-  record(photograph, stage, layers)
   frame.render_to_screen(black, (edit pass) => {
     pass.camera = stage.camera
     pass.fill(
@@ -69,10 +67,10 @@ pub fn Painter.draw(self, canvas: HTMLCanvasElement, storm: Snapshot, photograph
   })
 }
 
-fn Painter.stage_for(self, frame: Frame, storm: Snapshot) -> Stage {
+fn stage_for(frame: Frame, storm: Snapshot, flashes: [Flash]) -> Stage {
   camera = camera_for(F32(frame.width) / F32(frame.height))
   var light: F32 = 0, weighted_origins = Vec2.zero()
-  for flash in @flashes {
+  for flash in flashes {
     light += flash.light()
     weighted_origins += flash.origin * flash.light()
   }
@@ -113,6 +111,22 @@ fn draw_scene(
 
 // `scene` has all that's above the shore, and `bolts` has the lightning's channels alone.
 data Layers { scene: Texture, bolts: Texture, halo: Texture }
+
+fn Layers.new(edit frame: Frame, stage: Stage, plume: Plume, flashes: [Flash], specks: gpu.Buffer<Speck>) -> Layers {
+  bolts = frame.render_to_texture(frame.width, frame.height, transparent, (edit pass) => {
+    pass.camera = stage.camera
+    for flash in flashes { flash.draw_channel(edit pass, stage) }
+  })
+
+  scene = frame.render_to_texture(
+    frame.width,
+    frame.height,
+    transparent,
+    sampler: Sampler { repeats: false },
+    (edit pass) => draw_scene(edit pass, stage, plume, bolts, specks),
+  )
+  Layers { scene, bolts, halo: lens.halo(edit frame, stage, scene) }
+}
 
 fn Layers.light_at(self, stage: Stage, at: Vec2) -> Rgb {
   if at.y > land.shore_y { return lake.color_at(stage, @scene, at) }

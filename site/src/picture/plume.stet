@@ -46,12 +46,19 @@ pub fn Plume.new(
     pass.fill(pixel => shadows_at(stage, relief, pixel.position_2d()))
   })
 
-  lightning = frame.render_to_texture(160, 100, transparent, (edit pass) => {
+  Plume { relief, shadows, lightning: light_of(edit frame, stage, flashes) }
+}
+
+// Lights the same cloud by other flashes, which costs far less than piling it up again.
+pub fn Plume.relight(edit self, edit frame: Frame, stage: Stage, flashes: [Flash]) {
+  @lightning = light_of(edit frame, stage, flashes)
+}
+
+fn light_of(edit frame: Frame, stage: Stage, flashes: [Flash]) -> Texture {
+  frame.render_to_texture(160, 100, transparent, (edit pass) => {
     pass.camera = stage.camera
     for flash in flashes { flash.draw_light(edit pass) }
   })
-
-  Plume { relief, shadows, lightning }
 }
 
 // A puff swells as it ages, so fewer are needed, and two in three fade away early.
