@@ -1,5 +1,6 @@
 import shading { Vec2, vec2 }
 import test_tabs { BrowserTab, TestColor, becomes_true, css, open_blank_tab, open_tab, wait }
+import ./picture/patterns { distance_to_line }
 import ./picture/stage
 import ./session
 import ./storm/storm { Speck, Storm }
@@ -215,6 +216,53 @@ test "the film winds on at the ninth flash" {
   }
 
   expect captions.has("No. 1 · 8 flashes") and captions.has("No. 2 · 1 flash")
+}
+
+// The places on one bolt's main channels that are clear of the other bolts', and of the crater's
+// glare.
+fn places_only_on(strikes: [Strike], which: Int) -> List<Vec2> {
+  others = (strikes[..which] + strikes[which + 1..]).flat_map(
+    strike => strike.jumps.filter(jump => jump.load > 3)
+  )
+  trunk = strikes[which].jumps.filter(jump => jump.load > 60).map(jump => jump.to)
+  trunk.filter(at => at.y < 62 and others.all(jump => distance_to_line(at, jump.from, jump.to) > 1))
+}
+
+// On a photograph, a bolt's channel is far brighter than the cloud that it lights.
+fn is_channel(color: TestColor) -> Bool { color.g > 190 and color.b > 230 }
+
+fn is_clear_of_channels(color: TestColor) -> Bool { color.g < 150 and color.b < 195 }
+
+test "eight flashes all stay on their photograph, and the ninth is alone on the next" {
+  set_time_limit(48m)
+
+  // With this seed, the seventh and eighth flashes are still glowing when the ninth winds the film
+  // on.
+  var twin = twin_storm(seed: 13)
+  strikes = List.filled_by(9, _ => next_strike(edit twin))
+  places = List.filled_by(9, k => places_only_on(strikes, k))
+  expect places.all(own => not own.is_empty())
+  (first_eight, ninth) = (places[..8].flat_map(own => own), places[8])
+
+  tab = open_world(seed: 13)
+  for count in 1..=8 {
+    skip_to_peak_of_flash(tab, "No. 1 · {count.with_noun("flash", "flashes")}")
+  }
+
+  skip_through(tab, () => wait(250ms))
+  expect becomes_true(200ms, () => tab.texts(css(".print span")) == ["No. 2 · 1 flash"])
+  wait(200ms)
+  tab.click("Open the album")
+  wait(frame_time * 2)
+  expect tab.texts(css(".album h2")) == ["No. 2 · 1 flash"]
+  expect colors_in_album(tab, ninth).all(is_channel)
+  expect colors_in_album(tab, first_eight).all(is_clear_of_channels)
+
+  tab.click("Earlier")
+  wait(frame_time * 2)
+  expect tab.texts(css(".album h2")) == ["No. 1 · 8 flashes"]
+  expect colors_in_album(tab, first_eight).all(is_channel)
+  expect colors_in_album(tab, ninth).all(is_clear_of_channels)
 }
 
 test "the album keeps the last twelve photographs" {

@@ -36,8 +36,15 @@ pub fn Painter.step(edit self, seconds: F32, shows_charges: Bool) {
   @flashes.retain(flash => not flash.is_over())
 }
 
-// The photograph takes only the latest `flash_count` flashes, which struck since its shutter opened.
-pub fn Painter.draw(self, canvas: HTMLCanvasElement, storm: Snapshot, photograph: Photograph, flash_count: Int) {
+// The photograph takes only the latest `flash_count` flashes, which struck since its shutter
+// opened.
+pub fn Painter.draw(
+  self,
+  canvas: HTMLCanvasElement,
+  storm: Snapshot,
+  photograph: Photograph,
+  flash_count: Int,
+) {
   var frame = Frame.new(canvas)
   stage = stage_for(frame, storm, @flashes)
   var plume = Plume(edit frame, stage, @billows, storm.specks, @flashes)
@@ -112,7 +119,13 @@ fn draw_scene(
 // `scene` has all that's above the shore, and `bolts` has the lightning's channels alone.
 data Layers { scene: Texture, bolts: Texture, halo: Texture }
 
-fn Layers.new(edit frame: Frame, stage: Stage, plume: Plume, flashes: [Flash], specks: gpu.Buffer<Speck>) -> Layers {
+fn Layers.new(
+  edit frame: Frame,
+  stage: Stage,
+  plume: Plume,
+  flashes: [Flash],
+  specks: gpu.Buffer<Speck>,
+) -> Layers {
   bolts = frame.render_to_texture(frame.width, frame.height, transparent, (edit pass) => {
     pass.camera = stage.camera
     for flash in flashes { flash.draw_channel(edit pass, stage) }
