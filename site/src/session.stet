@@ -15,6 +15,9 @@ const most_pixels = 2_400_000
 // The eruption is already under way when the page opens.
 pub const head_start_steps = 480
 
+// On a slower screen than this allows for, the storm slows down.
+pub const most_steps_a_frame = 4
+
 // Figures that changed more often than this would be a blur.
 const reading_ms = 200.0
 
@@ -71,7 +74,7 @@ task play {
     storm.point(pointer.hand, seconds)
 
     // Steps are all the same length. A hidden tab gets no frames, so the gap is limited.
-    unspent = min(unspent + seconds, 4.25 * step_seconds)
+    unspent = min(unspent + seconds, (F32(most_steps_a_frame) + 0.25) * step_seconds)
     while unspent >= step_seconds {
       step(edit storm, edit painter, canvas)
       unspent -= step_seconds
@@ -89,6 +92,15 @@ fn start_storm() -> Storm {
 }
 
 fn step(edit storm: Storm, edit painter: Painter, canvas: HTMLCanvasElement) {
+  // A step with a bolt makes one flash of it, which the album counts, and any other step makes none.
+  claim after Storm.step returned some(_) { Painter.add_flash called and album.count_flash called }
+  claim before Painter.add_flash(_, shown, _) {
+    last Storm.step returned some(struck) and identical(shown, struck)
+  }
+
+  claim before album.count_flash(_) { Storm.step returned some(_) }
+  claim Painter.add_flash.calls.size <= 1 and album.count_flash.calls.size <= 1
+
   if replace(edit @wants_blast, false) { storm.blast() }
   painter.step(step_seconds, @shows_charges)
   strike = storm.step() else return

@@ -50,6 +50,11 @@ pub fn Flash.new(strike: Strike, is_gentle: Bool) -> Flash {
 
 // Breaks a jump into short pieces, which wander off the straight line and come back to it.
 fn zigzag(jump: Jump, farthest: F32, edit rng: Rng) -> List<Segment> {
+  claim result.size > 0
+    and identical(result[0].from, jump.from)
+    and identical(result[result.size - 1].to, jump.to)
+  claim every k in 1..result.size { identical(result[k].from, result[k - 1].to) }
+
   count = (jump.length() / 0.7 + 1).to_int_clamped(1, 30)
   weight = saturate(F32(jump.load) / 500).sqrt()
   var from = jump.from
