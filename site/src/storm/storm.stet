@@ -229,13 +229,7 @@ fn Storm.collide(edit self, hits: [Hit]) {
     @charges.grains[id] == (old @charges).grains[id] + gained_in(hits, id)
   }
 
-  for done, hit in hits {
-    invariant every id in 0..grain_count {
-      @charges.grains[id] == (old @charges).grains[id] + gained_in(hits[..done], id)
-    }
-
-    @charges.rub(hit.small, hit.large)
-  }
+  for hit in hits { @charges.rub(hit.small, hit.large) }
 }
 
 spec fn gained_in(hits: [Hit], id: Int) -> Int {
