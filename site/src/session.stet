@@ -92,7 +92,8 @@ fn start_storm() -> Storm {
 }
 
 fn step(edit storm: Storm, edit painter: Painter, canvas: HTMLCanvasElement) {
-  // A step with a bolt makes one flash of it, which the album counts, and any other step makes none.
+  // A step with a bolt makes one flash of it, which the album counts, and any other step makes
+  // none.
   claim after Storm.step returned some(_) { Painter.add_flash called and album.count_flash called }
   claim before Painter.add_flash(_, shown, _) {
     last Storm.step returned some(struck) and identical(shown, struck)

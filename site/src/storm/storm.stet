@@ -80,10 +80,12 @@ export fn Storm.snapshot(self) -> Snapshot {
 
 export fn Storm.reading(self) -> Reading {
   claim result.small_grains + result.large_grains + result.ground == 0
+  claim result.ground == @charges.ground and result.large_grains == @charge_of_large(grain_count)
 
   var small_grains = 0, large_grains = 0
   for id, charge in @charges.grains {
     invariant small_grains + large_grains == @charges.grains[..id].sum()
+    invariant large_grains == @charge_of_large(id)
 
     if @grains[id].is_large() { large_grains += charge } else { small_grains += charge }
   }
@@ -92,10 +94,23 @@ export fn Storm.reading(self) -> Reading {
   Reading { small_grains, large_grains, ground: @charges.ground, strongest_field }
 }
 
-export fn Storm.blast(edit self) { @vent.blast() }
+// The charge on the large grains among the first `count`.
+spec fn Storm.charge_of_large(self, count: Int) -> Int {
+  require 0 <= count <= grain_count
+
+  range_list(0, count).sum(id => if @grains[id].is_large() { @charges.grains[id] } else { 0 })
+}
+
+export fn Storm.blast(edit self) {
+  claim identical(@charges, old @charges) and @steps == old @steps and @rested_at == old @rested_at
+
+  @vent.blast()
+}
 
 // Says where the pointer is, `seconds` after it was last said.
 export fn Storm.point(edit self, hand: Hand?, seconds: F32) {
+  claim identical(@charges, old @charges) and @steps == old @steps and @rested_at == old @rested_at
+
   if @hand is some(before) and hand is some(now) {
     updraft.stir(edit @wind, before.at, now.at, max(seconds, 0.001))
     @vent.fan((now.at - before.at).length() / 200)
@@ -136,8 +151,9 @@ export fn Storm.step(edit self) -> Strike? {
       }
   }
 
-  // No grain moves or lands once the field has been worked out.
+  // No grain moves or lands once the field has been worked out, and no charge moves after the bolt.
   claim last Field.follow(_, followed, _) returned _ and identical(followed, @grains[..])
+  claim every lightning.strike(left, _, _, _) returned _ { identical(left, @charges) }
 
   // Bolts are at least 0.7 seconds apart, and the page is told of every one.
   claim @steps == old @steps + 1
