@@ -140,6 +140,24 @@ test "ash that's swept against the mountain doesn't fly on inside it" {
   }
 }
 
+// Goes quickly round and round, up through the plume and down beside it.
+fn circling_hand(step: Int) -> Hand {
+  angle = F32(step) / 12
+  Hand { at: vec2(20 + sin(angle) * 20, 35 + sin(angle - 1.57) * 32), is_pressed: false }
+}
+
+test "ash that's flung upward starts no bolt above the sky, where there's no field" {
+  set_time_limit(2m)
+  var storm = Storm(1), origins = List<Vec2>()
+  for step in 0..10 * 60 {
+    storm.point(circling_hand(step), step_seconds)
+    if storm.step() is some(strike) { origins.push(strike.jumps[0].from) }
+  }
+
+  expect origins.size >= 3
+  for origin in origins { expect origin.y >= 0 }
+}
+
 fn steps_with_strikes(hand: Hand?) -> List<Int> {
   var storm = Storm(1), steps = List<Int>()
   storm.point(hand, step_seconds)
