@@ -168,6 +168,11 @@ export fn Storm.step(edit self) -> Strike? {
     not (grain.is_aloft and grain.at.y > land.surface_y(grain.at.x))
   }
 
+  // Nor is any above the field's grid or beside it, where it would borrow another place's field.
+  claim every grain in @grains {
+    not (grain.is_aloft and (grain.at.y < grid.top_left.y or grain.at.x.abs() > grid.extent.x / 2))
+  }
+
   @steps += 1
   @erupt()
   @move_air()
