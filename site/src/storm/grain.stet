@@ -53,6 +53,9 @@ pub fn Grain.fly(edit self, air: Vec2, seconds: F32) {
   @velocity = (@velocity + vec2(0, gravity * seconds) + air * grip) / (1 + grip)
   @at += @velocity * seconds
   @age += seconds
+
+  // Ash stops at the top of the weather, as the air does.
+  if @at.y < grid.top_left.y { (@at.y, @velocity.y) = (grid.top_left.y, 0) }
 }
 
 // A grain that blows past either side of the sky comes down somewhere out of sight.

@@ -229,7 +229,8 @@ fn Storm.move_air(edit self) {
 fn Storm.move_grains(edit self) {
   claim every id, grain in @grains {
     if grain.is_aloft {
-      not grain.has_landed() and @charges.grains[id] == (old @charges).grains[id]
+      not (grain.has_landed() or grain.at.y < grid.top_left.y)
+        and @charges.grains[id] == (old @charges).grains[id]
     }
   }
 

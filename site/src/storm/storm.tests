@@ -184,7 +184,7 @@ test "a field that lingers after its charges have gone starts no bolt" {
   expect storm.strike() is none
 }
 
-type Stirring = left_alone | steered | swept | wild
+type Stirring = left_alone | steered | swept | circled | wild
 
 fn stir(edit storm: Storm, stirring: Stirring, edit rng: Rng) {
   (x, y) = rng.normal32_pair()
@@ -192,6 +192,7 @@ fn stir(edit storm: Storm, stirring: Stirring, edit rng: Rng) {
     :left_alone => none
     :steered => Hand { at: vec2(sin(F32(storm.steps) / 100) * 70, 50), is_pressed: true }
     :swept => sweeping_hand(storm.steps)
+    :circled => circling_hand(storm.steps)
     :wild => Hand { at: vec2(x * 100, 40 + y * 60), is_pressed: rng.chance(0.5) }
   }
 
@@ -222,7 +223,7 @@ fn charges_before_bolt(grains: [Grain], take charges: List<Int>) -> List<Int> {
 
 test "in an eruption, each bolt starts where the exact field passes the threshold, and changes only its own grains" {
   set_time_limit(5m)
-  stirring = each(Stirring.left_alone, :steered, :swept, :wild)
+  stirring = each(Stirring.left_alone, :steered, :swept, :circled, :wild)
   var storm = Storm(8), rng = random.new(8), bolts = 0
   for _ in 0..30 * 60 {
     stir(edit storm, stirring, edit rng)
