@@ -130,6 +130,13 @@ export fn Storm.step(edit self) -> Strike? {
 
   claim last Crowd.hits returned hits and every hit in hits { hit.is_contact(@grains) }
 
+  // A grain lands only by reaching the ground, or by blowing past the side of the sky.
+  claim every id, grain in @grains {
+    if (old @grains)[id].is_aloft and not grain.is_aloft {
+      grain.at.y > land.surface_y(grain.at.x) or grain.at.x.abs() > grid.extent.x / 2
+    }
+  }
+
   // Those branches are the bolt's. It starts where the air breaks down, and discharges its grains,
   // which are all aloft.
   claim if result is some(strike) {
@@ -203,6 +210,8 @@ fn Storm.time(self) -> F32 { F32(@steps) * step_seconds }
 
 // The vent runs dry for a moment if every grain is already aloft.
 fn Storm.erupt(edit self) {
+  claim every id, grain in old @grains { not grain.is_aloft or identical(@grains[id], grain) }
+
   for _ in 0..@vent.step(edit @rng, step_seconds) {
     id = @grains.find_where(grain => not grain.is_aloft) else return
     @grains[id] = @vent.throw_grain(edit @rng)
@@ -231,6 +240,8 @@ fn Storm.move_grains(edit self) {
     if grain.is_aloft {
       not (grain.has_landed() or grain.at.y < grid.top_left.y)
         and @charges.grains[id] == (old @charges).grains[id]
+    } else {
+      grain.has_landed() or not (old @grains)[id].is_aloft
     }
   }
 
