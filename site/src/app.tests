@@ -3,8 +3,9 @@ import test_tabs { BrowserTab, TestColor, becomes_true, css, open_blank_tab, ope
 import ./picture/patterns { distance_to_line }
 import ./picture/stage
 import ./session
-import ./storm/storm { Speck, Storm }
+import ./storm/storm { Speck, Storm, step_seconds }
 import ./storm/strike { Strike }
+import ./storm/updraft { Hand }
 
 with test_tabs
 
@@ -12,10 +13,10 @@ const width = 480
 const height = 300
 const frame_time = 50ms
 
-fn open_world(seed: u32 = 1) -> BrowserTab {
+fn open_world(seed: u32 = 1, size: (Int, Int) = (width, height)) -> BrowserTab {
   tab = open_blank_tab()
   tab.add_gpu()
-  tab.resize(width, height)
+  tab.resize(size.0, size.1)
   tab.set_frame_rate(20)
   tab.visit("/?seed={seed}")
   wait(frame_time * 3)
@@ -263,6 +264,60 @@ test "eight flashes all stay on their photograph, and the ninth is alone on the 
   expect tab.texts(css(".album h2")) == ["No. 1 · 8 flashes"]
   expect colors_in_album(tab, first_eight).all(is_channel)
   expect colors_in_album(tab, ninth).all(is_clear_of_channels)
+}
+
+// The page's storm, if the pointer is pressed at this pixel straight after `open_world`.
+fn twin_held_at(x: F32, y: F32) -> Storm {
+  var twin = twin_storm()
+  for _ in 0..9 { _ = twin.step() }
+  camera = stage.camera_for(F32(width) / F32(height))
+  at = camera.top_left + camera.size * vec2(x, y) / vec2(width, height)
+  twin.point(Hand { at, is_pressed: true }, step_seconds)
+  twin
+}
+
+test "once a phone has been turned on its side, a bolt near the window's edge is photographed" {
+  set_time_limit(12m)
+
+  // An upright window shows only 52 units to each side of the volcano.
+  var twin = twin_held_at(450, 150), far_trunk = List<Vec2>(), flashes = 0
+  while far_trunk.size < 5 {
+    jumps = next_strike(edit twin).jumps
+    far_trunk = jumps.filter(jump => jump.load > 60 and 55 < jump.to.x < 85).map(jump => jump.to)
+    flashes += 1
+  }
+
+  expect flashes <= 8
+
+  tab = open_world(size: (200, 400))
+  tab.set_gpu_drawing(false)
+  tab.resize(width, height)
+  tab.point_at(css("#world"), 240, 150)
+  tab.pointer_down()
+  tab.point_at(css("#world"), 450, 150)
+  skip_through(tab, () => {
+    for _ in 0..flashes { wait_for_flash(tab) }
+    wait(150ms)
+  })
+
+  expect far_trunk.any(at => is_white(color_at(tab, at)))
+  tab.pointer_up()
+  tab.click("Open the album")
+  wait(frame_time * 2)
+  expect shape_of(tab, ".album canvas") == shape_of(tab, "#world")
+  expect colors_in_album(tab, far_trunk).all(is_channel)
+}
+
+fn wait_for_flash(tab: BrowserTab) {
+  caption = tab.texts(css(".print span"))
+  while tab.texts(css(".print span")) == caption { wait(frame_time) }
+}
+
+// A canvas's width over its height.
+fn shape_of(tab: BrowserTab, canvas: Str) -> F32 {
+  [across, down] = ["width", "height"].filter_map(side => tab.attribute(css(canvas), side))
+    else panic("a canvas has a size")
+  F32(number_in(across)) / F32(number_in(down))
 }
 
 test "the album keeps the last twelve photographs" {
