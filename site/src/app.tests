@@ -308,6 +308,27 @@ test "once a phone has been turned on its side, a bolt near the window's edge is
   expect colors_in_album(tab, far_trunk).all(is_channel)
 }
 
+test "however the window changes shape, each flash goes on a photograph of all that it shows" {
+  set_time_limit(12m)
+  upright = (200, 400)
+  usual = (width, height)
+  wide = (600, 200)
+  tab = open_world()
+  tab.set_gpu_drawing(false)
+
+  // This goes from each shape to each of the others.
+  for (across, down) in [upright, wide, usual, wide, upright, usual] {
+    tab.resize(across, down)
+    wait_for_flash(tab)
+    expect shape_of(tab, ".print canvas") == F32(across) / F32(down)
+  }
+
+  // A larger window of the same shape shows no more, so the film stays where it is.
+  tab.resize(width * 2, height * 2)
+  wait_for_flash(tab)
+  expect tab.texts(css(".print span")) == ["No. 7 · 2 flashes"]
+}
+
 fn wait_for_flash(tab: BrowserTab) {
   caption = tab.texts(css(".print span"))
   while tab.texts(css(".print span")) == caption { wait(frame_time) }
