@@ -21,9 +21,14 @@ pub fn wind_on(canvas: HTMLCanvasElement) {
   @exposures.push(Exposure { number, photograph: Photograph(canvas.width, canvas.height) })
 }
 
-// A full picture stays on show until the next flash needs a new one.
+// A picture stays on show until a flash needs a new one, because it's full or because the window
+// now shows another part of the sky.
 pub fn count_flash(canvas: HTMLCanvasElement) {
-  if @exposures.last()?.flashes == flashes_per_exposure { wind_on(canvas) }
+  latest = @exposures.last() else panic("the shutter is always open")
+  if latest.flashes == flashes_per_exposure or not latest.photograph.has_shape_of(canvas) {
+    wind_on(canvas)
+  }
+
   @exposures[@exposures.size - 1].flashes += 1
 }
 

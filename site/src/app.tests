@@ -280,7 +280,7 @@ test "once a phone has been turned on its side, a bolt near the window's edge is
   set_time_limit(12m)
 
   // An upright window shows only 52 units to each side of the volcano.
-  var twin = twin_held_at(450, 150), far_trunk = List<Vec2>(), flashes = 0
+  var twin = twin_held_at(470, 150), far_trunk = List<Vec2>(), flashes = 0
   while far_trunk.size < 5 {
     jumps = next_strike(edit twin).jumps
     far_trunk = jumps.filter(jump => jump.load > 60 and 55 < jump.to.x < 85).map(jump => jump.to)
@@ -292,15 +292,14 @@ test "once a phone has been turned on its side, a bolt near the window's edge is
   tab = open_world(size: (200, 400))
   tab.set_gpu_drawing(false)
   tab.resize(width, height)
-  tab.point_at(css("#world"), 240, 150)
+  tab.point_at(css("#world"), 470, 150)
   tab.pointer_down()
-  tab.point_at(css("#world"), 450, 150)
   skip_through(tab, () => {
     for _ in 0..flashes { wait_for_flash(tab) }
     wait(150ms)
   })
 
-  expect far_trunk.any(at => is_white(color_at(tab, at)))
+  expect far_trunk.count(at => is_white(color_at(tab, at))) > far_trunk.size / 2
   tab.pointer_up()
   tab.click("Open the album")
   wait(frame_time * 2)

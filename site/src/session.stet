@@ -71,6 +71,7 @@ task play {
     seconds = F32((now - last_frame) / 1000)
     if (now / reading_ms).floor() > (last_frame / reading_ms).floor() { @reading = storm.reading() }
     last_frame = now
+    graphics.resize_to_display(canvas, most_pixels)
     storm.point(pointer.hand, seconds)
 
     // Steps are all the same length. A hidden tab gets no frames, so the gap is limited.
@@ -111,7 +112,6 @@ fn step(edit storm: Storm, edit painter: Painter, canvas: HTMLCanvasElement) {
 }
 
 fn draw(storm: Storm, painter: Painter, canvas: HTMLCanvasElement) {
-  graphics.resize_to_display(canvas, most_pixels)
   exposure = album.exposures.last() else panic("the shutter is always open")
   painter.draw(canvas, storm.snapshot(), exposure.photograph, exposure.flashes)
 

@@ -23,6 +23,10 @@ pub fn Photograph.new(width: Extent, height: Extent) -> Photograph {
   }
 }
 
+pub fn Photograph.has_shape_of(self, canvas: HTMLCanvasElement) -> Bool {
+  @plate.width * canvas.height == @plate.height * canvas.width
+}
+
 pub fn Photograph.print(self, canvas: HTMLCanvasElement) {
   Frame.new(canvas).render_to_screen(
     black,
