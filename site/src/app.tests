@@ -455,6 +455,14 @@ test "nothing overlaps on a phone" {
   }
 }
 
+test "an upright photograph keeps clear of the buttons once the phone is turned" {
+  set_time_limit(12m)
+  tab = open_world(size: (360, 720))
+  tab.set_gpu_drawing(false)
+  tab.resize(720, 360)
+  expect not tab.bounding_box(css(".print")).overlaps(tab.bounding_box("Thunder"))
+}
+
 test "thunder is off until it's asked for, and the storm goes on with it" {
   set_time_limit(12m)
   tab = open_world()
