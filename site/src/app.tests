@@ -444,14 +444,17 @@ test "a blast lights up the sky round the crater" {
   expect color_at(tab, vec2(-16, 68)).r > before.r + 15
 }
 
-test "nothing overlaps on a phone" {
+test "nothing overlaps or leaves the window, whatever its shape and the photograph's" {
   set_time_limit(12m)
-  tab = open_world()
+  tab = open_world(size: each((width, height), (150, 400)))
   tab.set_gpu_drawing(false)
-  tab.resize(360, 720)
-  boxes = tab.bounding_boxes(css("main > header, .controls, .instruments, .print"))
-  for k, box in boxes {
-    expect box.x + box.width <= 360 and not boxes[..k].any(other => other.overlaps(box))
+  for (across, down) in [(360, 720), (568, 320), (720, 360), (844, 300), (768, 1024), (1280, 600)] {
+    tab.resize(across, down)
+    boxes = tab.bounding_boxes(css("main > header, .controls, .instruments, .print"))
+    for k, box in boxes {
+      expect box.x + box.width <= F64(across) and box.y >= 0
+      expect not boxes[..k].any(other => other.overlaps(box))
+    }
   }
 }
 
