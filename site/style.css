@@ -11,7 +11,7 @@ main > header h1 { margin: 0; font-size: 1.4rem; font-weight: 400; letter-spacin
 main > header p { margin: 0.25rem 0 0; font-size: 0.8rem; color: #b4bccf; }
 
 .print { position: fixed; right: 1.25rem; bottom: 1rem; width: min(15rem, 24vw); margin: 0; padding: 5px 5px 2px; display: block; border-radius: 2px; background: #cfc8ba; color: #27231f; font: italic 0.8rem/1.6 var(--font-heading); text-align: center; box-shadow: 0 6px 24px #000a; }
-.print canvas { display: block; width: 100%; }
+.print canvas { display: block; width: 100%; max-height: 35dvh; object-fit: contain; }
 .print:hover { background: #eee7d8; }
 
 dialog.album { width: fit-content; max-width: 98vw; max-height: 98dvh; padding: 0.75rem; }
