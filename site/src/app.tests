@@ -1,5 +1,5 @@
 import shading { Vec2, vec2 }
-import test_tabs { BrowserTab, TestColor, becomes_true, css, open_blank_tab, open_tab, wait }
+import test_tabs { BrowserTab, TestColor, becomes_true, css, open_blank_tab, open_tab, role, wait }
 import ./picture/patterns { distance_to_line }
 import ./picture/stage
 import ./session
@@ -340,28 +340,56 @@ fn shape_of(tab: BrowserTab, canvas: Str) -> F32 {
   F32(number_in(across)) / F32(number_in(down))
 }
 
-test "the album keeps the last twelve photographs" {
-  set_time_limit(12m)
-  tab = open_world()
-  tab.set_gpu_drawing(false)
-  for number in 2..=13 {
+fn wind_on_to(tab: BrowserTab, last: Int) {
+  for number in 2..=last {
     tab.click("Open the album")
     tab.click("New exposure")
     expect becomes_true(1s, () => tab.has_text(css(".print"), "No. {number} "))
   }
+}
 
+test "the album keeps the last twelve photographs" {
+  set_time_limit(12m)
+  tab = open_world()
+  tab.set_gpu_drawing(false)
+  wind_on_to(tab, 13)
   tab.click("Open the album")
   for _ in 0..11 { tab.click("Earlier") }
   expect tab.has_text(css(".album h2"), "No. 2 ") and tab.is_disabled("Earlier")
 }
 
+test "a full album doesn't throw away the photograph that someone is looking at" {
+  set_time_limit(12m)
+  tab = open_world()
+  tab.set_gpu_drawing(false)
+  wind_on_to(tab, 12)
+  tab.click("Open the album")
+  for _ in 0..11 { tab.click("Earlier") }
+
+  // This makes the next flash wind the film on.
+  tab.resize(width, height + 100)
+  wait_for_flash(tab)
+  expect tab.has_text(css(".print"), "No. 13 ") and tab.has_text(css(".album h2"), "No. 1 ")
+  tab.click("Save")
+  expect becomes_true(1s, () => tab.downloads().size == 1)
+  expect tab.downloads()[0].name == "lightning-in-the-ash-1.png"
+
+  // The next oldest went in its place.
+  tab.click("Later")
+  expect tab.has_text(css(".album h2"), "No. 3 ")
+  tab.click("Earlier")
+  expect tab.has_text(css(".album h2"), "No. 1 ")
+}
+
 test "the eruption starts afresh when a lost GPU comes back" {
   set_time_limit(12m)
   tab = open_world()
+  tab.click("Open the album")
   tab.lose_gpu(missing_for: 1s)
   expect not tab.is_visible("Open the album")
   wait(2s + frame_time * 4)
   expect is_fiery(color_at(tab, vec2(0, 64))) and tab.is_visible("Open the album")
+  expect not tab.is_visible(role(:dialog))
 }
 
 test "holding the pointer bends the plume toward it" {
