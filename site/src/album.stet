@@ -10,16 +10,40 @@ const most_exposures = 12
 
 pub data Exposure { number: Int, photograph: Photograph, flashes: Int = 0 }
 
-pub var exposures: List<Exposure> = []
+// `open_at` is the number of the picture that someone is looking at.
+type Album { exposures: List<Exposure> = [], open_at: Int? = none }
+  // That picture is never thrown away.
+  claim if @open_at is some(number) {
+    any exposure in @exposures { exposure.number == number }
+  }
 
-pub fn clear() { @exposures.clear() }
+fn Album.add(edit self, photograph: Photograph) {
+  claim @open_at == old @open_at
 
-// Closes the shutter, and opens it on a fresh plate that has the canvas's shape.
-pub fn wind_on(canvas: HTMLCanvasElement) {
   number = (@exposures.last()?.number else 0) + 1
   if @exposures.size == most_exposures { _ = @exposures.remove(0) }
-  @exposures.push(Exposure { number, photograph: Photograph(canvas.width, canvas.height) })
+  @exposures.push(Exposure { number, photograph })
 }
+
+fn Album.turn_to(edit self, index: Int) { @open_at = @exposures[index].number }
+
+fn Album.close(edit self) { @open_at = none }
+
+fn Album.count_flash(edit self) { @exposures[@exposures.size - 1].flashes += 1 }
+
+var album = Album {}
+
+pub live exposures = @album.exposures
+pub live open_index = @exposures.find_where(exposure => exposure.number == @album.open_at)
+
+pub fn turn_to(index: Int) { @album.turn_to(index) }
+
+pub fn close() { @album.close() }
+
+pub fn clear() { @album = Album { open_at: @album.open_at } }
+
+// Closes the shutter, and opens it on a fresh plate that has the canvas's shape.
+pub fn wind_on(canvas: HTMLCanvasElement) { @album.add(Photograph(canvas.width, canvas.height)) }
 
 // A picture stays on show until a flash needs a new one, because it's full or because the window
 // now shows another part of the sky.
@@ -29,7 +53,7 @@ pub fn count_flash(canvas: HTMLCanvasElement) {
     wind_on(canvas)
   }
 
-  @exposures[@exposures.size - 1].flashes += 1
+  @album.count_flash()
 }
 
 pub fn Exposure.caption(self) -> Text { "No. {@number} · {@flashes.with_noun("flash", "flashes")}" }

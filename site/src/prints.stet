@@ -7,32 +7,29 @@ import ./album { Exposure }
 import ./session
 
 pub view Prints() {
-  var open_at: Int? = none
-
   latest = album.exposures.last() else return
 
-  <button class="plain print" aria-label="Open the album" on.click={@open_at = latest.number}>
+  <button
+    class="plain print"
+    aria-label="Open the album"
+    on.click={album.turn_to(album.exposures.size - 1)}
+  >
     <Print exposure={latest} shrink={4} key={latest.number}/>
     <span>{latest.caption()}</span>
   </button>
-  if @open_at is some(number) {
-    <Album number={number} on.turn={@open_at = value} on.close={@open_at = none}/>
-  }
+  if album.open_index is some(index) { <Album index={index} shown={album.exposures[index]}/> }
 }
 
-view Album(number: Int, on.turn: Int, on.close) {
-  // If the picture has just dropped out of the album, the oldest one takes its place.
-  index = album.exposures.find_where(exposure => exposure.number == number) else 0
-  shown = album.exposures.get(index) else return
+view Album(index: Size, shown: Exposure) {
   plate = shown.photograph.plate
 
-  <Dialog class="album" aria-label="Album" on.close={on.close()}>
+  <Dialog class="album" aria-label="Album" on.close={album.close()}>
     <figure style.--shape={F64(plate.width) / F64(plate.height)}>
       <Zoomable
         label="Photograph"
         index={index}
         count={album.exposures.size}
-        on.swipe={on.turn(album.exposures[value].number)}
+        on.swipe={album.turn_to(value)}
       >
         <Print exposure={shown} key={shown.number}/>
       </Zoomable>
@@ -42,7 +39,7 @@ view Album(number: Int, on.turn: Int, on.close) {
         class="ghost icon"
         aria-label="Earlier"
         disabled={index == 0}
-        on.click={on.turn(shown.number - 1)}
+        on.click={album.turn_to(index - 1)}
       >
         <Icon name={icons.chevron_left}/>
       </button>
@@ -51,7 +48,7 @@ view Album(number: Int, on.turn: Int, on.close) {
         class="ghost icon"
         aria-label="Later"
         disabled={index == album.exposures.size - 1}
-        on.click={on.turn(shown.number + 1)}
+        on.click={album.turn_to(index + 1)}
       >
         <Icon name={icons.chevron_right}/>
       </button>
@@ -59,7 +56,7 @@ view Album(number: Int, on.turn: Int, on.close) {
         class="ghost end"
         on.click={
           session.start_new_exposure()
-          on.close()
+          album.close()
         }
       >
         <Icon name={icons.aperture}/>"New exposure"
@@ -67,7 +64,7 @@ view Album(number: Int, on.turn: Int, on.close) {
       <button class="primary" on.click={await save(shown)}>
         <Icon name={icons.download}/>"Save"
       </button>
-      <button class="ghost" autofocus on.click={on.close()}>"Close"</button>
+      <button class="ghost" autofocus on.click={album.close()}>"Close"</button>
     </div>
   </Dialog>
 }
