@@ -21,7 +21,10 @@ fn Album.add(edit self, photograph: Photograph) {
   claim @open_at == old @open_at
 
   number = (@exposures.last()?.number else 0) + 1
-  if @exposures.size == most_exposures { _ = @exposures.remove(0) }
+  if @exposures.size == most_exposures {
+    _ = @exposures.remove(if @exposures[0].number == @open_at { 1 } else { 0 })
+  }
+
   @exposures.push(Exposure { number, photograph })
 }
 
@@ -40,7 +43,7 @@ pub fn turn_to(index: Int) { @album.turn_to(index) }
 
 pub fn close() { @album.close() }
 
-pub fn clear() { @album = Album { open_at: @album.open_at } }
+pub fn clear() { @album = Album {} }
 
 // Closes the shutter, and opens it on a fresh plate that has the canvas's shape.
 pub fn wind_on(canvas: HTMLCanvasElement) { @album.add(Photograph(canvas.width, canvas.height)) }
