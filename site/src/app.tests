@@ -412,6 +412,34 @@ fn number_in(text: Str) -> Int {
   text.replace("−", "-").replace(",", "").to_int() else panic("{text} isn't a number")
 }
 
+// The least stirring soon changes the charges, so these figures tell one storm from another.
+fn is_a_second_ahead_of(tab: BrowserTab, take twin: Storm) -> Bool {
+  figures = tab.texts(css(".instruments dd")).map(text => number_in(text))
+  for step in 0..66 {
+    _ = twin.step()
+    reading = twin.reading()
+    if step > 40 and figures == [reading.small_grains, reading.large_grains, reading.ground, 0] {
+      return true
+    }
+  }
+
+  false
+}
+
+test "a second finger that brushes the screen doesn't take the updraft from the first" {
+  set_time_limit(12m)
+  tab = open_world()
+  tab.set_gpu_drawing(false)
+  tab.finger_down(css("#world"), 330, 150)
+  if each(false, true) {
+    tab.finger_down(css("#world"), 100, 150, finger: 2)
+    tab.finger_up(finger: 2)
+  }
+
+  wait(1s)
+  expect is_a_second_ahead_of(tab, twin_held_at(330, 150))
+}
+
 test "the instruments show the storm's own charges, and keep up with them" {
   set_time_limit(12m)
   tab = open_world()
