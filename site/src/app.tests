@@ -1,3 +1,4 @@
+import random
 import shading { Vec2, vec2 }
 import test_tabs { BrowserTab, TestColor, becomes_true, css, open_blank_tab, open_tab, role, wait }
 import ./picture/patterns { distance_to_line }
@@ -437,6 +438,32 @@ test "a second finger that brushes the screen doesn't take the updraft from the 
   }
 
   wait(1s)
+  expect is_a_second_ahead_of(tab, twin_held_at(330, 150))
+}
+
+test "whatever the mouse and other fingers do, the storm follows the finger that holds it" {
+  set_time_limit(12m)
+  tab = open_world()
+  tab.set_gpu_drawing(false)
+  tab.finger_down(css("#world"), 330, 150)
+  var rng = random.new(1), down = Set<Int>()
+  for _ in 0..20 {
+    (finger, x) = (2 + rng.below(3), F64(10 + rng.below(width - 20)))
+    if rng.chance(0.2) {
+      tab.point_at(css("#world"), x, 140)
+    } else if not down.has(finger) {
+      tab.finger_down(css("#world"), x, 140, finger: finger)
+      down.add(finger)
+    } else if rng.chance(0.5) {
+      tab.finger_move(css("#world"), x, 140, finger: finger)
+    } else {
+      tab.finger_up(finger: finger)
+      _ = down.swap_remove(finger)
+    }
+
+    wait(frame_time)
+  }
+
   expect is_a_second_ahead_of(tab, twin_held_at(330, 150))
 }
 

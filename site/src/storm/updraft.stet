@@ -5,8 +5,8 @@ import ./wind { Wind }
 
 const pushes = 9
 
-// The pointer, in the world's units.
-pub data Hand { at: Vec2, is_pressed: Bool }
+// A pointer, in the world's units. The mouse and each finger have an `id` of their own.
+pub data Hand { at: Vec2, is_pressed: Bool, id: Int = 0 }
 
 // The column leaves the vent straight up, and curves toward `aim`. `grip` goes from 0 to 1 as a
 // hand takes hold of it.
