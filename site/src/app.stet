@@ -18,9 +18,9 @@ view Page() {
       on.mount={session.show_on(element)}
       on.pointerdown={pointer.press(event)}
       on.pointermove={pointer.move(event)}
-      on.pointerup={pointer.let_go()}
-      on.pointercancel={pointer.let_go()}
-      on.pointerleave={pointer.let_go()}
+      on.pointerup={pointer.let_go(event)}
+      on.pointercancel={pointer.let_go(event)}
+      on.pointerleave={pointer.let_go(event)}
     ></canvas>
     <header>
       <h1>"Lightning in the Ash"</h1>

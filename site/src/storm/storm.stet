@@ -114,7 +114,7 @@ export fn Storm.point(edit self, hand: Hand?, seconds: F32) {
   // Only a pointer that moves stirs the air, and not one that takes over from another.
   claim if (old @hand)?.id != hand?.id { identical(@wind, old @wind) and identical(@vent, old @vent) }
 
-  if @hand is some(before) and hand is some(now) {
+  if @hand is some(before) and hand is some(now) and now.id == before.id {
     updraft.stir(edit @wind, before.at, now.at, max(seconds, 0.001))
     @vent.fan((now.at - before.at).length() / 200)
   }
