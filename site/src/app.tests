@@ -558,6 +558,23 @@ test "thunder is off until it's asked for, and the storm goes on with it" {
   expect tab.attribute("Thunder", "aria-pressed") == "true"
 }
 
+test "a key that's held down flips its switch just once" {
+  set_time_limit(12m)
+  tab = open_world()
+  tab.set_gpu_drawing(false)
+  for (key, button) in [("c", "Charges"), ("t", "Thunder")] {
+    tab.key_down(key)
+    for _ in 0..3 {
+      tab.key_repeat(key)
+      expect tab.attribute(button, "aria-pressed") == "true"
+    }
+
+    tab.key_up(key)
+    tab.press(key)
+    expect tab.attribute(button, "aria-pressed") == "false"
+  }
+}
+
 test "a sweep of the pointer pulls a streamer of ash out of the plume" {
   set_time_limit(12m)
   tab = open_world()
