@@ -16,6 +16,7 @@ const commands = [
 var listener = shortcuts.Listener()
 
 pub fn press_key(event: KeyEvent) {
+  if event.repeat { return }
   control = @listener.press(event, commands) else return
   match control {
     :blast => session.blast()
