@@ -409,6 +409,17 @@ test "holding the pointer bends the plume toward it" {
   expect not is_open_sky(color_at(tab, near_hand)) and is_open_sky(color_at(tab, far_side))
 }
 
+test "holding an arrow key bends the plume that way" {
+  set_time_limit(12m)
+  tab = open_world()
+  (near_hand, far_side) = (vec2(80, 26), vec2(-80, 26))
+  expect is_open_sky(color_at(tab, near_hand))
+
+  tab.key_down("right")
+  skip_through(tab, () => wait(6s))
+  expect not is_open_sky(color_at(tab, near_hand)) and is_open_sky(color_at(tab, far_side))
+}
+
 fn number_in(text: Str) -> Int {
   text.replace("−", "-").replace(",", "").to_int() else panic("{text} isn't a number")
 }
