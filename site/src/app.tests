@@ -39,10 +39,17 @@ fn twin_storm(seed: u32 = 1) -> Storm {
   twin
 }
 
-// The grains that the page shows, this long after `open_world`, which itself takes nine steps.
-fn specks_after(time: Duration) -> List<Speck> {
+// `open_world` itself takes nine steps.
+fn twin_of_open_world() -> Storm {
   var twin = twin_storm()
-  for _ in 0..9 + time.ms() * 60 / 1000 { _ = twin.step() }
+  for _ in 0..9 { _ = twin.step() }
+  twin
+}
+
+// The grains that the page shows, this long after `open_world`.
+fn specks_after(time: Duration) -> List<Speck> {
+  var twin = twin_of_open_world()
+  for _ in 0..time.ms() * 60 / 1000 { _ = twin.step() }
   twin.snapshot().specks
 }
 
@@ -269,8 +276,7 @@ test "eight flashes all stay on their photograph, and the ninth is alone on the 
 
 // The page's storm, if the pointer is pressed at this pixel straight after `open_world`.
 fn twin_held_at(x: F32, y: F32) -> Storm {
-  var twin = twin_storm()
-  for _ in 0..9 { _ = twin.step() }
+  var twin = twin_of_open_world()
   camera = stage.camera_for(F32(width) / F32(height))
   at = camera.top_left + camera.size * vec2(x, y) / vec2(width, height)
   twin.point(Hand { at, is_pressed: true }, step_seconds)
@@ -476,6 +482,32 @@ test "whatever the mouse and other fingers do, the storm follows the finger that
   }
 
   expect is_a_second_ahead_of(tab, twin_held_at(330, 150))
+}
+
+test "each arrow key does just what dragging the pointer would, until it or the window is left" {
+  set_time_limit(12m)
+  (key, stride) =
+    each(("left", vec2(-3, 0)), ("right", vec2(3, 0)), ("up", vec2(0, -3)), ("down", vec2(0, 3)))
+  tab = open_world()
+  tab.set_gpu_drawing(false)
+  var twin = twin_of_open_world()
+  tab.key_down(key)
+  for frame in 1..=5 {
+    wait(frame_time)
+    twin.point(Hand { at: vec2(0, 24) + stride * F32(frame), is_pressed: true }, 0.05)
+    for _ in 0..3 { _ = twin.step() }
+  }
+
+  if key == "down" {
+    tab.hide()
+    tab.show()
+  } else {
+    tab.key_up(key)
+  }
+
+  twin.point(none, 0.05)
+  wait(1s)
+  expect is_a_second_ahead_of(tab, twin)
 }
 
 test "the instruments show the storm's own charges, and keep up with them" {
