@@ -1,6 +1,7 @@
 // The page: a canvas that fills the window, with the instruments laid over it.
 import browser
 import site
+import ./arrows
 import ./controls { Controls }
 import ./instruments { Instruments }
 import ./pointer
@@ -10,7 +11,14 @@ import ./session
 const config = site.Config { wasm: ["site/src/storm/storm"] }
 
 view Page() {
-  <main class="dark" on.keydown={controls.press_key(event)}>
+  <main
+    class="dark"
+    on.keydown={
+      controls.press_key(event)
+      arrows.press(event)
+    }
+    on.keyup={arrows.let_go(event)}
+  >
     <canvas
       id="world"
       role="img"
@@ -24,7 +32,9 @@ view Page() {
     ></canvas>
     <header>
       <h1>"Lightning in the Ash"</h1>
-      <p>"Sweep through the plume to stir it. Press and hold to steer its updraft."</p>
+      <p>
+        "Sweep through the plume to stir it. Press and hold, or use the arrow keys, to steer its updraft."
+      </p>
       if session.has_gpu == false { <p role="alert">"This page needs a browser with WebGPU."</p> }
     </header>
     if session.reading is some(reading) {

@@ -492,6 +492,7 @@ test "each arrow key does just what dragging the pointer would, until it or the 
   tab.set_gpu_drawing(false)
   var twin = twin_of_open_world()
   tab.key_down(key)
+  twin.point(Hand { at: vec2(0, 24), is_pressed: true }, 0.05)
   for frame in 1..=5 {
     wait(frame_time)
     twin.point(Hand { at: vec2(0, 24) + stride * F32(frame), is_pressed: true }, 0.05)

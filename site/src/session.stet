@@ -4,6 +4,7 @@ import gpu
 import graphics
 import router
 import ./album
+import ./arrows
 import ./picture/painter { Painter }
 import ./pointer
 import ./speaker
@@ -72,7 +73,8 @@ task play {
     if (now / reading_ms).floor() > (last_frame / reading_ms).floor() { @reading = storm.reading() }
     last_frame = now
     graphics.resize_to_display(canvas, most_pixels)
-    storm.point(pointer.hand, seconds)
+    arrows.glide(seconds)
+    storm.point(arrows.hand else pointer.hand, seconds)
 
     // Steps are all the same length. A hidden tab gets no frames, so the gap is limited.
     unspent = min(unspent + seconds, (F32(most_steps_a_frame) + 0.25) * step_seconds)

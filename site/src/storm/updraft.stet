@@ -5,12 +5,14 @@ import ./wind { Wind }
 
 const pushes = 9
 
+pub const resting_aim: Vec2 = vec2(0, 24)
+
 // A pointer, in the world's units. The mouse and each finger have an `id` of their own.
 pub data Hand { at: Vec2, is_pressed: Bool, id: Int = 0 }
 
 // The column leaves the vent straight up, and curves toward `aim`. `grip` goes from 0 to 1 as a
 // hand takes hold of it.
-pub data Updraft { aim: Vec2 = vec2(0, 24), grip: F32 = 0 }
+pub data Updraft { aim: Vec2 = resting_aim, grip: F32 = 0 }
 
 // Left alone, the column sways a little.
 pub fn Updraft.steer(edit self, hand: Hand?, time: F32, seconds: F32) {
@@ -18,12 +20,12 @@ pub fn Updraft.steer(edit self, hand: Hand?, time: F32, seconds: F32) {
     @aim = @aim.mix(within_reach(held.at), seconds * 6)
     @grip = mix(@grip, 1, seconds * 5)
   } else {
-    @aim = @aim.mix(vec2((noise(vec2(time * 0.09, 0.5)) - 0.5) * 26, 24), seconds)
+    @aim = @aim.mix(vec2((noise(vec2(time * 0.09, 0.5)) - 0.5) * 26, resting_aim.y), seconds)
     @grip = mix(@grip, 0, seconds * 3)
   }
 }
 
-fn within_reach(at: Vec2) -> Vec2 {
+pub fn within_reach(at: Vec2) -> Vec2 {
   x = clamp(at.x, -100, 100)
   vec2(x, clamp(at.y, 8, land.surface_y(x) - 12))
 }
