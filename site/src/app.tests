@@ -2,6 +2,7 @@ import random
 import shading { Vec2, vec2 }
 import test_tabs { BrowserTab, TestColor, becomes_true, css, open_blank_tab, open_tab, role, wait }
 import ./picture/patterns { distance_to_line }
+import ./picture/png
 import ./picture/stage
 import ./session
 import ./storm/storm { Speck, Storm, step_seconds }
@@ -182,6 +183,16 @@ test "a new exposure starts blank, and the old one can still be seen and saved" 
   file = tab.downloads()[0]
   expect file.name == "lightning-in-the-ash-1.png" and file.body[1..4] == "PNG"
   expect file.body.be32(16) == width and file.body.size > 30_000
+
+  // The file has the very colors that the album shows, along the bolt and all over the picture.
+  pixels = png.pixels_of(file.body)
+  expect pixels.size == width * height * 4
+  for at in trunk + List.filled_by(49, k => vec2(F32(k % 7) * 27.1 - 80, F32(k / 7) * 17.1 + 1)) {
+    (x, y) = pixel_of(at)
+    start = (y.to_int_clamped(0, height) * width + x.to_int_clamped(0, width)) * 4
+    shown = color_on_print(tab, at, print: ".album canvas")
+    expect pixels[start..start + 4].map(byte => Int(byte)) == [shown.r, shown.g, shown.b, 255]
+  }
 }
 
 fn colors_in_album(tab: BrowserTab, places: [Vec2]) -> List<TestColor> {
