@@ -604,13 +604,19 @@ test "an upright photograph keeps clear of the buttons once the phone is turned"
   expect not tab.bounding_box(css(".print")).overlaps(tab.bounding_box("Thunder"))
 }
 
-test "thunder is off until it's asked for, and the storm goes on with it" {
+test "thunder is off until it's asked for, and the storm goes on as it's switched on and off" {
   set_time_limit(12m)
   tab = open_world()
   expect tab.attribute("Thunder", "aria-pressed") == "false"
   tab.click("Thunder")
   skip_to_peak_of_flash(tab, "No. 1 · 1 flash")
   expect tab.attribute("Thunder", "aria-pressed") == "true"
+
+  // The claim in speaker.stet says that this silences the clap that's on its way.
+  tab.click("Thunder")
+  expect tab.attribute("Thunder", "aria-pressed") == "false"
+  tab.click("Thunder")
+  skip_to_peak_of_flash(tab, "No. 1 · 2 flashes")
 }
 
 test "a key that's held down flips its switch just once" {

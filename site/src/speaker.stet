@@ -6,6 +6,9 @@ import ./thunder
 pub var is_on = false
 var audio: AudioContext? = none
 
+// A clap can be five seconds on its way, so nothing may be left playing once thunder is off.
+tested claim @is_on or @audio is none
+
 // A browser allows sound only after a click or a key press.
 pub fn toggle() {
   if @audio is none and window.supports("AudioContext") { @audio = AudioContext() }
