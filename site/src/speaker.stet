@@ -11,8 +11,15 @@ tested claim @is_on or @audio is none
 
 // A browser allows sound only after a click or a key press.
 pub fn toggle() {
-  if @audio is none and window.supports("AudioContext") { @audio = AudioContext() }
   @is_on = not @is_on
+  if @audio.take() is some(context) { silence(context) }
+  if @is_on and window.supports("AudioContext") { @audio = AudioContext() }
+}
+
+action silence(context: AudioContext) {
+  overlap if running
+
+  await context.close()
 }
 
 pub fn play_thunder(strike: Strike) {
