@@ -41,6 +41,13 @@ task let_go_on_leaving {
 
 pub fn glide(seconds: F32) {
   var at = @hand?.at else updraft.resting_aim
-  for key in @held { at += (heading_of(key) else panic("only arrows are held")) * (speed * seconds) }
-  @hand = if @held.is_empty() { none } else { Hand { at: updraft.within_reach(at), is_pressed: true, id } }
+  for key in @held {
+    at += (heading_of(key) else panic("only arrows are held")) * (speed * seconds)
+  }
+
+  @hand = if @held.is_empty() {
+    none
+  } else {
+    Hand { at: updraft.within_reach(at), is_pressed: true, id }
+  }
 }

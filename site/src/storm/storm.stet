@@ -112,7 +112,9 @@ export fn Storm.point(edit self, hand: Hand?, seconds: F32) {
   claim identical(@charges, old @charges) and @steps == old @steps and @rested_at == old @rested_at
 
   // Only a pointer that moves stirs the air, and not one that takes over from another.
-  claim if (old @hand)?.id != hand?.id { identical(@wind, old @wind) and identical(@vent, old @vent) }
+  claim if (old @hand)?.id != hand?.id {
+    identical(@wind, old @wind) and identical(@vent, old @vent)
+  }
 
   if @hand is some(before) and hand is some(now) and now.id == before.id {
     updraft.stir(edit @wind, before.at, now.at, max(seconds, 0.001))
@@ -211,7 +213,7 @@ fn Storm.strike(edit self) -> Bolt? {
 
 fn Storm.time(self) -> F32 { F32(@steps) * step_seconds }
 
-// The vent runs dry for a moment if every grain is already aloft.
+// Once every grain is aloft, the vent can throw them out only as fast as they land.
 fn Storm.erupt(edit self) {
   claim every id, grain in old @grains { not grain.is_aloft or identical(@grains[id], grain) }
 
