@@ -410,6 +410,18 @@ test "the eruption starts afresh when a lost GPU comes back" {
   expect not tab.is_visible(role(:dialog))
 }
 
+const interrupted =
+  "The graphics were interrupted. The eruption will start again when they're back."
+
+test "while the GPU is away, the page doesn't blame the browser" {
+  set_time_limit(12m)
+  tab = open_world(seed: 3)
+  tab.set_gpu_drawing(false)
+  tab.lose_gpu(missing_for: 10s)
+  wait(5s)
+  expect tab.texts(role(:alert)) == [interrupted]
+}
+
 test "holding the pointer bends the plume toward it" {
   set_time_limit(12m)
   tab = open_world()
