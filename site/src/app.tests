@@ -15,6 +15,9 @@ const width = 480
 const height = 300
 const frame_time = 50ms
 
+// A window that's quick to draw, for tests that don't look for anything in the scene.
+const small_window = (160, 100)
+
 fn open_world(seed: u32 = 1, size: (Int, Int) = (width, height)) -> BrowserTab {
   tab = open_blank_tab()
   tab.add_gpu()
@@ -103,6 +106,8 @@ fn is_white(color: TestColor) -> Bool { color.r > 215 and color.g > 215 and colo
 test "without a GPU, the page says what it needs" {
   tab = open_tab("/")
   expect tab.is_visible("This page needs a browser with WebGPU.")
+  wait(1m)
+  expect tab.texts(role(:alert)) == ["This page needs a browser with WebGPU."]
 }
 
 test "a volcano with streams of lava stands over a lake that mirrors it, and a camp of watchers" {
@@ -415,11 +420,29 @@ const interrupted =
 
 test "while the GPU is away, the page doesn't blame the browser" {
   set_time_limit(12m)
-  tab = open_world(seed: 3)
+  tab = open_world(seed: 3, size: small_window)
   tab.set_gpu_drawing(false)
   tab.lose_gpu(missing_for: 10s)
   wait(5s)
   expect tab.texts(role(:alert)) == [interrupted]
+}
+
+test "however long and however often the GPU is away, the page says so until it's back" {
+  set_time_limit(12m)
+  tab = open_world(size: small_window)
+  tab.set_gpu_drawing(false)
+  for seconds in [0, 1, 4, 13] {
+    expect tab.is_visible("Blast") and tab.texts(role(:alert)) == []
+    tab.lose_gpu(missing_for: 1s * seconds)
+    var away = 0s
+    while not tab.is_visible("Blast") {
+      expect tab.texts(role(:alert)) == [interrupted] and away < 1s * (seconds + 3)
+      wait(500ms)
+      away += 500ms
+    }
+  }
+
+  expect tab.texts(role(:alert)) == []
 }
 
 test "holding the pointer bends the plume toward it" {
