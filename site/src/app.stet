@@ -35,7 +35,13 @@ view Page() {
       <p>
         "Sweep through the plume to stir it. Press and hold, or use the arrow keys, to steer its updraft."
       </p>
-      if session.has_gpu == false { <p role="alert">"This page needs a browser with WebGPU."</p> }
+      match session.gpu_status {
+        :missing => <p role="alert">"This page needs a browser with WebGPU."</p>
+        :interrupted => <p role="alert">
+          "The graphics were interrupted. The eruption will start again when they're back."
+        </p>
+        :awaited | :running => {}
+      }
     </header>
     if session.reading is some(reading) {
       <Controls/>

@@ -22,7 +22,10 @@ pub const most_steps_a_frame = 4
 // Figures that changed more often than this would be a blur.
 const reading_ms = 200.0
 
-pub var has_gpu: Bool? = none
+// A GPU is `interrupted` if the page has had one, and `missing` if it never has.
+pub type GpuStatus = awaited | missing | running | interrupted
+
+pub var gpu_status = GpuStatus.awaited
 pub var reading: Reading? = none
 pub var shows_charges = false
 var wants_blast = false
@@ -46,12 +49,14 @@ pub action blast() {
 // A browser may take its GPU away, as after a long sleep, and then have none for a while.
 task find_gpu {
   loop {
-    @has_gpu = await gpu.start()
-    if @has_gpu == true {
+    if await gpu.start() {
+      @gpu_status = :running
       await gpu.lost()
-      @has_gpu = none
+      @gpu_status = :interrupted
       @reading = none
       album.clear()
+    } else if @gpu_status is :awaited {
+      @gpu_status = :missing
     }
 
     await sleep(2s)
@@ -59,7 +64,7 @@ task find_gpu {
 }
 
 task play {
-  run while @has_gpu == true and @screen is some(canvas)
+  run while @gpu_status is :running and @screen is some(canvas)
 
   var storm = start_storm(), painter = Painter()
   @reading = storm.reading()
