@@ -270,3 +270,51 @@ test "a field that's a hair under the threshold starts no bolt, and one just ove
 
   expect has_struck == starts_bolt
 }
+
+// The page skips this many seconds as it opens, and times such as "at 20 seconds" count from there.
+const head_start = 8
+
+// Takes a step, and returns how many grains left the crater in it.
+fn step_and_count(edit storm: Storm) -> Int {
+  _ = storm.step()
+  expect storm.charges.grains.sum() + storm.charges.ground == 0
+  storm.grains.count(grain => grain.is_aloft and grain.age == step_seconds)
+}
+
+fn thrown_in(seconds: Int, edit storm: Storm) -> Int {
+  var thrown = 0
+  for _ in 0..seconds * 60 { thrown += step_and_count(edit storm) }
+  thrown
+}
+
+// A Storm is unique, so it has no `copy`.
+fn twin_of(storm: Storm) -> Storm {
+  Storm {
+    grains: storm.grains,
+    charges: storm.charges,
+    field: storm.field,
+    wind: storm.wind,
+    vent: storm.vent,
+    updraft: storm.updraft,
+    rng: storm.rng,
+    hand: storm.hand,
+    steps: storm.steps,
+    rested_at: storm.rested_at,
+  }
+}
+
+test "a blast throws extra ash after the plume has been held for 20 seconds" {
+  set_time_limit(5m)
+
+  // `column` is what the next ten seconds threw when there were only 6,000 grains. Any change to
+  // a storm moves that by a few tenths of a percent, either way.
+  (seed, column) = each((u32(3), 2883), (u32(11), 2898))
+  var storm = after_seconds(head_start, seed: seed)
+  storm.point(Hand { at: vec2(0, 20), is_pressed: true }, step_seconds)
+  _ = thrown_in(20, edit storm)
+
+  var unblasted = twin_of(storm)
+  storm.blast()
+  expect thrown_in(2, edit storm) >= thrown_in(2, edit unblasted) + 200
+  expect thrown_in(10, edit storm) >= column * 99 / 100
+}
