@@ -184,20 +184,27 @@ test "a field that lingers after its charges have gone starts no bolt" {
   expect storm.strike() is none
 }
 
-type Stirring = left_alone | steered | swept | circled | wild
+// Strokes upward from the ground again and again, which keeps even large grains from landing.
+fn lifting_hand(step: Int) -> Hand {
+  at = vec2(sin(F32(step) / 7) * 30, 88 - F32(step % 60) * 1.4)
+  Hand { at, is_pressed: true, id: step / 60 }
+}
+
+type Stirring = left_alone | held | steered | swept | circled | lifted | wild
 
 fn stir(edit storm: Storm, stirring: Stirring, edit rng: Rng) {
   (x, y) = rng.normal32_pair()
   hand: Hand? = match stirring {
     :left_alone => none
+    :held => Hand { at: vec2(0, 8), is_pressed: true }
     :steered => Hand { at: vec2(sin(F32(storm.steps) / 100) * 70, 50), is_pressed: true }
     :swept => sweeping_hand(storm.steps)
     :circled => circling_hand(storm.steps)
+    :lifted => lifting_hand(storm.steps)
     :wild => Hand { at: vec2(x * 100, 40 + y * 60), is_pressed: rng.chance(0.5) }
   }
 
   storm.point(hand, step_seconds)
-  if stirring is :wild and storm.steps % 240 == 0 { storm.blast() }
 }
 
 // What a step's landings and collisions make of the charges, found by looking at every pair of
@@ -227,6 +234,7 @@ test "in an eruption, each bolt starts where the exact field passes the threshol
   var storm = Storm(8), rng = random.new(8), bolts = 0
   for _ in 0..30 * 60 {
     stir(edit storm, stirring, edit rng)
+    if stirring is :wild and storm.steps % 240 == 0 { storm.blast() }
     at_start = storm.charges.grains
     strike = storm.step() else continue
     before = charges_before_bolt(storm.grains, at_start)
@@ -317,4 +325,63 @@ test "a blast throws extra ash after the plume has been held for 20 seconds" {
   storm.blast()
   expect thrown_in(2, edit storm) >= thrown_in(2, edit unblasted) + 200
   expect thrown_in(10, edit storm) >= column * 99 / 100
+}
+
+// Returns how many grains left the crater, and whether the volcano blasted by itself.
+fn stir_for(seconds: Int, edit storm: Storm, stirring: Stirring, edit rng: Rng) -> (Int, Bool) {
+  var thrown = 0, has_blasted = false
+  for _ in 0..seconds * 60 {
+    stir(edit storm, stirring, edit rng)
+    force = storm.vent.force()
+    thrown += step_and_count(edit storm)
+    if storm.vent.force() > force + 0.02 { has_blasted = true }
+  }
+
+  (thrown, has_blasted)
+}
+
+test "however a storm has been stirred and blasted, a blast that stands alone throws 200 more grains" {
+  set_time_limit(15m)
+  stirring = each(Stirring.all)
+  var storm = Storm(u32(Int(stirring))), rng = random.new(1), checked = 0
+  _ = stir_for(15, edit storm, stirring, edit rng)
+  while checked < 3 {
+    // The button can be pressed every four seconds, which uses up all the ash that it can.
+    for _ in 0..checked * 2 {
+      _ = stir_for(4, edit storm, stirring, edit rng)
+      storm.blast()
+    }
+
+    while stir_for(10, edit storm, stirring, edit rng).1 {}
+
+    var unblasted = twin_of(storm), same_rng = copy rng
+    (usual, is_spoiled) = stir_for(2, edit unblasted, stirring, edit same_rng)
+    if is_spoiled { continue }
+
+    storm.blast()
+    expect stir_for(2, edit storm, stirring, edit rng).0 >= usual + 200
+    checked += 1
+  }
+}
+
+// The figures in these two tests are from the storm as it was with only 6,000 grains.
+test "a storm that's left alone makes the same bolts as it always has" {
+  set_time_limit(10m)
+  (seed, bolts, earthed) = each((u32(3), 85, 76), (u32(11), 89, 77))
+  var storm = Storm(seed), strikes = List<Strike>()
+  for _ in 0..180 * 60 {
+    if storm.step() is some(strike) { strikes.push(strike) }
+  }
+
+  expect (strikes.size, strikes.count(strike => strike.is_earthed)) == (bolts, earthed)
+}
+
+test "a blast with ash to spare goes exactly as it always has" {
+  set_time_limit(5m)
+  var storm = after_seconds(head_start + 20, seed: 3), unblasted = twin_of(storm)
+  storm.blast()
+  expect (thrown_in(2, edit unblasted), thrown_in(2, edit storm)) == (366, 756)
+  _ = thrown_in(4, edit storm)
+  reading = storm.reading()
+  expect (reading.small_grains, reading.large_grains) == (-206_555, 128_179)
 }
