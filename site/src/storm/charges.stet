@@ -2,7 +2,7 @@
 // methods, so its total stays at zero whatever they do.
 import ./bolt { Bolt }
 
-pub const grain_count = 6000
+pub const grain_count = 7000
 
 // This much charge changes hands in one collision.
 pub const charge_per_hit = 5

@@ -19,6 +19,9 @@ pub data Grain {
 
 pub fn Grain.is_large(self) -> Bool { @size >= large_size }
 
+// The same grain, but too heavy for any wind to hold up.
+pub fn Grain.as_bomb(self) -> Grain { Grain { ..self, size: mix(0.96, 1, @size) } }
+
 // A number that looks random and lasts for the grain's flight, so that no two behave alike.
 pub fn Grain.phase(self) -> F32 { @size * 5000 }
 

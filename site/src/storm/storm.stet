@@ -19,6 +19,15 @@ pub const step_seconds: F32 = 1.0 / 60.0
 // The air rests this long after a bolt, which keeps a fierce storm from strobing.
 const rest_steps = 42
 
+// The steady column has this many grains. The rest are a reserve, which the crater can draw on only
+// for `blast_steps` after someone sets off a blast.
+const column_grains = 6000
+const blast_steps = 120
+
+// Stirring can keep ash aloft for as long as it likes. So from here on the reserve is thrown as
+// lava bombs, which are all back within ten seconds of their blast.
+const first_bomb = 6600
+
 // A grain has the same position in `grains` as its charge has in `charges`.
 pub unique type Storm {
   grains: List<Grain>,
@@ -31,6 +40,7 @@ pub unique type Storm {
   hand: Hand? = none,
   steps: Int = 0,
   rested_at: Int = 0,
+  blast_ends_at: Int = 0,
 } where grains.size == grain_count
   // A grain that has landed holds no charge.
   claim every id in 0..grain_count { @grains[id].is_aloft or @charges.grains[id] == 0 }
@@ -105,6 +115,7 @@ export fn Storm.blast(edit self) {
   claim identical(@charges, old @charges) and @steps == old @steps and @rested_at == old @rested_at
 
   @vent.blast()
+  @blast_ends_at = @steps + blast_steps
 }
 
 // Says where the pointer is, `seconds` after it was last said.
@@ -213,14 +224,35 @@ fn Storm.strike(edit self) -> Bolt? {
 
 fn Storm.time(self) -> F32 { F32(@steps) * step_seconds }
 
-// Once every grain is aloft, the vent can throw them out only as fast as they land.
+// Once every usable grain is aloft, the vent can throw them out only as fast as they land.
 fn Storm.erupt(edit self) {
   claim every id, grain in old @grains { not grain.is_aloft or identical(@grains[id], grain) }
 
-  for _ in 0..@vent.step(edit @rng, step_seconds) {
-    id = @grains.find_where(grain => not grain.is_aloft) else return
-    @grains[id] = @vent.throw_grain(edit @rng)
+  // The reserve is only for a blast that has run short.
+  claim every id in column_grains..grain_count {
+    identical(@grains[id], (old @grains)[id]) or (@steps <= @blast_ends_at and @has_thrown(6000))
   }
+
+  // All that's due is thrown while there's any ash to use, however much of the reserve is aloft.
+  claim last Vent.step returned due
+    and (@count_aloft() == old @count_aloft() + due
+      or @has_thrown(if @steps <= @blast_ends_at { 7000 } else { 6000 }))
+
+  usable = if @steps <= @blast_ends_at { grain_count } else { column_grains }
+  for thrown in 0..@vent.step(edit @rng, step_seconds) {
+    invariant @count_aloft() == old @count_aloft() + thrown
+
+    id = @grains[..usable].find_where(grain => not grain.is_aloft) else return
+    grain = @vent.throw_grain(edit @rng)
+    @grains[id] = if id < first_bomb { grain } else { grain.as_bomb() }
+  }
+}
+
+spec fn Storm.count_aloft(self) -> Int { @grains.count(grain => grain.is_aloft) }
+
+// Whether the first `count` grains are all aloft.
+spec fn Storm.has_thrown(self, count: Int) -> Bool {
+  every id, grain in @grains { id >= count or grain.is_aloft }
 }
 
 fn Storm.move_air(edit self) {
@@ -230,7 +262,7 @@ fn Storm.move_air(edit self) {
   @updraft.blow(edit @wind, @vent.force(), step_seconds)
 
   // Gusts come where the ash is thickest, and keep it churning.
-  grain = @grains[@rng.below(grain_count)]
+  grain = @grains[@rng.below(column_grains)]
   if grain.is_aloft and grain.age > 0.5 {
     (across, down) = @rng.normal32_pair()
     gust = @wind.at(grain.at) + vec2(across, down) * 16

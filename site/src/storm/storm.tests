@@ -308,6 +308,7 @@ fn twin_of(storm: Storm) -> Storm {
     hand: storm.hand,
     steps: storm.steps,
     rested_at: storm.rested_at,
+    blast_ends_at: storm.blast_ends_at,
   }
 }
 
@@ -384,4 +385,21 @@ test "a blast with ash to spare goes exactly as it always has" {
   _ = thrown_in(4, edit storm)
   reading = storm.reading()
   expect (reading.small_grains, reading.large_grains) == (-206_555, 128_179)
+}
+
+test "with all other ash stuck aloft, the bombs alone make a blast, and are back for the next" {
+  set_time_limit(5m)
+  stirring = each(Stirring.held, :circled, :lifted, :wild)
+  var storm = Storm(1), rng = random.new(1)
+  for id in 0..first_bomb {
+    at = vec2(F32(id % 100) - 50, F32(id / 100) * 0.3 + 10)
+    storm.grains[id] = Grain { at, size: F32(id % 97) / 1000, is_aloft: true }
+  }
+
+  _ = stir_for(1, edit storm, stirring, edit rng)
+  storm.blast()
+  _ = stir_for(2, edit storm, stirring, edit rng)
+  expect storm.grains[first_bomb..].count(grain => grain.is_aloft) >= 300
+  _ = stir_for(8, edit storm, stirring, edit rng)
+  expect storm.grains[first_bomb..].count(grain => grain.is_aloft) == 0
 }
