@@ -1,6 +1,8 @@
 import random
 import shading { Vec2, vec2 }
-import test_tabs { BrowserTab, TestColor, becomes_true, css, open_blank_tab, open_tab, role, wait }
+import test_tabs {
+  BrowserTab, TestColor, TestFile, becomes_true, css, open_blank_tab, open_tab, role, wait,
+}
 import ./picture/patterns { distance_to_line }
 import ./picture/png
 import ./picture/stage
@@ -402,6 +404,91 @@ test "a full album doesn't throw away the photograph that someone is looking at"
   expect tab.has_text(css(".album h2"), "No. 3 ")
   tab.click("Earlier")
   expect tab.has_text(css(".album h2"), "No. 1 ")
+}
+
+fn corner_of(tab: BrowserTab) -> Text { tab.texts(css(".print span"))[0] }
+
+// Presses New exposure, and waits for the film to wind on.
+fn finish_photograph(tab: BrowserTab) {
+  (number, _) = corner_of(tab).cut_text(" · ")
+  tab.click("Open the album")
+  tab.click("New exposure")
+  expect becomes_true(1s, () => not corner_of(tab).starts_with("{number} "))
+}
+
+fn open_previous(tab: BrowserTab) {
+  tab.click("Open the album")
+  tab.click("Earlier")
+}
+
+// Saves the photograph that's open.
+fn save_shown(tab: BrowserTab) -> TestFile {
+  earlier = tab.downloads().size
+  tab.click("Save")
+  expect becomes_true(2s, () => tab.downloads().size > earlier)
+  tab.downloads()[earlier]
+}
+
+fn wait_for_eruption(tab: BrowserTab) {
+  expect becomes_true(20s, () => tab.is_visible("Open the album"))
+}
+
+test "a finished photograph is the same after a reload, and gathers no more light" {
+  set_time_limit(24m)
+  tab = open_world(seed: 3, size: small_window)
+  skip_to_peak_of_flash(tab, "No. 1 · 8 flashes")
+  tab.set_gpu_drawing(false)
+  wait_for_flash(tab)
+  expect corner_of(tab) == "No. 2 · 1 flash"
+  open_previous(tab)
+  pixels = png.pixels_of(save_shown(tab).body)
+  expect Set.of(pixels).size > 100
+
+  wait(3s)
+  tab.reload()
+  wait_for_eruption(tab)
+  expect corner_of(tab) == "No. 2 · 0 flashes"
+  open_previous(tab)
+  expect tab.texts(css(".album h2")) == ["No. 1 · 8 flashes"]
+  file = save_shown(tab)
+  expect file.name == "lightning-in-the-ash-1.png" and png.pixels_of(file.body) == pixels
+
+  skip_to_peak_of_flash(tab, "No. 2 · 1 flash")
+  expect png.pixels_of(save_shown(tab).body) == pixels
+
+  // The album shows those very colors, too.
+  tab.resize(width, height)
+  box = tab.bounding_box(css(".album canvas"))
+  for k in 0..20 {
+    (x, y) = (k * 8 + 3, k * 37 % 100)
+    scale = box.width / 160
+    shown = tab.color_at(css(".album canvas"), (F64(x) + 0.5) * scale, (F64(y) + 0.5) * scale)
+    expect pixels[(y * 160 + x) * 4..][..3].map(byte => Int(byte)) == [shown.r, shown.g, shown.b]
+  }
+}
+
+// The size in pixels of the photograph that's open.
+fn size_shown(tab: BrowserTab) -> List<Text> {
+  ["width", "height"].filter_map(side => tab.attribute(css(".album canvas"), side))
+}
+
+test "a finished photograph outlasts a lost GPU, and keeps its size" {
+  set_time_limit(12m)
+  tab = open_world()
+  tab.set_gpu_drawing(false)
+  finish_photograph(tab)
+  wait(3s)
+  tab.lose_gpu(missing_for: 10s)
+  wait(5s)
+  expect tab.texts(role(:alert)) == [interrupted]
+  tab.resize(200, 400)
+  wait_for_eruption(tab)
+  expect tab.texts(role(:alert)) == []
+
+  tab.click("Open the album")
+  expect tab.texts(css(".album h2")) == ["No. 2 · 0 flashes"] and size_shown(tab) == ["200", "400"]
+  tab.click("Earlier")
+  expect tab.texts(css(".album h2")) == ["No. 1 · 0 flashes"] and size_shown(tab) == ["480", "300"]
 }
 
 test "the eruption starts afresh when a lost GPU comes back" {
