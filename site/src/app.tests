@@ -491,6 +491,76 @@ test "a finished photograph outlasts a lost GPU, and keeps its size" {
   expect tab.texts(css(".album h2")) == ["No. 1 · 0 flashes"] and size_shown(tab) == ["480", "300"]
 }
 
+// All that can be seen of a finished photograph. `notes` are what the album says under it.
+data Seen { caption: Text, size: List<Text>, file: TestFile, notes: List<Text> }
+
+fn look_at_shown(tab: BrowserTab) -> Seen {
+  Seen {
+    caption: tab.texts(css(".album h2"))[0],
+    size: size_shown(tab),
+    file: save_shown(tab),
+    notes: tab.texts(css(".album p")),
+  }
+}
+
+// Looks at each finished photograph, from the oldest on, and closes the album again.
+fn leaf_through<T>(tab: BrowserTab, look: fn() -> T) -> List<T> {
+  tab.click("Open the album")
+  expect tab.texts(css(".album p")) == []
+  var seen = List<T>()
+  while tab.is_enabled("Earlier") {
+    tab.click("Earlier")
+    seen.insert(0, look())
+  }
+
+  tab.click("Close")
+  seen
+}
+
+fn number_of(caption: Str) -> Int { number_in(caption.words().list()[1]) }
+
+const not_stored = "Not stored. Save it to keep it."
+
+type Happening = finish | finish_unstored | visit | lose_gpu
+
+test "whatever happens to the page, the album has just the photographs that a plain list would" {
+  set_time_limit(24m)
+  tab = open_world(size: small_window)
+  var rng = random.new(each(1, 2)), finished = List<Seen>()
+  var happenings = List.filled(14, Happening.finish)
+  for _ in 0..2 { happenings.extend([:finish_unstored, :visit, :lose_gpu]) }
+  rng.shuffle(edit happenings)
+  happenings.push(:visit)
+  for happening in happenings {
+    tab.resize(150 + rng.below(50), 100 + rng.below(50))
+    match happening {
+      :finish | :finish_unstored => {
+        // Each picture gets a frame of light, so that no two are alike.
+        tab.set_storage_full(happening is :finish_unstored)
+        tab.set_gpu_drawing(true)
+        finish_photograph(tab)
+        tab.set_gpu_drawing(false)
+        open_previous(tab)
+        if finished.size == 11 { _ = finished.remove(0) }
+        notes: List<Text> = if happening is :finish { [] } else { [not_stored] }
+        finished.push(Seen { ..look_at_shown(tab), notes })
+        tab.click("Close")
+        continue
+      }
+      :visit => {
+        finished.retain(seen => seen.notes.is_empty())
+        tab.visit("/?seed={rng.below(100)}")
+      }
+      :lose_gpu => tab.lose_gpu(missing_for: 1s * rng.below(5))
+    }
+
+    wait_for_eruption(tab)
+    highest = finished.map(seen => number_of(seen.caption)).max() else 0
+    expect corner_of(tab) == "No. {highest + 1} · 0 flashes"
+    expect leaf_through(tab, () => look_at_shown(tab)) == finished
+  }
+}
+
 test "the eruption starts afresh when a lost GPU comes back" {
   set_time_limit(12m)
   tab = open_world()
