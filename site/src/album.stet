@@ -5,10 +5,13 @@ import ./picture/photograph { Photograph }
 // With more flashes than this, a picture turns into a white tangle.
 const flashes_per_exposure = 8
 
-// Each takes up to 13 MB of the GPU's memory.
+// Each takes up to 10 MB.
 const most_exposures = 12
 
-pub data Exposure { number: Int, photograph: Photograph, flashes: Int = 0 }
+// A plate is on the GPU, and is lost with it. So once it's finished, it's developed into a print.
+pub type Picture = plate(Photograph) | print(ImageData)
+
+pub data Exposure { number: Int, picture: Picture, flashes: Int = 0 }
 
 // `open_at` is the number of the picture that someone is looking at.
 type Album { exposures: List<Exposure> = [], open_at: Int? = none }
@@ -17,7 +20,7 @@ type Album { exposures: List<Exposure> = [], open_at: Int? = none }
     any exposure in @exposures { exposure.number == number }
   }
 
-fn Album.add(edit self, photograph: Photograph) {
+fn Album.add(edit self, plate: Photograph) {
   claim @open_at == old @open_at
 
   number = (@exposures.last()?.number else 0) + 1
@@ -25,7 +28,20 @@ fn Album.add(edit self, photograph: Photograph) {
     _ = @exposures.remove(if @exposures[0].number == @open_at { 1 } else { 0 })
   }
 
-  @exposures.push(Exposure { number, photograph })
+  @exposures.push(Exposure { number, picture: :plate(plate) })
+}
+
+fn Album.index_of(self, number: Int?) -> Size? {
+  @exposures.find_where(exposure => exposure.number == number)
+}
+
+fn Album.set_print(edit self, index: Size, pixels: ImageData) {
+  @exposures[index].picture = :print(pixels)
+}
+
+fn Album.lose_plates(edit self) {
+  @open_at = none
+  @exposures.retain(exposure => exposure.picture is :print(_))
 }
 
 fn Album.turn_to(edit self, index: Int) { @open_at = @exposures[index].number }
@@ -37,26 +53,57 @@ fn Album.count_flash(edit self) { @exposures[@exposures.size - 1].flashes += 1 }
 var album = Album {}
 
 pub live exposures = @album.exposures
-pub live open_index = @exposures.find_where(exposure => exposure.number == @album.open_at)
+pub live open_index = @album.index_of(@album.open_at)
 
 pub fn turn_to(index: Int) { @album.turn_to(index) }
 
 pub fn close() { @album.close() }
 
-pub fn clear() { @album = Album {} }
+// The GPU has gone. A plate's number may now be used again, so none goes on being developed.
+pub fn lose_plates() {
+  develop.stop()
+  @album.lose_plates()
+}
 
 // Closes the shutter, and opens it on a fresh plate that has the canvas's shape.
-pub fn wind_on(canvas: HTMLCanvasElement) { @album.add(Photograph(canvas.width, canvas.height)) }
+pub fn wind_on(canvas: HTMLCanvasElement) {
+  if @exposures.last() is some(finished) and finished.picture is :plate(plate) {
+    develop(finished.number, plate)
+  }
+
+  @album.add(Photograph(canvas.width, canvas.height))
+}
+
+action develop(number: Int, plate: Photograph) {
+  overlap if running
+
+  pixels = await plate.develop()
+
+  // The album may have dropped it meanwhile.
+  index = @album.index_of(number) else return
+  @album.set_print(index, pixels)
+}
+
+// The plate that's gathering light, and how many flashes it has had.
+pub fn exposing() -> (Photograph, Int) {
+  latest = @exposures.last() else panic("the shutter is always open")
+  :plate(plate) = latest.picture else panic("only a finished plate is developed")
+  (plate, latest.flashes)
+}
 
 // A picture stays on show until a flash needs a new one, because it's full or because the window
 // now shows another part of the sky.
 pub fn count_flash(canvas: HTMLCanvasElement) {
-  latest = @exposures.last() else panic("the shutter is always open")
-  if latest.flashes == flashes_per_exposure or not latest.photograph.has_shape_of(canvas) {
-    wind_on(canvas)
-  }
-
+  (plate, flashes) = exposing()
+  if flashes == flashes_per_exposure or not plate.has_shape_of(canvas) { wind_on(canvas) }
   @album.count_flash()
 }
 
 pub fn Exposure.caption(self) -> Text { "No. {@number} · {@flashes.with_noun("flash", "flashes")}" }
+
+pub fn Picture.size(self) -> (Int, Int) {
+  match self {
+    :plate(photograph) => (photograph.plate.width, photograph.plate.height)
+    :print(pixels) => (pixels.width, pixels.height)
+  }
+}

@@ -46,7 +46,7 @@ view Page() {
     if session.reading is some(reading) {
       <Controls/>
       <Instruments reading={reading}/>
+      <Prints/>
     }
-    <Prints/>
   </main>
 }

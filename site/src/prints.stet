@@ -3,7 +3,7 @@ import browser
 import icons { Icon }
 import extra/zoomable { Zoomable }
 import widgets/dialog { Dialog }
-import ./album { Exposure }
+import ./album { Exposure, Picture }
 import ./session
 
 pub view Prints() {
@@ -21,10 +21,10 @@ pub view Prints() {
 }
 
 view Album(index: Size, shown: Exposure) {
-  plate = shown.photograph.plate
+  (width, height) = shown.picture.size()
 
   <Dialog class="album" aria-label="Album" on.close={album.close()}>
-    <figure style.--shape={F64(plate.width) / F64(plate.height)}>
+    <figure style.--shape={F64(width) / F64(height)}>
       <Zoomable
         label="Photograph"
         index={index}
@@ -70,26 +70,40 @@ view Album(index: Size, shown: Exposure) {
 }
 
 fn save(exposure: Exposure) {
-  picture = await exposure.photograph.to_png()
-  Files.download(File([picture], "lightning-in-the-ash-{exposure.number}.png"))
+  pixels = match exposure.picture {
+    :plate(photograph) => await photograph.develop()
+    :print(developed) => developed
+  }
+
+  paper = OffscreenCanvas(pixels.width, pixels.height)
+  pen = paper.get_context("2d") else panic("a new canvas has a 2D context")
+  pen.put_image_data(pixels, 0, 0)
+  png = await paper.convert_to_blob(type: "image/png")
+  Files.download(File([png], "lightning-in-the-ash-{exposure.number}.png"))
 }
 
 view Print(exposure: Exposure, shrink: Int = 1) {
-  plate = exposure.photograph.plate
+  (width, height) = exposure.picture.size()
 
   <canvas
     role="img"
     aria-label="A long exposure of the eruption"
-    width={plate.width.ceil_div(shrink)}
-    height={plate.height.ceil_div(shrink)}
-    on.mount={await keep_printing(element, exposure)}
+    width={width.ceil_div(shrink)}
+    height={height.ceil_div(shrink)}
+    on.mount={await show(element, exposure.picture)}
   ></canvas>
 }
 
-// The plate may still be gathering light.
-fn keep_printing(canvas: HTMLCanvasElement, exposure: Exposure) {
-  loop {
-    _ = await Window.next_frame()
-    exposure.photograph.print(canvas)
+fn show(canvas: HTMLCanvasElement, picture: Picture) {
+  match picture {
+    // A plate may still be gathering light.
+    :plate(photograph) => loop {
+      _ = await Window.next_frame()
+      photograph.print(canvas)
+    }
+    :print(pixels) => {
+      pen = canvas.get_context("2d") else panic("a new canvas has a 2D context")
+      pen.put_image_data(pixels, 0, 0)
+    }
   }
 }

@@ -54,7 +54,7 @@ task find_gpu {
       await gpu.lost()
       @gpu_status = :interrupted
       @reading = none
-      album.clear()
+      album.lose_plates()
     } else if @gpu_status is :awaited {
       @gpu_status = :missing
     }
@@ -119,8 +119,8 @@ fn step(edit storm: Storm, edit painter: Painter, canvas: HTMLCanvasElement) {
 }
 
 fn draw(storm: Storm, painter: Painter, canvas: HTMLCanvasElement) {
-  exposure = album.exposures.last() else panic("the shutter is always open")
-  painter.draw(canvas, storm.snapshot(), exposure.photograph, exposure.flashes)
+  (photograph, flashes) = album.exposing()
+  painter.draw(canvas, storm.snapshot(), photograph, flashes)
 
   // A bolt that has been counted has to reach its plate first.
   if @wants_new_exposure and not painter.is_about_to_flash() {

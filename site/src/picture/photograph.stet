@@ -34,11 +34,8 @@ pub fn Photograph.print(self, canvas: HTMLCanvasElement) {
   )
 }
 
-pub fn Photograph.to_png(self) -> Blob {
-  var bytes = List<u8>()
-  for pixel in await @plate.read() { bytes.put_le32(pixel) }
-  paper = OffscreenCanvas(@plate.width, @plate.height)
-  pen = paper.get_context("2d") else panic("a new canvas has a 2D context")
-  pen.put_image_data(ImageData(Uint8ClampedArray(bytes), @plate.width), 0, 0)
-  await paper.convert_to_blob(type: "image/png")
+// Copies the picture out of the GPU.
+pub fn Photograph.develop(self) -> ImageData {
+  packed = Uint32Array(await @plate.read())
+  ImageData(Uint8ClampedArray(packed.buffer), @plate.width)
 }
