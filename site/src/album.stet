@@ -1,6 +1,7 @@
-// The photographs that have been taken tonight. The shutter is still open on the last one.
+// The photographs from this visit and earlier ones. The shutter is still open on the last one.
 import browser
 import ./picture/photograph { Photograph }
+import ./shelf { Finished }
 
 // With more flashes than this, a picture turns into a white tangle.
 const flashes_per_exposure = 8
@@ -19,16 +20,26 @@ type Album { exposures: List<Exposure> = [], open_at: Int? = none }
   claim if @open_at is some(number) {
     any exposure in @exposures { exposure.number == number }
   }
-
-fn Album.add(edit self, plate: Photograph) {
-  claim @open_at == old @open_at
-
-  number = (@exposures.last()?.number else 0) + 1
-  if @exposures.size == most_exposures {
-    _ = @exposures.remove(if @exposures[0].number == @open_at { 1 } else { 0 })
+  claim @exposures.size <= 12
+  // They're in order, and no two share a number.
+  claim every later in 0..@exposures.size {
+    every earlier in 0..later { @exposures[earlier].number < @exposures[later].number }
   }
 
-  @exposures.push(Exposure { number, picture: :plate(plate) })
+fn Album.highest_number(self) -> Int { @exposures.last()?.number else 0 }
+
+// Returns the number of the picture that was dropped to make room, if one was.
+fn Album.add(edit self, take exposure: Exposure) -> Int? {
+  proved require exposure.number > @highest_number()
+  claim @open_at == old @open_at
+
+  var dropped: Int? = none
+  if @exposures.size == most_exposures {
+    dropped = @exposures.remove(if @exposures[0].number == @open_at { 1 } else { 0 }).number
+  }
+
+  @exposures.push(exposure)
+  dropped
 }
 
 fn Album.index_of(self, number: Int?) -> Size? {
@@ -55,6 +66,26 @@ var album = Album {}
 pub live exposures = @album.exposures
 pub live open_index = @album.index_of(@album.open_at)
 
+// The shutter can't open until the earlier photographs are back, since it takes the next number.
+pub var is_restored = false
+
+task restore {
+  for finished in (await shelf.open()).sorted_by(found => found.number) {
+    Finished { number, flashes, pixels } = finished
+    if number > @album.highest_number() {
+      add(Exposure { number, flashes, picture: :print(pixels) })
+    }
+  }
+
+  @is_restored = true
+}
+
+fn add(take exposure: Exposure) {
+  proved require exposure.number > @album.highest_number()
+
+  if @album.add(exposure) is some(dropped) { shelf.remove(dropped) }
+}
+
 pub fn turn_to(index: Int) { @album.turn_to(index) }
 
 pub fn close() { @album.close() }
@@ -71,7 +102,8 @@ pub fn wind_on(canvas: HTMLCanvasElement) {
     develop(finished.number, plate)
   }
 
-  @album.add(Photograph(canvas.width, canvas.height))
+  fresh = Photograph(canvas.width, canvas.height)
+  add(Exposure { number: @album.highest_number() + 1, picture: :plate(fresh) })
 }
 
 action develop(number: Int, plate: Photograph) {
@@ -82,6 +114,15 @@ action develop(number: Int, plate: Photograph) {
   // The album may have dropped it meanwhile.
   index = @album.index_of(number) else return
   @album.set_print(index, pixels)
+  store(Finished { number, flashes: @exposures[index].flashes, pixels })
+}
+
+action store(finished: Finished) {
+  overlap if running
+
+  packed = await shelf.pack(finished)
+  if @album.index_of(finished.number) is none { return }
+  _ = await shelf.put(finished.number, packed)
 }
 
 // The plate that's gathering light, and how many flashes it has had.

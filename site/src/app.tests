@@ -400,6 +400,7 @@ test "a full album doesn't throw away the photograph that someone is looking at"
   expect tab.downloads()[0].name == "lightning-in-the-ash-1.png"
 
   // The next oldest went in its place.
+  expect numbers_stored(tab) == [1, 3, 4, 5, 6, 7, 8, 9, 10, 11, 12]
   tab.click("Later")
   expect tab.has_text(css(".album h2"), "No. 3 ")
   tab.click("Earlier")
@@ -559,6 +560,107 @@ test "whatever happens to the page, the album has just the photographs that a pl
     expect corner_of(tab) == "No. {highest + 1} · 0 flashes"
     expect leaf_through(tab, () => look_at_shown(tab)) == finished
   }
+}
+
+fn numbers_finished(tab: BrowserTab) -> List<Int> {
+  leaf_through(tab, () => number_of(tab.texts(css(".album h2"))[0]))
+}
+
+fn numbers_stored(tab: BrowserTab) -> List<Int> {
+  List.filled_by(20, k => k).filter(number => tab.stored_file("photograph/{number}") is not none)
+}
+
+test "a later visit has the last eleven photographs, and those that were dropped aren't stored" {
+  set_time_limit(12m)
+  tab = open_world(size: small_window)
+  tab.set_gpu_drawing(false)
+  wind_on_to(tab, 15)
+  wait(3s)
+  expect numbers_stored(tab) == [4, 5, 6, 7, 8, 9, 10, 11, 12, 13, 14]
+
+  tab.visit("/?seed=7")
+  wait_for_eruption(tab)
+  expect corner_of(tab) == "No. 15 · 0 flashes"
+  expect numbers_finished(tab) == [4, 5, 6, 7, 8, 9, 10, 11, 12, 13, 14]
+
+  finish_photograph(tab)
+  expect numbers_finished(tab) == [5, 6, 7, 8, 9, 10, 11, 12, 13, 14, 15]
+  expect numbers_stored(tab) == [5, 6, 7, 8, 9, 10, 11, 12, 13, 14, 15]
+}
+
+test "a stored photograph that's overwritten with rubbish is left out" {
+  set_time_limit(12m)
+  tab = open_world(size: small_window)
+  tab.set_gpu_drawing(false)
+  wind_on_to(tab, 4)
+  expect numbers_stored(tab) == [1, 2, 3]
+  tab.store_file("photograph/2", "rubbish".bytes)
+  tab.reload()
+  wait_for_eruption(tab)
+  expect corner_of(tab) == "No. 4 · 0 flashes" and numbers_finished(tab) == [1, 3]
+  wait_for_flash(tab)
+}
+
+fn stored_bytes(tab: BrowserTab, number: Int) -> List<u8> {
+  tab.stored_file("photograph/{number}")?.body else panic("No. {number} is stored")
+}
+
+fn with_bit_flipped(take bytes: List<u8>, at: Int) -> List<u8> {
+  bytes[at] ^= 1
+  bytes
+}
+
+test "however a stored photograph is damaged, it's left out and cleared away" {
+  set_time_limit(12m)
+  tab = open_world(size: small_window)
+  tab.set_gpu_drawing(false)
+  wind_on_to(tab, 11)
+  files = List.filled_by(10, k => stored_bytes(tab, k + 1))
+  (size, row) = (files[0].size, 160 * 4)
+  flashes_at = (files[2].find_bytes(`"flashes":0`) else panic("the label is in the file")) + 10
+  damaged: List<(Int, List<u8>)> = [
+    (1, []),
+    (2, with_bit_flipped(files[1], 0)),
+    (3, with_bit_flipped(files[2], flashes_at)),
+    (4, with_bit_flipped(files[3], size / 2)),
+    (6, files[5][..size - row]),
+    (7, files[6] + List.filled(row, u8(0))),
+    (8, files[4]),
+    (10, files[9][..32]),
+  ]
+  for (number, bytes) in damaged { tab.store_file("photograph/{number}", bytes) }
+
+  tab.reload()
+  wait_for_eruption(tab)
+  expect corner_of(tab) == "No. 10 · 0 flashes"
+  expect numbers_finished(tab) == [5, 9] and numbers_stored(tab) == [5, 9]
+}
+
+test "with two tabs at work, each photograph that comes back is one of theirs, under its own caption" {
+  set_time_limit(24m)
+  tabs = [open_world(seed: 1, size: small_window), open_world(seed: 3, size: small_window)]
+  for tab in tabs { tab.set_gpu_drawing(false) }
+  wait_for_flash(tabs[0])
+
+  // They finish each number at about the same moment, and take turns to go first.
+  for number in 1..=3 {
+    for tab in [tabs[number % 2], tabs[1 - number % 2]] {
+      tab.click("Open the album")
+      tab.click("New exposure")
+    }
+
+    expect becomes_true(1s, () => tabs.all(tab => number_of(corner_of(tab)) == number + 1))
+  }
+
+  theirs = tabs.flat_map(tab => leaf_through(tab, () => look_at_shown(tab)))
+  expect theirs.size == 6 and theirs[0].caption != theirs[3].caption
+  expect theirs[0].file != theirs[3].file
+  tabs[1].close()
+  tabs[0].reload()
+  wait_for_eruption(tabs[0])
+  back = leaf_through(tabs[0], () => look_at_shown(tabs[0]))
+  expect back.map(seen => number_of(seen.caption)) == [1, 2, 3]
+  expect back.all(seen => theirs.has(seen))
 }
 
 test "the eruption starts afresh when a lost GPU comes back" {

@@ -67,6 +67,7 @@ task play {
   run while @gpu_status is :running and @screen is some(canvas)
 
   var storm = start_storm(), painter = Painter()
+  await until album.is_restored
   @reading = storm.reading()
   graphics.resize_to_display(canvas, most_pixels)
   album.wind_on(canvas)
