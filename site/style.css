@@ -17,6 +17,7 @@ main > header p { margin: 0.25rem 0 0; font-size: 0.8rem; color: #b4bccf; }
 dialog.album { width: fit-content; max-width: 98vw; max-height: 98dvh; padding: 0.75rem; }
 .album figure { --width: min(88vw, (94dvh - 6rem) * var(--shape)); width: var(--width); margin: 0 auto; }
 .album canvas { display: block; width: var(--width); }
+.album p { margin: 0.25rem 0 0; font-size: 0.8rem; text-align: center; color: #ffb27a; }
 .album .row { --gap: 0.25rem; margin-top: 0.5rem; }
 .album h2 { margin: 0; font-size: 1rem; font-style: italic; font-weight: 400; }
 

@@ -12,7 +12,8 @@ const most_exposures = 12
 // A plate is on the GPU, and is lost with it. So once it's finished, it's developed into a print.
 pub type Picture = plate(Photograph) | print(ImageData)
 
-pub data Exposure { number: Int, picture: Picture, flashes: Int = 0 }
+// `is_refused` says that storage wouldn't take it.
+pub data Exposure { number: Int, picture: Picture, flashes: Int = 0, is_refused: Bool = false }
 
 // `open_at` is the number of the picture that someone is looking at.
 type Album { exposures: List<Exposure> = [], open_at: Int? = none }
@@ -48,6 +49,10 @@ fn Album.index_of(self, number: Int?) -> Size? {
 
 fn Album.set_print(edit self, index: Size, pixels: ImageData) {
   @exposures[index].picture = :print(pixels)
+}
+
+fn Album.mark_refused(edit self, number: Int) {
+  if @index_of(number) is some(index) { @exposures[index].is_refused = true }
 }
 
 fn Album.lose_plates(edit self) {
@@ -120,9 +125,10 @@ action develop(number: Int, plate: Photograph) {
 action store(finished: Finished) {
   overlap if running
 
-  packed = await shelf.pack(finished)
-  if @album.index_of(finished.number) is none { return }
-  _ = await shelf.put(finished.number, packed)
+  number = finished.number
+  packed = await shelf.pack(finished) catch _ { return @album.mark_refused(number) }
+  if @album.index_of(number) is none { return }
+  if not await shelf.put(number, packed) { @album.mark_refused(number) }
 }
 
 // The plate that's gathering light, and how many flashes it has had.

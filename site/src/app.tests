@@ -588,6 +588,26 @@ test "a later visit has the last eleven photographs, and those that were dropped
   expect numbers_stored(tab) == [5, 6, 7, 8, 9, 10, 11, 12, 13, 14, 15]
 }
 
+test "when storage is full, the album says which photograph isn't stored, and it can still be saved" {
+  set_time_limit(12m)
+  tab = open_world(size: small_window)
+  tab.set_gpu_drawing(false)
+  finish_photograph(tab)
+  wait(3s)
+  tab.set_storage_full(true)
+  finish_photograph(tab)
+  wait(3s)
+  expect number_of(corner_of(tab)) == 3
+  [first, second] = leaf_through(tab, () => look_at_shown(tab)) else panic("two are finished")
+  expect first.notes == [] and second.notes == [not_stored]
+  expect second.file.name == "lightning-in-the-ash-2.png"
+
+  tab.reload()
+  wait_for_eruption(tab)
+  expect corner_of(tab) == "No. 2 · 0 flashes"
+  expect leaf_through(tab, () => look_at_shown(tab)) == [first]
+}
+
 test "a stored photograph that's overwritten with rubbish is left out" {
   set_time_limit(12m)
   tab = open_world(size: small_window)
