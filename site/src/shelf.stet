@@ -55,14 +55,14 @@ fn key_of(number: Int) -> Text { "{key_prefix}{number}" }
 pub fn pack(finished: Finished) -> File {
   Finished { number, flashes, pixels } = finished
   label = json.encode(Label { number, flashes, width: pixels.width })
-  sealed = concat([label, "\n", pixels.data.list()])
-  File([Uint8Array(await seal_of(sealed)), Uint8Array(sealed)], "photograph")
+  sealed = Blob([label, "\n", pixels.data])
+  File([await seal_of(Uint8Array(await sealed.array_buffer())), sealed], "photograph")
 }
 
 fn unpack(bytes: [u8]) -> Finished? {
   if bytes.size < seal_size { return none }
   sealed = bytes[seal_size..]
-  if await seal_of(sealed) != bytes[..seal_size] { return none }
+  if (await seal_of(Uint8Array(sealed))).list() != bytes[..seal_size] { return none }
 
   (line, rest) = sealed.cut('\n')
   Label { number, flashes, width } = try json.try_decode<Label>(try line.utf8())
@@ -70,4 +70,4 @@ fn unpack(bytes: [u8]) -> Finished? {
   Finished { number, flashes, pixels }
 }
 
-fn seal_of(bytes: [u8]) -> List<u8> { (await window.crypto.subtle.digest("SHA-256", bytes)).list() }
+fn seal_of(bytes: Uint8Array) -> ArrayBuffer { await window.crypto.subtle.digest("SHA-256", bytes) }
