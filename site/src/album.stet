@@ -33,14 +33,26 @@ fn Album.highest_number(self) -> Int { @exposures.last()?.number else 0 }
 fn Album.add(edit self, take exposure: Exposure) -> Int? {
   proved require exposure.number > @highest_number()
   claim @open_at == old @open_at
+  claim (result is none) == (old @exposures.size < 12)
+  claim identical(@exposures.last(), some(exposure))
 
-  var dropped: Int? = none
+  // All the others stay just as they were, and the one that goes is the oldest that isn't open.
+  claim every other in old @exposures {
+    other.number == result or any kept in @exposures { identical(kept, other) }
+  }
+
+  claim if result is some(dropped) {
+    dropped != @open_at
+      and every kept in @exposures { kept.number > dropped or kept.number == @open_at }
+  }
+
+  var gone: Int? = none
   if @exposures.size == most_exposures {
-    dropped = @exposures.remove(if @exposures[0].number == @open_at { 1 } else { 0 }).number
+    gone = @exposures.remove(if @exposures[0].number == @open_at { 1 } else { 0 }).number
   }
 
   @exposures.push(exposure)
-  dropped
+  gone
 }
 
 fn Album.index_of(self, number: Int?) -> Size? {
@@ -56,6 +68,10 @@ fn Album.mark_refused(edit self, number: Int) {
 }
 
 fn Album.lose_plates(edit self) {
+  claim every exposure in old @exposures {
+    exposure.picture is :plate(_) or any kept in @exposures { identical(kept, exposure) }
+  }
+
   @open_at = none
   @exposures.retain(exposure => exposure.picture is :print(_))
 }
@@ -87,6 +103,10 @@ task restore {
 
 fn add(take exposure: Exposure) {
   proved require exposure.number > @album.highest_number()
+
+  // A picture leaves storage just when it's dropped.
+  claim after Album.add returned some(number) { shelf.remove(number) called }
+  claim before shelf.remove(number) { Album.add returned some(number) }
 
   if @album.add(exposure) is some(dropped) { shelf.remove(dropped) }
 }

@@ -466,6 +466,9 @@ test "a finished photograph is the same after a reload, and gathers no more ligh
     shown = tab.color_at(css(".album canvas"), (F64(x) + 0.5) * scale, (F64(y) + 0.5) * scale)
     expect pixels[(y * 160 + x) * 4..][..3].map(byte => Int(byte)) == [shown.r, shown.g, shown.b]
   }
+
+  tab.click("Zoom in")
+  expect becomes_true(1s, () => tab.bounding_box(css(".album canvas")).width > box.width * 1.2)
 }
 
 // The size in pixels of the photograph that's open.
@@ -586,6 +589,11 @@ test "a later visit has the last eleven photographs, and those that were dropped
   finish_photograph(tab)
   expect numbers_finished(tab) == [5, 6, 7, 8, 9, 10, 11, 12, 13, 14, 15]
   expect numbers_stored(tab) == [5, 6, 7, 8, 9, 10, 11, 12, 13, 14, 15]
+
+  // One that's dropped leaves storage even if there's no room for the next.
+  tab.set_storage_full(true)
+  finish_photograph(tab)
+  expect numbers_stored(tab) == [6, 7, 8, 9, 10, 11, 12, 13, 14, 15]
 }
 
 test "when storage is full, the album says which photograph isn't stored, and it can still be saved" {
