@@ -28,10 +28,12 @@ const blast_steps = 120
 // lava bombs, which are all back within ten seconds of their blast.
 const first_bomb = 6600
 
-// A grain has the same position in `grains` as its charge has in `charges`.
+// A grain has the same position in `grains` as its charge has in `charges`. After a step with a
+// bolt, `charges_before_bolt` has the charges that the bolt found.
 pub unique type Storm {
   grains: List<Grain>,
   charges: Charges,
+  charges_before_bolt: Charges,
   field: Field,
   wind: Wind,
   vent: Vent,
@@ -54,6 +56,12 @@ pub data Snapshot { specks: List<Speck>, potential: Grid, time: F32, force: F32,
 // The charge that each part of the world holds, and the field at the grain where it's strongest.
 pub data Reading { small_grains: Int, large_grains: Int, ground: Int, strongest_field: F32 }
 
+// All that's shown of the storm at one instant.
+pub data Still { snapshot: Snapshot, reading: Reading }
+
+// A bolt, with the storm as it found it and as it left it.
+pub data Stroke { strike: Strike, before: Still, after: Still }
+
 // Only a step moves charge, so its claims cover all that the page can do to a storm.
 claim never uses Charges.rub except [Storm.step]
 claim never uses Charges.earth except [Storm.step]
@@ -63,6 +71,7 @@ export fn Storm.new(seed: u32) -> Storm {
   Storm {
     grains: List.filled(grain_count, Grain {}),
     charges: Charges(),
+    charges_before_bolt: Charges(),
     field: Field(),
     wind: Wind(),
     vent: Vent(),
@@ -71,17 +80,19 @@ export fn Storm.new(seed: u32) -> Storm {
   }
 }
 
-export fn Storm.snapshot(self) -> Snapshot {
+export fn Storm.snapshot(self) -> Snapshot { @snapshot_with(@charges, @field) }
+
+fn Storm.snapshot_with(self, charges: Charges, field: Field) -> Snapshot {
   var specks = List<Speck>()
   for id, grain in @grains {
     if grain.is_aloft {
-      specks.push(Speck { grain, charge: F32(@charges.grains[id]) })
+      specks.push(Speck { grain, charge: F32(charges.grains[id]) })
     }
   }
 
   Snapshot {
     specks,
-    potential: @field.potential,
+    potential: field.potential,
     time: @time(),
     force: @vent.force(),
     updraft: @updraft,
@@ -89,26 +100,54 @@ export fn Storm.snapshot(self) -> Snapshot {
 }
 
 export fn Storm.reading(self) -> Reading {
-  claim result.small_grains + result.large_grains + result.ground == 0
-  claim result.ground == @charges.ground and result.large_grains == @charge_of_large(grain_count)
+  claim @is_read_as(@charges, result)
+
+  @reading_with(@charges, @field)
+}
+
+fn Storm.reading_with(self, charges: Charges, field: Field) -> Reading {
+  claim @is_read_as(charges, result)
 
   var small_grains = 0, large_grains = 0
-  for id, charge in @charges.grains {
-    invariant small_grains + large_grains == @charges.grains[..id].sum()
-    invariant large_grains == @charge_of_large(id)
+  for id, charge in charges.grains {
+    invariant small_grains + large_grains == charges.grains[..id].sum()
+    invariant large_grains == @charge_of_large(charges, id)
 
     if @grains[id].is_large() { large_grains += charge } else { small_grains += charge }
   }
 
-  (_, strongest_field) = lightning.strongest_field(@grains, @field)
-  Reading { small_grains, large_grains, ground: @charges.ground, strongest_field }
+  (_, strongest_field) = lightning.strongest_field(@grains, field)
+  Reading { small_grains, large_grains, ground: charges.ground, strongest_field }
+}
+
+spec fn Storm.is_read_as(self, charges: Charges, reading: Reading) -> Bool {
+  reading.small_grains + reading.large_grains + reading.ground == 0
+    and reading.ground == charges.ground
+    and reading.large_grains == @charge_of_large(charges, grain_count)
 }
 
 // The charge on the large grains among the first `count`.
-spec fn Storm.charge_of_large(self, count: Int) -> Int {
+spec fn Storm.charge_of_large(self, charges: Charges, count: Int) -> Int {
   require 0 <= count <= grain_count
 
-  range_list(0, count).sum(id => if @grains[id].is_large() { @charges.grains[id] } else { 0 })
+  range_list(0, count).sum(id => if @grains[id].is_large() { charges.grains[id] } else { 0 })
+}
+
+// `strike` is what the latest step returned.
+export fn Storm.stroke(self, strike: Strike) -> Stroke {
+  // The storm's own field is still the one that started the bolt, and catches up in its own time.
+  var drained = copy @field
+  drained.follow(@grains, @charges.grains)
+  drained.settle()
+  Stroke {
+    strike,
+    before: @still_with(@charges_before_bolt, @field),
+    after: @still_with(@charges, drained),
+  }
+}
+
+fn Storm.still_with(self, charges: Charges, field: Field) -> Still {
+  Still { snapshot: @snapshot_with(charges, field), reading: @reading_with(charges, field) }
 }
 
 export fn Storm.blast(edit self) {
@@ -219,6 +258,7 @@ fn Storm.strike(edit self) -> Bolt? {
 
   if not (lightning.strongest_field(@grains, @field).1 > breakdown) { return none }
   @field.settle()
+  @charges_before_bolt = @charges
   lightning.strike(edit @charges, @grains, @field, edit @rng)
 }
 

@@ -253,6 +253,41 @@ test "in an eruption, each bolt starts where the exact field passes the threshol
   expect bolts >= 8
 }
 
+// Compares what's shown with these charges, and with the exact field that they make.
+fn expect_to_show(still: Still, grains: [Grain], charges: [Int]) {
+  aloft = List.filled_by(grain_count, id => id).filter(id => grains[id].is_aloft)
+  expect still.snapshot.specks
+    == aloft.map(id => Speck { grain: grains[id], charge: F32(charges[id]) })
+
+  large = aloft.filter(id => grains[id].size >= 0.5).sum(id => charges[id])
+  Reading { small_grains, large_grains, ground, strongest_field } = still.reading
+  expect (small_grains, large_grains, ground) == (charges.sum() - large, large, -charges.sum())
+
+  exact = ExactField(grains.map(grain => grain.at), charges)
+  var strongest = 0.0
+  for id in aloft {
+    strength = exact.strength_at(grains[id].at)
+    expect (F64(still.snapshot.potential.slope_at(grains[id].at).length()) - strength).abs() < 0.1
+    strongest = max(strongest, strength)
+  }
+
+  expect (F64(strongest_field) - strongest).abs() < 0.1
+}
+
+test "a stroke has the charges and the field from just before its bolt, and from just after" {
+  set_time_limit(5m)
+  stirring = each(Stirring.left_alone, :wild)
+  var storm = Storm(3), rng = random.new(3), bolts = 0
+  while bolts < 10 {
+    stir(edit storm, stirring, edit rng)
+    at_start = storm.charges.grains
+    stroke = storm.stroke(storm.step() else continue)
+    expect_to_show(stroke.before, storm.grains, charges_before_bolt(storm.grains, at_start))
+    expect_to_show(stroke.after, storm.grains, storm.charges.grains)
+    bolts += 1
+  }
+}
+
 test "a field that's a hair under the threshold starts no bolt, and one just over it does" {
   places = [vec2(-60, 40), vec2(F32(each(-80, -75, -45, -40)), F32(each(35, 40, 45)))]
   (strength, starts_bolt) = each((100.0, false), (100.2, true))
@@ -300,6 +335,7 @@ fn twin_of(storm: Storm) -> Storm {
   Storm {
     grains: storm.grains,
     charges: storm.charges,
+    charges_before_bolt: storm.charges_before_bolt,
     field: storm.field,
     wind: storm.wind,
     vent: storm.vent,
