@@ -32,8 +32,7 @@ pub type Flash {
 // A gentle flash doesn't flicker, and throws much less light.
 pub fn Flash.new(strike: Strike, is_gentle: Bool) -> Flash {
   var rng = random.new(strike.jumps.size), segments = List<Segment>()
-  farthest =
-    strike.jumps.map(jump => jump.distance + jump.length()).max() else panic("a strike has a jump")
+  farthest = strike.longest_path()
   for jump in strike.jumps { segments.append(zigzag(jump, max(farthest, 1), edit rng)) }
 
   var channel = strike.jumps.filter(jump => jump.load > 3 or jump.distance == 0)

@@ -11,6 +11,9 @@ pub data Jump { from: Vec2, to: Vec2, distance: F32, load: Int }
 // The first jump has no length, and marks where the bolt began.
 pub data Strike { jumps: List<Jump>, is_earthed: Bool }
 
+// How far a bolt has come, in hundredths of its longest path.
+pub type Progress = Int where 0 <= it <= 100
+
 // Whether these are the bolt's own branches. They begin at its first grain, reach each of the
 // others from the grain that it jumped from, and go nowhere else, except straight down to the
 // ground if it did.
@@ -59,8 +62,28 @@ pub fn Strike.new(bolt: Bolt, grains: [Grain]) -> Strike {
   Strike { jumps, is_earthed: bolt.earthed_at is not none }
 }
 
+pub fn Strike.grain_count(self) -> Int {
+  if @is_earthed { @jumps.size - 1 } else { @jumps.size }
+}
+
+pub fn Strike.longest_path(self) -> F32 {
+  @jumps.map(jump => jump.distance_after()).max() else panic("a strike has a jump")
+}
+
+// How far along its paths the bolt has come. In an F64, 100 gives exactly the longest.
+pub fn Strike.reach(self, progress: Progress) -> F64 { F64(@longest_path()) * F64(progress) / 100 }
+
+pub fn Strike.grains_reached(self, progress: Progress) -> List<Vec2> {
+  reach = @reach(progress)
+  @jumps[..@grain_count()].filter(jump => jump.is_within(reach)).map(jump => jump.to)
+}
+
 pub fn Jump.length(self) -> F32 { (@to - @from).length() }
 
+pub fn Jump.is_within(self, reach: F64) -> Bool { F64(@distance_after()) <= reach }
+
+fn Jump.distance_after(self) -> F32 { @distance + @length() }
+
 fn Jump.on_to(self, to: Vec2, load: Int) -> Jump {
-  Jump { from: @to, to, distance: @distance + @length(), load }
+  Jump { from: @to, to, distance: @distance_after(), load }
 }
