@@ -3,47 +3,18 @@ import shading { Vec2, vec2 }
 import test_tabs {
   BrowserTab, TestColor, TestFile, becomes_true, css, open_blank_tab, open_tab, role, wait,
 }
-import ./picture/patterns { distance_to_line }
+import ./helpers {
+  color_at, color_on_print, corner_of, finish_photograph, frame_time, height, interrupted,
+  is_channel, is_fiery, is_white, next_strike, number_in, numbers_stored, open_world, pixel_of,
+  places_only_on, save_shown, skip_through, small_window, trunk_of, twin_storm, wait_for_eruption,
+  wait_for_flash, width,
+}
 import ./picture/png
 import ./picture/stage
-import ./session
 import ./storm/storm { Speck, Storm, step_seconds }
-import ./storm/strike { Strike }
 import ./storm/updraft { Hand }
 
 with test_tabs
-
-const width = 480
-const height = 300
-const frame_time = 50ms
-
-// A window that's quick to draw, for tests that don't look for anything in the scene.
-const small_window = (160, 100)
-
-fn open_world(seed: u32 = 1, size: (Int, Int) = (width, height)) -> BrowserTab {
-  tab = open_blank_tab()
-  tab.add_gpu()
-  tab.resize(size.0, size.1)
-  tab.set_frame_rate(20)
-  tab.visit("/?seed={seed}")
-  wait(frame_time * 3)
-  tab
-}
-
-// Drawing in software is slow, so this only draws the last frames, once `steps` are over.
-fn skip_through(tab: BrowserTab, steps: fn()) {
-  tab.set_gpu_drawing(false)
-  steps()
-  tab.set_gpu_drawing(true)
-  wait(frame_time * 2)
-}
-
-// The same storm as the page has when it opens, which says where to look for things.
-fn twin_storm(seed: u32 = 1) -> Storm {
-  var twin = Storm(seed)
-  for _ in 0..session.head_start_steps { _ = twin.step() }
-  twin
-}
 
 // `open_world` itself takes nine steps.
 fn twin_of_open_world() -> Storm {
@@ -59,18 +30,6 @@ fn specks_after(time: Duration) -> List<Speck> {
   twin.snapshot().specks
 }
 
-fn next_strike(edit twin: Storm) -> Strike {
-  loop {
-    if twin.step() is some(strike) { return strike }
-  }
-}
-
-// Some places along a bolt's main channels.
-fn trunk_of(strike: Strike) -> List<Vec2> {
-  trunk = strike.jumps.filter(jump => jump.load > 60)
-  List.filled_by(10, k => trunk[k * trunk.size / 10].from)
-}
-
 fn skip_to_peak_of_flash(tab: BrowserTab, caption: Str) {
   skip_through(tab, () => {
     while tab.texts(css(".print span")) != [caption] { wait(frame_time) }
@@ -78,32 +37,11 @@ fn skip_to_peak_of_flash(tab: BrowserTab, caption: Str) {
   })
 }
 
-// Where a place in the world is in the window.
-fn pixel_of(at: Vec2) -> (F64, F64) {
-  camera = stage.camera_for(F32(width) / F32(height))
-  uv = (at - camera.top_left) / camera.size
-  (F64(uv.x) * F64(width), F64(uv.y) * F64(height))
-}
-
-fn color_at(tab: BrowserTab, at: Vec2) -> TestColor {
-  (x, y) = pixel_of(at)
-  tab.color_at(css("#world"), x, y)
-}
-
-fn color_on_print(tab: BrowserTab, at: Vec2, print: Str = ".print canvas") -> TestColor {
-  ((x, y), box) = (pixel_of(at), tab.bounding_box(css(print)))
-  tab.color_at(css(print), x * box.width / F64(width), y * box.height / F64(height))
-}
-
 fn colors_along(tab: BrowserTab, from: Vec2, to: Vec2, count: Size) -> List<TestColor> {
   List.filled_by(count, k => color_at(tab, from.mix(to, F32(k) / F32(count))))
 }
 
-fn is_fiery(color: TestColor) -> Bool { color.r > 150 and color.r > color.b + 60 }
-
 fn is_open_sky(color: TestColor) -> Bool { color.b > color.r + 25 and color.r < 70 }
-
-fn is_white(color: TestColor) -> Bool { color.r > 215 and color.g > 215 and color.b > 235 }
 
 test "without a GPU, the page says what it needs" {
   tab = open_tab("/")
@@ -245,19 +183,6 @@ test "the film winds on at the ninth flash" {
   expect captions.has("No. 1 · 8 flashes") and captions.has("No. 2 · 1 flash")
 }
 
-// The places on one bolt's main channels that are clear of the other bolts', and of the crater's
-// glare.
-fn places_only_on(strikes: [Strike], which: Int) -> List<Vec2> {
-  others = (strikes[..which] + strikes[which + 1..]).flat_map(
-    strike => strike.jumps.filter(jump => jump.load > 3)
-  )
-  trunk = strikes[which].jumps.filter(jump => jump.load > 60).map(jump => jump.to)
-  trunk.filter(at => at.y < 62 and others.all(jump => distance_to_line(at, jump.from, jump.to) > 1))
-}
-
-// On a photograph, a bolt's channel is far brighter than the cloud that it lights.
-fn is_channel(color: TestColor) -> Bool { color.g > 190 and color.b > 230 }
-
 fn is_clear_of_channels(color: TestColor) -> Bool { color.g < 150 and color.b < 195 }
 
 test "eight flashes all stay on their photograph, and the ninth is alone on the next" {
@@ -353,11 +278,6 @@ test "however the window changes shape, each flash goes on a photograph of all t
   expect tab.texts(css(".print span")) == ["No. 7 · 2 flashes"]
 }
 
-fn wait_for_flash(tab: BrowserTab) {
-  caption = tab.texts(css(".print span"))
-  while tab.texts(css(".print span")) == caption { wait(frame_time) }
-}
-
 // A canvas's width over its height.
 fn shape_of(tab: BrowserTab, canvas: Str) -> F32 {
   [across, down] = ["width", "height"].filter_map(side => tab.attribute(css(canvas), side))
@@ -407,31 +327,9 @@ test "a full album doesn't throw away the photograph that someone is looking at"
   expect tab.has_text(css(".album h2"), "No. 1 ")
 }
 
-fn corner_of(tab: BrowserTab) -> Text { tab.texts(css(".print span"))[0] }
-
-// Presses New exposure, and waits for the film to wind on.
-fn finish_photograph(tab: BrowserTab) {
-  (number, _) = corner_of(tab).cut_text(" · ")
-  tab.click("Open the album")
-  tab.click("New exposure")
-  expect becomes_true(1s, () => not corner_of(tab).starts_with("{number} "))
-}
-
 fn open_previous(tab: BrowserTab) {
   tab.click("Open the album")
   tab.click("Earlier")
-}
-
-// Saves the photograph that's open.
-fn save_shown(tab: BrowserTab) -> TestFile {
-  earlier = tab.downloads().size
-  tab.click("Save")
-  expect becomes_true(2s, () => tab.downloads().size > earlier)
-  tab.downloads()[earlier]
-}
-
-fn wait_for_eruption(tab: BrowserTab) {
-  expect becomes_true(20s, () => tab.is_visible("Open the album"))
 }
 
 test "a finished photograph is the same after a reload, and gathers no more light" {
@@ -569,10 +467,6 @@ fn numbers_finished(tab: BrowserTab) -> List<Int> {
   leaf_through(tab, () => number_of(tab.texts(css(".album h2"))[0]))
 }
 
-fn numbers_stored(tab: BrowserTab) -> List<Int> {
-  List.filled_by(20, k => k).filter(number => tab.stored_file("photograph/{number}") is not none)
-}
-
 test "a later visit has the last eleven photographs, and those that were dropped aren't stored" {
   set_time_limit(12m)
   tab = open_world(size: small_window)
@@ -702,9 +596,6 @@ test "the eruption starts afresh when a lost GPU comes back" {
   expect not tab.is_visible(role(:dialog))
 }
 
-const interrupted =
-  "The graphics were interrupted. The eruption will start again when they're back."
-
 test "while the GPU is away, the page doesn't blame the browser" {
   set_time_limit(12m)
   tab = open_world(seed: 3, size: small_window)
@@ -757,10 +648,6 @@ test "holding an arrow key bends the plume that way" {
   tab.key_down("right")
   skip_through(tab, () => wait(6s))
   expect not is_open_sky(color_at(tab, near_hand)) and is_open_sky(color_at(tab, far_side))
-}
-
-fn number_in(text: Str) -> Int {
-  text.replace("−", "-").replace(",", "").to_int() else panic("{text} isn't a number")
 }
 
 // The least stirring soon changes the charges, so these figures tell one storm from another.

@@ -1,0 +1,124 @@
+// What the page's tests share.
+import shading { Vec2 }
+import test_tabs { BrowserTab, TestColor, TestFile, becomes_true, css, open_blank_tab, wait }
+import ./picture/patterns { distance_to_line }
+import ./picture/stage
+import ./session
+import ./storm/storm { Storm }
+import ./storm/strike { Strike }
+
+pub const width = 480
+pub const height = 300
+pub const frame_time = 50ms
+
+// A window that's quick to draw, for tests that don't look for anything in the scene.
+pub const small_window = (160, 100)
+
+pub const interrupted =
+  "The graphics were interrupted. The eruption will start again when they're back."
+
+pub fn open_world(seed: u32 = 1, size: (Int, Int) = (width, height)) -> BrowserTab {
+  tab = open_blank_tab()
+  tab.add_gpu()
+  tab.resize(size.0, size.1)
+  tab.set_frame_rate(20)
+  tab.visit("/?seed={seed}")
+  wait(frame_time * 3)
+  tab
+}
+
+// Drawing in software is slow, so this only draws the last frames, once `steps` are over.
+pub fn skip_through(tab: BrowserTab, steps: fn()) {
+  tab.set_gpu_drawing(false)
+  steps()
+  tab.set_gpu_drawing(true)
+  wait(frame_time * 2)
+}
+
+// The same storm as the page has when it opens, which says where to look for things.
+pub fn twin_storm(seed: u32 = 1) -> Storm {
+  var twin = Storm(seed)
+  for _ in 0..session.head_start_steps { _ = twin.step() }
+  twin
+}
+
+pub fn next_strike(edit twin: Storm) -> Strike {
+  loop {
+    if twin.step() is some(strike) { return strike }
+  }
+}
+
+// Some places along a bolt's main channels.
+pub fn trunk_of(strike: Strike) -> List<Vec2> {
+  trunk = strike.jumps.filter(jump => jump.load > 60)
+  List.filled_by(10, k => trunk[k * trunk.size / 10].from)
+}
+
+// Where a place in the world is in the window.
+pub fn pixel_of(at: Vec2) -> (F64, F64) {
+  camera = stage.camera_for(F32(width) / F32(height))
+  uv = (at - camera.top_left) / camera.size
+  (F64(uv.x) * F64(width), F64(uv.y) * F64(height))
+}
+
+pub fn color_at(tab: BrowserTab, at: Vec2) -> TestColor {
+  (x, y) = pixel_of(at)
+  tab.color_at(css("#world"), x, y)
+}
+
+pub fn color_on_print(tab: BrowserTab, at: Vec2, print: Str = ".print canvas") -> TestColor {
+  ((x, y), box) = (pixel_of(at), tab.bounding_box(css(print)))
+  tab.color_at(css(print), x * box.width / F64(width), y * box.height / F64(height))
+}
+
+pub fn is_fiery(color: TestColor) -> Bool { color.r > 150 and color.r > color.b + 60 }
+
+pub fn is_white(color: TestColor) -> Bool { color.r > 215 and color.g > 215 and color.b > 235 }
+
+// The places on one bolt's main channels that are clear of the other bolts', and of the crater's
+// glare.
+pub fn places_only_on(strikes: [Strike], which: Int) -> List<Vec2> {
+  others = (strikes[..which] + strikes[which + 1..]).flat_map(
+    strike => strike.jumps.filter(jump => jump.load > 3)
+  )
+  trunk = strikes[which].jumps.filter(jump => jump.load > 60).map(jump => jump.to)
+  trunk.filter(at => at.y < 62 and others.all(jump => distance_to_line(at, jump.from, jump.to) > 1))
+}
+
+// On a photograph, a bolt's channel is far brighter than the cloud that it lights.
+pub fn is_channel(color: TestColor) -> Bool { color.g > 190 and color.b > 230 }
+
+pub fn wait_for_flash(tab: BrowserTab) {
+  caption = tab.texts(css(".print span"))
+  while tab.texts(css(".print span")) == caption { wait(frame_time) }
+}
+
+pub fn wait_for_eruption(tab: BrowserTab) {
+  expect becomes_true(20s, () => tab.is_visible("Open the album"))
+}
+
+pub fn corner_of(tab: BrowserTab) -> Text { tab.texts(css(".print span"))[0] }
+
+// Presses New exposure, and waits for the film to wind on.
+pub fn finish_photograph(tab: BrowserTab) {
+  (number, _) = corner_of(tab).cut_text(" · ")
+  tab.click("Open the album")
+  tab.click("New exposure")
+  expect becomes_true(1s, () => not corner_of(tab).starts_with("{number} "))
+}
+
+// Saves the photograph that's open.
+pub fn save_shown(tab: BrowserTab) -> TestFile {
+  earlier = tab.downloads().size
+  tab.click("Save")
+  expect becomes_true(2s, () => tab.downloads().size > earlier)
+  tab.downloads()[earlier]
+}
+
+pub fn numbers_stored(tab: BrowserTab) -> List<Int> {
+  List.filled_by(20, k => k).filter(number => tab.stored_file("photograph/{number}") is not none)
+}
+
+pub fn number_in(text: Str) -> Int {
+  text.replace("−", "-").replace(",", "").to_int() else panic("{text} isn't a number")
+}
