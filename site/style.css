@@ -32,11 +32,21 @@ dialog.album { width: fit-content; max-width: 98vw; max-height: 98dvh; padding: 
 .instruments progress { width: 100%; height: 3px; }
 
 .controls { --gap: 0.4rem; position: fixed; top: 1rem; right: 1.25rem; }
-.controls button { border: 1px solid #fff3; border-radius: 2rem; background: #0a0e1ab0; color: #d5dae6; }
-.controls button:hover { border-color: #fff6; }
+:is(.controls, .actions) button { border: 1px solid #fff3; border-radius: 2rem; background: #0a0e1ab0; color: #d5dae6; }
+:is(.controls, .actions) button:hover { border-color: #fff6; }
 .controls button[aria-pressed="true"] { border-color: #b9aaff; background: #3a3266c0; color: white; }
 
-@media (max-width: 640px) {
+.replaying #world { cursor: default; outline: 3px solid #b9aaffb0; outline-offset: -3px; }
+.replaying > header [role="status"] { width: fit-content; padding: 0.15rem 0.6rem; border-radius: 0.8rem; background: #3a3266e0; color: white; }
+
+.replay { position: fixed; left: 13rem; right: 1.25rem; bottom: 1rem; display: flex; flex-wrap: wrap-reverse; justify-content: end; align-items: start; gap: 0.4rem 0.75rem; pointer-events: none; }
+.replay > * { pointer-events: auto; }
+.player { flex: 1 1 20rem; max-width: 34rem; margin-inline: auto; padding: 0.3rem 0.4rem; display: grid; grid-template-columns: auto auto 1fr auto; align-items: center; gap: 0.1rem 0.4rem; border: 1px solid #b9aaff70; border-radius: 0.75rem; background: #0a0e1ad8; }
+.player h2 { grid-column: 1 / -1; margin: 0; font: 0.85rem/1.4 var(--font-sans); font-variant-numeric: tabular-nums; text-align: center; color: #f1e7dc; }
+.player input { width: 100%; min-width: 0; height: 2rem; touch-action: none; }
+.actions { display: grid; gap: 0.4rem; }
+
+@media (max-width: 720px) {
   main > header { max-width: none; }
   .controls { top: 5.6rem; right: auto; left: 1.25rem; }
 }

@@ -4,8 +4,10 @@ import site
 import ./arrows
 import ./controls { Controls }
 import ./instruments { Instruments }
+import ./player { Player }
 import ./pointer
 import ./prints { Prints }
+import ./replay
 import ./session
 
 const config = site.Config { wasm: ["site/src/storm/storm"] }
@@ -13,6 +15,7 @@ const config = site.Config { wasm: ["site/src/storm/storm"] }
 view Page() {
   <main
     class="dark"
+    class.replaying={replay.is_open}
     on.keydown={
       controls.press_key(event)
       arrows.press(event)
@@ -32,9 +35,13 @@ view Page() {
     ></canvas>
     <header>
       <h1>"Lightning in the Ash"</h1>
-      <p>
-        "Sweep through the plume to stir it. Press and hold, or use the arrow keys, to steer its updraft."
-      </p>
+      if replay.is_open {
+        <p role="status">"This is a replay. The storm is waiting."</p>
+      } else {
+        <p>
+          "Sweep through the plume to stir it. Press and hold, or use the arrow keys, to steer its updraft."
+        </p>
+      }
       match session.gpu_status {
         :missing => <p role="alert">"This page needs a browser with WebGPU."</p>
         :interrupted => <p role="alert">
@@ -45,8 +52,13 @@ view Page() {
     </header>
     if session.reading is some(reading) {
       <Controls/>
-      <Instruments reading={reading}/>
-      <Prints/>
+      if replay.scene is some(scene) {
+        <Instruments reading={scene.still().reading}/>
+        <Player scene={scene}/>
+      } else {
+        <Instruments reading={reading}/>
+        <Prints/>
+      }
     }
   </main>
 }

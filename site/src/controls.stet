@@ -2,15 +2,17 @@
 import icons { Icon }
 import widgets/shortcuts { Command }
 import widgets/tooltips { Tooltips }
+import ./replay
 import ./session
 import ./speaker
 
-type Control = blast | charges | thunder
+type Control = blast | charges | thunder | replay
 
 const commands = [
   Command { id: Control.blast, label: "Blast", keys: "b" },
   Command { id: Control.charges, label: "Charges", keys: "c" },
   Command { id: Control.thunder, label: "Thunder", keys: "t" },
+  Command { id: Control.replay, label: "Replay", keys: "r" },
 ]
 
 var listener = shortcuts.Listener()
@@ -22,6 +24,7 @@ pub fn press_key(event: KeyEvent) {
     :blast => session.blast()
     :charges => session.toggle_charges()
     :thunder => speaker.toggle()
+    :replay => replay.toggle()
   }
 }
 
@@ -50,6 +53,15 @@ pub view Controls() {
       on.click={speaker.toggle()}
     >
       <Icon name={if speaker.is_on { icons.volume_2 } else { icons.volume_x }}/>"Thunder"
+    </button>
+    <button
+      data-tip="Stop the storm, and study its latest bolt"
+      data-tip-keys="R"
+      aria-pressed={replay.is_open}
+      disabled={replay.reel.count == 0}
+      on.click={replay.toggle()}
+    >
+      <Icon name={icons.history}/>"Replay"
     </button>
   </div>
   <Tooltips/>

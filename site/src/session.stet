@@ -7,6 +7,8 @@ import ./album
 import ./arrows
 import ./picture/painter { Painter }
 import ./pointer
+import ./reel { Scene }
+import ./replay
 import ./speaker
 import ./storm/storm { Reading, Storm, step_seconds }
 
@@ -55,6 +57,7 @@ task find_gpu {
       @gpu_status = :interrupted
       @reading = none
       album.lose_plates()
+      replay.forget()
     } else if @gpu_status is :awaited {
       @gpu_status = :missing
     }
@@ -75,10 +78,17 @@ task play {
   var last_frame = await Window.next_frame(), unspent = step_seconds / 4
   loop {
     now = await Window.next_frame()
-    seconds = F32((now - last_frame) / 1000)
-    if (now / reading_ms).floor() > (last_frame / reading_ms).floor() { @reading = storm.reading() }
-    last_frame = now
+    before = replace(edit last_frame, now)
+    seconds = F32((now - before) / 1000)
     graphics.resize_to_display(canvas, most_pixels)
+    replay.play_for((now.floor() - before.floor()).to_int_clamped())
+    if replay.scene is some(scene) {
+      painter.fade_map(seconds, @shows_charges)
+      draw_replay(scene, painter, canvas)
+      continue
+    }
+
+    if (now / reading_ms).floor() > (before / reading_ms).floor() { @reading = storm.reading() }
     arrows.glide(seconds)
     storm.point(arrows.hand else pointer.hand, seconds)
 
@@ -114,9 +124,14 @@ fn step(edit storm: Storm, edit painter: Painter, canvas: HTMLCanvasElement) {
   if replace(edit @wants_blast, false) { storm.blast() }
   painter.step(step_seconds, @shows_charges)
   strike = storm.step() else return
-  painter.add_flash(strike, Window.matches_media("(prefers-reduced-motion: reduce)"))
+  painter.add_flash(strike, replay.prefers_less_motion())
   album.count_flash(canvas)
+  replay.keep(storm.stroke(strike))
   speaker.play_thunder(strike)
+}
+
+fn draw_replay(scene: Scene, painter: Painter, canvas: HTMLCanvasElement) {
+  painter.draw_replay(canvas, scene.still().snapshot)
 }
 
 fn draw(storm: Storm, painter: Painter, canvas: HTMLCanvasElement) {

@@ -31,9 +31,13 @@ pub fn Painter.add_flash(edit self, strike: Strike, is_gentle: Bool) {
 pub fn Painter.is_about_to_flash(self) -> Bool { @flashes.any(flash => not flash.has_blazed()) }
 
 pub fn Painter.step(edit self, seconds: F32, shows_charges: Bool) {
-  @map_strength = saturate(@map_strength + (if shows_charges { seconds } else { -seconds }) * 4)
+  @fade_map(seconds, shows_charges)
   for edit flash in @flashes { flash.grow_older(seconds) }
   @flashes.retain(flash => not flash.is_over())
+}
+
+pub fn Painter.fade_map(edit self, seconds: F32, shows_charges: Bool) {
+  @map_strength = saturate(@map_strength + (if shows_charges { seconds } else { -seconds }) * 4)
 }
 
 // The photograph takes only the latest `flash_count` flashes, which struck since its shutter
@@ -60,18 +64,38 @@ pub fn Painter.draw(
     record(photograph, own_stage, Layers(edit frame, own_stage, plume, own_flashes, specks))
   }
 
-  frame.render_to_screen(black, (edit pass) => {
-    pass.camera = stage.camera
-    pass.fill(
-      pixel => lens.expose(layers.light_at(stage, pixel.position_2d()) * (1 - @map_strength * 0.6))
-    )
+  frame.render_to_screen(black, (edit pass) => @show(edit pass, stage, layers, storm, specks))
+}
 
-    // The camera doesn't see these, so they're left off the photograph.
-    watchers.draw(edit pass, stage)
-    charge_map.draw_field(edit pass, stage, storm.potential, @map_strength)
-    charge_map.draw_grains(edit pass, stage, specks, @map_strength)
-    wisps.draw(edit pass, stage, storm.updraft)
-  })
+// A replay has none of the live storm's flashes, and no photograph sees it.
+pub fn Painter.draw_replay(self, canvas: HTMLCanvasElement, storm: Snapshot) {
+  var frame = Frame.new(canvas)
+  flashes = List<Flash>()
+  stage = stage_for(frame, storm, flashes)
+  plume = Plume(edit frame, stage, @billows, storm.specks, flashes)
+  specks = gpu.Buffer.of(storm.specks)
+  layers = Layers(edit frame, stage, plume, flashes, specks)
+  frame.render_to_screen(black, (edit pass) => @show(edit pass, stage, layers, storm, specks))
+}
+
+fn Painter.show(
+  self,
+  edit pass: RenderPass,
+  stage: Stage,
+  layers: Layers,
+  storm: Snapshot,
+  specks: gpu.Buffer<Speck>,
+) {
+  pass.camera = stage.camera
+  pass.fill(
+    pixel => lens.expose(layers.light_at(stage, pixel.position_2d()) * (1 - @map_strength * 0.6))
+  )
+
+  // The camera doesn't see these, so they're left off the photograph.
+  watchers.draw(edit pass, stage)
+  charge_map.draw_field(edit pass, stage, storm.potential, @map_strength)
+  charge_map.draw_grains(edit pass, stage, specks, @map_strength)
+  wisps.draw(edit pass, stage, storm.updraft)
 }
 
 fn stage_for(frame: Frame, storm: Snapshot, flashes: [Flash]) -> Stage {

@@ -1,0 +1,35 @@
+// The replay's state. It has its own copy of each bolt's moment, and knows nothing of the live
+// storm.
+import ./album
+import ./reel { Reel }
+import ./storm/storm { Stroke }
+import ./storm/strike { Progress }
+
+pub var reel = Reel()
+
+pub live scene = @reel.scene()
+pub live is_open = @reel.open_at is not none
+
+pub fn prefers_less_motion() -> Bool { Window.matches_media("(prefers-reduced-motion: reduce)") }
+
+pub fn keep(take stroke: Stroke) { @reel.add(stroke) }
+
+pub fn forget() { @reel = Reel() }
+
+pub fn toggle() {
+  if @is_open {
+    close()
+  } else if @reel.count > 0 and album.open_index is none {
+    turn_to(@reel.strokes.size - 1)
+  }
+}
+
+pub fn turn_to(index: Size) { @reel.open(index, not prefers_less_motion()) }
+
+pub fn close() { @reel.close() }
+
+pub fn play_for(ms: Size) { @reel.play_for(ms) }
+
+pub fn play_or_pause() { @reel.play_or_pause() }
+
+pub fn seek(progress: Progress) { @reel.seek(progress) }
