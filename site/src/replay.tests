@@ -1,7 +1,11 @@
-import test_tabs { BrowserTab, becomes_true, css, role, wait }
+import shading { Vec2, direction, vec2 }
+import test_tabs { BrowserTab, TestColor, becomes_true, css, role, wait }
 import ./helpers {
-  corner_of, frame_time, height, interrupted, open_world, wait_for_eruption, wait_for_flash, width,
+  color_at, corner_of, frame_time, height, interrupted, is_fiery, is_white, next_strike, open_world,
+  trunk_of, twin_storm, wait_for_eruption, wait_for_flash, width,
 }
+import ./storm/land
+import ./storm/storm { Speck, Stroke }
 
 with test_tabs
 
@@ -125,4 +129,122 @@ test "a replay outlasts a change of window, but a lost GPU ends it and forgets t
   tab.click("Replay")
   expect tab.has_text(css(".player h2"), "Bolt 1 ")
   expect tab.is_disabled("Earlier bolt") and tab.is_disabled("Later bolt")
+}
+
+// The first bolts of `/?seed=3`.
+fn twin_strokes(count: Size) -> List<Stroke> {
+  var twin = twin_storm(seed: 3)
+  List.filled_by(count, _ => {
+    strike = next_strike(edit twin)
+    twin.stroke(strike)
+  })
+}
+
+fn draw_frame(tab: BrowserTab) {
+  tab.set_gpu_drawing(true)
+  wait(frame_time)
+  tab.set_gpu_drawing(false)
+}
+
+fn show(tab: BrowserTab, progress: Int) {
+  tab.type("Progress", "{progress}")
+  draw_frame(tab)
+}
+
+fn colors_at(tab: BrowserTab, places: [Vec2]) -> List<TestColor> {
+  places.map(at => color_at(tab, at))
+}
+
+fn has_ring(tab: BrowserTab) -> Bool {
+  around = List.filled_by(6, k => vec2(-18.7, 31.6) + direction(F32(k)) * 2.4)
+  colors_at(tab, around).all(color => color.g > color.r + 40 and color.g > color.b + 30)
+}
+
+test "a replay marks the start and the grains reached, and at 100 the bolt blazes in their place" {
+  set_time_limit(12m)
+  strike = twin_strokes(4)[3].strike
+  (trunk, foot) = (trunk_of(strike), vec2(-5.8, land.surface_y(-5.8) - 0.2))
+  (early, late) = (strike.grains_reached(50), strike.grains_reached(75))
+  clear_of_early = late.filter(at => early.all(other => (at - other).length() > 2))
+  ahead = List.filled_by(12, k => clear_of_early[k * clear_of_early.size / 12])
+  behind = early.filter(at => (at - strike.jumps[0].from).length() > 4)[..12]
+  beside = vec2(-12, 25)
+
+  tab = world_at(7s)
+  tab.press("r")
+  show(tab, 50)
+  halfway = colors_at(tab, trunk + ahead + behind + [beside])
+  expect has_ring(tab) and colors_at(tab, behind).all(is_white)
+  expect not colors_at(tab, ahead).any(is_white)
+
+  show(tab, 75)
+  expect colors_at(tab, ahead).all(is_white) and color_at(tab, foot).b < 120
+  show(tab, 90)
+
+  // The channel is about a pixel wide, so it may fall to either side.
+  expect colors_at(tab, [foot, foot + vec2(0.3, 0), foot - vec2(0.3, 0)])
+    .any(color => color.b > 200)
+  unlit = color_at(tab, beside)
+
+  show(tab, 100)
+  blazing = colors_at(tab, trunk + [beside])
+  expect not has_ring(tab) and colors_at(tab, behind).count(is_white) < behind.size
+  expect blazing.count(is_white) >= 7 and color_at(tab, beside).b > unlit.b + 60
+  wait(3s)
+  draw_frame(tab)
+  expect colors_at(tab, trunk + [beside]) == blazing
+
+  tab.set_reduced_motion(true)
+  draw_frame(tab)
+  expect colors_at(tab, trunk).count(is_white) >= 5 and color_at(tab, beside).b < unlit.b + 60
+
+  show(tab, 50)
+  expect colors_at(tab, trunk + ahead + behind + [beside]) == halfway
+}
+
+fn is_blue(color: TestColor) -> Bool { color.b > 150 and color.b > color.r + 60 }
+
+test "a replay's map shows the charges that the bolt found, and at 100 those that it left" {
+  set_time_limit(12m)
+  Stroke { strike, before, after } = twin_strokes(4)[3]
+  specks = before.snapshot.specks
+
+  // These grains are strongly charged, and no other charged grain is drawn over them.
+  lone = specks.filter(
+    speck => speck.charge.abs() > 110
+      and specks.count(
+        other => other.charge != 0 and (other.grain.at - speck.grain.at).length() < 1.2
+      ) == 1
+  )
+  struck = lone.filter(speck => strike.grains_reached(99).has(speck.grain.at))
+  spared = lone.filter(
+    speck => after.snapshot.specks.has(speck) and (speck.grain.at - vec2(-15, 22)).length() < 14
+  )
+  expect struck.any(speck => speck.charge > 0) and struck.any(speck => speck.charge < 0)
+  expect struck.size >= 8 and spared.size >= 8
+
+  tab = world_at(7s)
+  tab.press("r")
+  tab.press("c")
+  wait(300ms)
+  show(tab, 99)
+  expect struck.count(speck => shows_charge(tab, speck)) >= struck.size - 1
+
+  // The air glows violet where it's about to break down.
+  stressed = List.filled_by(10, k => vec2(F32(k) * 0.6 - 27, 35))
+  glow = colors_at(tab, stressed).sum(color => color.b)
+  contours = List.filled_by(20, k => vec2(-50, 44 + F32(k) * 0.7))
+  earlier = colors_at(tab, contours)
+
+  show(tab, 100)
+  expect struck.count(speck => shows_charge(tab, speck)) <= 1
+  expect spared.count(speck => shows_charge(tab, speck)) >= spared.size * 3 / 4
+  expect colors_at(tab, stressed).sum(color => color.b) < glow - 30 * stressed.size
+  later = colors_at(tab, contours)
+  expect List.filled_by(20, k => earlier[k].b - later[k].b).any(faded => faded > 20)
+}
+
+fn shows_charge(tab: BrowserTab, speck: Speck) -> Bool {
+  color = color_at(tab, speck.grain.at)
+  if speck.charge > 0 { is_fiery(color) } else { is_blue(color) }
 }

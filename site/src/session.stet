@@ -131,7 +131,13 @@ fn step(edit storm: Storm, edit painter: Painter, canvas: HTMLCanvasElement) {
 }
 
 fn draw_replay(scene: Scene, painter: Painter, canvas: HTMLCanvasElement) {
-  painter.draw_replay(canvas, scene.still().snapshot)
+  painter.draw_replay(
+    canvas,
+    scene.still().snapshot,
+    scene.stroke.strike,
+    scene.progress,
+    replay.prefers_less_motion(),
+  )
 }
 
 fn draw(storm: Storm, painter: Painter, canvas: HTMLCanvasElement) {

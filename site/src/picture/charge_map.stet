@@ -13,6 +13,10 @@ fn charge_color(charge: F32) -> Rgb {
   if charge > 0 { rgb(1, 0.38, 0.1) } else { rgb(0.1, 0.45, 1) }
 }
 
+pub fn color_of(speck: Speck) -> Rgb {
+  charge_color(speck.charge) * saturate(abs(speck.charge) / 110) + 0.02
+}
+
 // `strength` fades the map in, from 0 to 1. Even without it, charged grains twinkle a little.
 pub fn draw_grains(edit pass: RenderPass, stage: Stage, specks: gpu.Buffer<Speck>, strength: F32) {
   pass.draw_quads(
@@ -24,8 +28,7 @@ pub fn draw_grains(edit pass: RenderPass, stage: Stage, specks: gpu.Buffer<Speck
     ),
     (pixel, speck) => {
       twinkle = saturate(sin(speck.grain.age * 2.6 + speck.grain.phase())).powi(10)
-      color = charge_color(speck.charge) * saturate(abs(speck.charge) / 110) + 0.02
-      color.with_alpha(
+      color_of(speck).with_alpha(
         smoothstep(0.5, 0.15, (pixel.uv - 0.5).length()) * mix(0.04 + twinkle * 0.5, 1, strength)
       )
     },

@@ -4,7 +4,7 @@ import gpu
 import graphics { RenderPass }
 import random { Rng }
 import shading { Quad, Rgb, Vec2, exp, mix, rgb, rgba, saturate, smoothstep, step, vec2 }
-import ../storm/strike { Jump, Strike }
+import ../storm/strike { Jump, Progress, Strike }
 import ./patterns { distance_to_line }
 import ./stage { Stage, flashlight }
 
@@ -12,12 +12,15 @@ import ./stage { Stage, flashlight }
 const leader_time: F32 = 0.24
 const lifetime: F32 = 1.7
 
+// A flash holds its peak for long enough that even a slow screen shows it.
+const peak_time: F32 = 0.08
+
 const most_lamps = 36
 const lamp_radius: F32 = 70
 
 // A straight piece of the channel. `progress` is how far along the leader's trip it is, and
 // `weight` is how much current it carries. Both run from 0 to 1.
-data Segment { from: Vec2, to: Vec2, progress: F32, weight: F32 }
+pub data Segment { from: Vec2, to: Vec2, progress: F32, weight: F32 }
 
 // `lamps` are places along the channel, from which it lights the ash.
 pub type Flash {
@@ -31,10 +34,8 @@ pub type Flash {
 
 // A gentle flash doesn't flicker, and throws much less light.
 pub fn Flash.new(strike: Strike, is_gentle: Bool) -> Flash {
-  var rng = random.new(strike.jumps.size), segments = List<Segment>()
-  farthest = strike.longest_path()
-  for jump in strike.jumps { segments.append(zigzag(jump, max(farthest, 1), edit rng)) }
-
+  var rng = rng_for(strike)
+  segments = zigzags(strike, 100, edit rng)
   var channel = strike.jumps.filter(jump => jump.load > 3 or jump.distance == 0)
   rng.shuffle(edit channel)
   channel.truncate(most_lamps)
@@ -42,9 +43,41 @@ pub fn Flash.new(strike: Strike, is_gentle: Bool) -> Flash {
     segments: gpu.Buffer.of(segments),
     lamps: gpu.Buffer.of(channel.map(jump => jump.to)),
     origin: strike.jumps[0].from,
-    power: if is_gentle { 0.15 } else { mix(0.15, 1, saturate(farthest / 60)) },
+    power: if is_gentle { 0.15 } else { mix(0.15, 1, saturate(strike.longest_path() / 60)) },
     restrike_time: if is_gentle { 0 } else { mix(0.2, 0.4, F32(rng.float())) },
   }
+}
+
+// It throws this `share` of its usual light on its surroundings.
+pub fn Flash.at_peak(strike: Strike, is_gentle: Bool, share: F32) -> Flash {
+  usual = Flash(strike, is_gentle)
+  Flash { ..usual, power: usual.power * share, age: leader_time + peak_time / 2 }
+}
+
+// The same channel that the bolt's flash has, as far as it has come.
+pub fn channel_of(strike: Strike, progress: Progress) -> List<Segment> {
+  var rng = rng_for(strike)
+  zigzags(strike, progress, edit rng)
+}
+
+// A bolt has the same shape each time that it's drawn.
+fn rng_for(strike: Strike) -> Rng { random.new(strike.jumps.size) }
+
+fn zigzags(strike: Strike, progress: Progress, edit rng: Rng) -> List<Segment> {
+  (farthest, reach) = (max(strike.longest_path(), 1), strike.reach(progress))
+  var segments = List<Segment>()
+  for jump in strike.jumps {
+    pieces = zigzag(jump, farthest, edit rng)
+    share = if jump.is_within(reach) {
+      1
+    } else {
+      (reach - F64(jump.distance)) / F64(jump.length())
+    }
+
+    segments.extend(pieces[..(share * F64(pieces.size)).to_int_clamped(0, pieces.size)])
+  }
+
+  segments
 }
 
 // Breaks a jump into short pieces, which wander off the straight line and come back to it.
@@ -82,8 +115,7 @@ fn Flash.blaze(self) -> F32 {
   max(surge(since), surge(since - @restrike_time) * 0.55)
 }
 
-// It holds its peak for long enough that even a slow screen shows it.
-fn surge(since: F32) -> F32 { step(0, since) * exp(-max(since - 0.08, 0) / 0.12) }
+fn surge(since: F32) -> F32 { step(0, since) * exp(-max(since - peak_time, 0) / 0.12) }
 
 // How much light it throws on its surroundings.
 pub fn Flash.light(self) -> F32 {

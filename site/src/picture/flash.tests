@@ -34,3 +34,19 @@ test "however slow the screen, the first frame in which a flash has blazed shows
     flash.grow_older(step_seconds)
   }
 }
+
+test "a replayed channel has the live flash's shape, and runs just as far as the bolt has come" {
+  strike = first_strike()
+  whole = Flash(strike, false).segments.read()
+  expect Flash.at_peak(strike, each(false, true), 1).segments.read() == whole
+  expect channel_of(strike, 100) == whole and channel_of(strike, 0).size == 1
+
+  for progress in 0..100 by 9 {
+    channel = channel_of(strike, progress)
+    ends = channel.map(segment => segment.to)
+    expect channel.all(segment => whole.has(segment) and ends.has(segment.from))
+    expect channel.all(segment => segment.progress * 100 <= F32(progress))
+    grains = strike.jumps[..strike.grain_count()].map(jump => jump.to)
+    expect grains.filter(at => ends.has(at)) == strike.grains_reached(progress)
+  }
+}

@@ -5,12 +5,13 @@ import graphics { Frame, RenderPass, Sampler, Texture }
 import shading { Quad, Rgb, Vec2, black, saturate, transparent }
 import ../storm/land
 import ../storm/storm { Snapshot, Speck }
-import ../storm/strike { Strike }
+import ../storm/strike { Progress, Strike }
 import ./billows
 import ./charge_map
 import ./flash { Flash }
 import ./lake
 import ./lens
+import ./marks
 import ./photograph { Photograph }
 import ./plume { Plume }
 import ./sky
@@ -68,14 +69,31 @@ pub fn Painter.draw(
 }
 
 // A replay has none of the live storm's flashes, and no photograph sees it.
-pub fn Painter.draw_replay(self, canvas: HTMLCanvasElement, storm: Snapshot) {
-  var frame = Frame.new(canvas)
-  flashes = List<Flash>()
+pub fn Painter.draw_replay(
+  self,
+  canvas: HTMLCanvasElement,
+  storm: Snapshot,
+  strike: Strike,
+  progress: Progress,
+  is_gentle: Bool,
+) {
+  var frame = Frame.new(canvas), flashes = List<Flash>()
+
+  // A plume that stayed fully lit would wash out the map.
+  if progress == 100 {
+    flashes.push(Flash.at_peak(strike, is_gentle, 1 - @map_strength * 0.75))
+  }
+
   stage = stage_for(frame, storm, flashes)
   plume = Plume(edit frame, stage, @billows, storm.specks, flashes)
   specks = gpu.Buffer.of(storm.specks)
   layers = Layers(edit frame, stage, plume, flashes, specks)
-  frame.render_to_screen(black, (edit pass) => @show(edit pass, stage, layers, storm, specks))
+  frame.render_to_screen(black, (edit pass) => {
+    @show(edit pass, stage, layers, storm, specks)
+    if progress < 100 {
+      marks.draw(edit pass, stage, storm.specks, strike, progress, @map_strength)
+    }
+  })
 }
 
 fn Painter.show(
