@@ -1,4 +1,4 @@
-// The buttons along the top, and their keys.
+// The buttons along the top, and the page's shortcuts.
 import icons { Icon }
 import widgets/shortcuts { Command }
 import widgets/tooltips { Tooltips }
@@ -6,26 +6,46 @@ import ./replay
 import ./session
 import ./speaker
 
-type Control = blast | charges | thunder | replay
+type Control = blast | charges | thunder | replay | play | step_back | step_on
 
-const commands = [
+const commands: List<Command<Control>> = [
   Command { id: Control.blast, label: "Blast", keys: "b" },
   Command { id: Control.charges, label: "Charges", keys: "c" },
   Command { id: Control.thunder, label: "Thunder", keys: "t" },
   Command { id: Control.replay, label: "Replay", keys: "r" },
 ]
 
+const replay_commands: List<Command<Control>> = [
+  Command { id: Control.play, label: "Play or pause", keys: "space" },
+  Command { id: Control.step_back, label: "Step back", keys: "left" },
+  Command { id: Control.step_on, label: "Step on", keys: "right" },
+]
+
 var listener = shortcuts.Listener()
 
 pub fn press_key(event: KeyEvent) {
-  if event.repeat { return }
-  control = @listener.press(event, commands) else return
+  available = if replay.is_open { commands + replay_commands } else { commands }
+
+  // The listener hears repeats too, or a Space that's held would press the button in focus.
+  control = @listener.press(event, available) else return
+  if event.repeat and control is not :step_back | :step_on { return }
   match control {
     :blast => session.blast()
     :charges => session.toggle_charges()
     :thunder => speaker.toggle()
     :replay => replay.toggle()
+    :play => replay.play_or_pause()
+    :step_back => replay.step_by(-1)
+    :step_on => replay.step_by(1)
   }
+}
+
+// As a shortcut, Escape would need a second press whenever a tooltip was showing.
+task leave_replay {
+  run while replay.is_open
+
+  await Window.wait_for_key("Escape")
+  replay.close()
 }
 
 pub view Controls() {

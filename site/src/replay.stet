@@ -33,3 +33,5 @@ pub fn play_for(ms: Size) { @reel.play_for(ms) }
 pub fn play_or_pause() { @reel.play_or_pause() }
 
 pub fn seek(progress: Progress) { @reel.seek(progress) }
+
+pub fn step_by(steps: Int) { seek((@reel.progress() + steps).clamp(0, 100)) }

@@ -1,8 +1,8 @@
 import shading { Vec2, direction, vec2 }
 import test_tabs { BrowserTab, TestColor, becomes_true, css, role, wait }
 import ./helpers {
-  color_at, corner_of, frame_time, height, interrupted, is_fiery, is_white, next_strike, open_world,
-  trunk_of, twin_storm, wait_for_eruption, wait_for_flash, width,
+  color_at, corner_of, frame_time, height, interrupted, is_fiery, is_white, next_strike, number_in,
+  open_world, trunk_of, twin_storm, wait_for_eruption, wait_for_flash, width,
 }
 import ./storm/land
 import ./storm/storm { Speck, Stroke }
@@ -247,4 +247,84 @@ test "a replay's map shows the charges that the bolt found, and at 100 those tha
 fn shows_charge(tab: BrowserTab, speck: Speck) -> Bool {
   color = color_at(tab, speck.grain.at)
   if speck.charge > 0 { is_fiery(color) } else { is_blue(color) }
+}
+
+fn progress_of(tab: BrowserTab) -> Int { number_in(tab.value("Progress")) }
+
+test "a bolt plays in five seconds, and Space pauses it, resumes it and starts it again" {
+  set_time_limit(12m)
+  tab = world_at(7s)
+
+  // This leaves the focus on a button, which Space mustn't press.
+  tab.click("Replay")
+  wait(2500ms)
+  expect progress_of(tab) == 50 and tab.is_visible("Pause")
+  tab.key_down("space")
+  tab.key_repeat("space")
+  tab.key_up("space")
+  wait(1s)
+  expect progress_of(tab) == 50 and tab.is_visible("Play")
+
+  tab.press("space")
+  wait(2450ms)
+  expect progress_of(tab) == 99
+  wait(1s)
+  expect progress_of(tab) == 100 and tab.is_visible("Play")
+
+  tab.click("Play")
+  wait(500ms)
+  expect progress_of(tab) == 10
+  tab.press("space")
+  wait(500ms)
+  expect progress_of(tab) == 10
+
+  // The pointer has rested long enough for a tooltip, and one Escape is still enough.
+  tab.press("escape")
+  expect caption_of(tab) == []
+}
+
+test "Left and Right move the slider by one and pause, wherever the focus is" {
+  set_time_limit(12m)
+  tab = world_at(7s)
+  tab.press("r")
+  wait(1s)
+  tab.press("right")
+  wait(1s)
+  expect progress_of(tab) == 21
+
+  tab.press_in("Progress", "left")
+  expect progress_of(tab) == 20
+  tab.key_down("left")
+  tab.key_repeat("left")
+  tab.key_up("left")
+  expect progress_of(tab) == 18
+
+  tab.press("space")
+  tab.type("Progress", "100")
+  tab.press("right")
+  wait(1s)
+  expect progress_of(tab) == 100
+
+  // This button has the focus as it's disabled.
+  for _ in 0..3 { tab.click("Earlier bolt") }
+  tab.press("left")
+  wait(1s)
+  expect progress_of(tab) == 0
+  tab.press("escape")
+  expect caption_of(tab) == []
+}
+
+test "with reduced motion, each bolt waits at 0 for Play" {
+  set_time_limit(12m)
+  tab = world_at(7s)
+  tab.set_reduced_motion(true)
+  tab.press("r")
+  wait(10s)
+  expect progress_of(tab) == 0
+  tab.click("Play")
+  wait(1s)
+  expect progress_of(tab) == 20
+  tab.click("Earlier bolt")
+  wait(1s)
+  expect progress_of(tab) == 0
 }
