@@ -1,5 +1,6 @@
 // The arrow keys stand in for a pointer that's pressed at the top of the updraft, and dragged.
 import shading { Vec2, vec2 }
+import ./replay
 import ./storm/updraft { Hand }
 
 // This is in the world's units a second.
@@ -23,7 +24,7 @@ pub fn press(event: KeyEvent) {
   // These are the browser's shortcuts, and a Mac reports no key that's let go under Command.
   if event.alt or event.ctrl or event.meta {
     @held.clear()
-  } else if heading_of(event.key) is not none {
+  } else if heading_of(event.key) is not none and not replay.is_open {
     event.prevent_default()
     @held.add(event.key)
   }

@@ -53,7 +53,7 @@ pub view Controls() {
     <button
       data-tip="Set off an explosion in the crater"
       data-tip-keys="B"
-      aria-disabled={session.blast.running}
+      aria-disabled={session.blast.running or replay.is_open}
       on.click={session.blast()}
     >
       <Icon name={icons.flame}/>"Blast"

@@ -6,6 +6,7 @@ import ./storm/storm { Stroke }
 import ./storm/strike { Progress }
 
 pub var reel = Reel()
+var has_ended = false
 
 pub live scene = @reel.scene()
 pub live is_open = @reel.open_at is not none
@@ -26,7 +27,13 @@ pub fn toggle() {
 
 pub fn turn_to(index: Size) { @reel.open(index, not prefers_less_motion()) }
 
-pub fn close() { @reel.close() }
+pub fn close() {
+  @reel.close()
+  @has_ended = true
+}
+
+// Whether a replay has ended since this was last asked.
+pub fn has_just_ended() -> Bool { replace(edit @has_ended, false) }
 
 pub fn play_for(ms: Size) { @reel.play_for(ms) }
 

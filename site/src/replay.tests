@@ -1,8 +1,9 @@
 import shading { Vec2, direction, vec2 }
 import test_tabs { BrowserTab, TestColor, becomes_true, css, role, wait }
 import ./helpers {
-  color_at, corner_of, frame_time, height, interrupted, is_fiery, is_white, next_strike, number_in,
-  open_world, trunk_of, twin_storm, wait_for_eruption, wait_for_flash, width,
+  color_at, color_on_print, corner_of, finish_photograph, frame_time, height, interrupted,
+  is_channel, is_fiery, is_white, next_strike, number_in, numbers_stored, open_world, trunk_of,
+  twin_storm, wait_for_eruption, wait_for_flash, width,
 }
 import ./storm/land
 import ./storm/storm { Speck, Stroke }
@@ -327,4 +328,147 @@ test "with reduced motion, each bolt waits at 0 for Play" {
   tab.click("Earlier bolt")
   wait(1s)
   expect progress_of(tab) == 0
+}
+
+// Every figure depends on all that has happened to the storm, so they tell one storm from another.
+fn next_bolt_of(tab: BrowserTab) -> List<Text> {
+  wait_for_flash(tab)
+  tab.press("r")
+  tab.type("Progress", "100")
+  caption_of(tab) + figures_of(tab)
+}
+
+fn sweep(tab: BrowserTab) {
+  for k in 0..10 {
+    tab.point_at(css("#world"), F64(180 + k * 12), 140)
+    wait(frame_time)
+  }
+}
+
+test "after a minute of meddling in a replay, the storm goes on as if it had never stopped" {
+  set_time_limit(24m)
+  tab = world_at(7s)
+  tab.press("r")
+  for key in ["left", "right", "up", "down"] {
+    tab.click("Earlier bolt")
+    sweep(tab)
+    tab.pointer_down()
+    sweep(tab)
+    tab.pointer_up()
+    tab.key_down(key)
+    tab.press("b")
+    expect tab.is_disabled("Blast")
+    wait(7s)
+    tab.click("Later bolt")
+    wait(7s)
+    if key != "down" { tab.key_up(key) }
+  }
+
+  // The pointer leaves the scene, and one arrow is still held.
+  tab.hover("Thunder")
+  tab.press("escape")
+  expect corner_of(tab) == "No. 1 · 4 flashes" and tab.is_enabled("Blast")
+  wait(2600ms)
+  expect corner_of(tab) == "No. 1 · 4 flashes"
+  wait(frame_time)
+  expect corner_of(tab) == "No. 1 · 5 flashes"
+
+  tab.press("r")
+  tab.type("Progress", "100")
+  expect caption_of(tab) == ["Bolt 5 · to the ground · 974 of 974 grains"]
+  expect figures_of(tab)[..4] == ["−169,440", "+85,970", "+83,470", "0"]
+}
+
+test "a pointer that has moved during a replay makes no gust, however short the replay" {
+  set_time_limit(12m)
+  tab = world_at(7s)
+  tab.point_at(css("#world"), 180, 140)
+  for (x, length) in [(300.0, 500ms), (200.0, 0ms)] {
+    wait(frame_time * 2)
+    tab.press("r")
+    tab.point_at(css("#world"), x, 140)
+    wait(length)
+    tab.press("r")
+  }
+
+  expect next_bolt_of(tab)[1..4] == ["−169,440", "+85,970", "+83,470"]
+}
+
+test "a blast and a held arrow go on after a replay just as they would have, and so does Blast's rest" {
+  set_time_limit(12m)
+  bolts = [false, true].map(replays => {
+    tab = world_at(3s)
+    tab.key_down("up")
+    wait(frame_time * 2)
+    tab.press("b")
+    for rest in [200ms, 3700ms] {
+      if replays {
+        tab.press("r")
+        wait(5s)
+        tab.press("r")
+      }
+
+      wait(rest)
+      expect tab.is_disabled("Blast")
+    }
+
+    wait(100ms)
+    expect tab.is_enabled("Blast")
+    bolt = next_bolt_of(tab)
+    tab.close()
+    bolt
+  })
+
+  expect bolts[0] == bolts[1]
+}
+
+test "a flash that's under way waits for a replay, and its photograph is just as it would have been" {
+  set_time_limit(24m)
+  trunk = trunk_of(twin_strokes(1)[0].strike)
+  beside = trunk[0] + vec2(6, -6)
+  photographs = [false, true].map(replays => {
+    tab = world_at(1s)
+    wait_for_flash(tab)
+    if replays {
+      tab.press("r")
+      wait(2500ms)
+      draw_frame(tab)
+      wait(2500ms)
+      draw_frame(tab)
+      expect progress_of(tab) == 100
+      tab.press("escape")
+    }
+
+    draw_frame(tab)
+    unlit = color_at(tab, beside)
+    wait(150ms)
+    draw_frame(tab)
+    expect color_at(tab, beside).b > unlit.b + 60
+
+    // The next bolt comes soon after this.
+    wait(350ms)
+    expect corner_of(tab) == "No. 1 · 1 flash"
+
+    tab.click("Open the album")
+    draw_frame(tab)
+    expect trunk.all(at => is_channel(color_on_print(tab, at, print: ".album canvas")))
+
+    // A whole number of frames lets the next tab open at the same point between two.
+    tab.click("Save")
+    wait(frame_time * 10)
+    file = tab.downloads()[0]
+    tab.close()
+    file
+  })
+
+  expect photographs[0] == photographs[1]
+}
+
+test "a photograph that was just finished is stored during a replay" {
+  set_time_limit(12m)
+  tab = world_at(7s)
+  finish_photograph(tab)
+  tab.press("r")
+  wait(3s)
+  expect numbers_stored(tab) == [1] and progress_of(tab) == 60
 }

@@ -40,12 +40,19 @@ pub fn start_new_exposure() { @wants_new_exposure = true }
 
 pub fn toggle_charges() { @shows_charges = not @shows_charges }
 
-// The volcano takes a few seconds to build up pressure again.
+// The volcano takes a few seconds to build up pressure again, not counting those spent in replays.
 pub action blast() {
   skip if running
 
+  if replay.is_open { return }
   @wants_blast = true
-  await sleep(4s)
+  var rest = 4s
+  while rest > 0s {
+    await until not replay.is_open
+    since = Clock.monotonic()
+    await race(() => sleep(rest), () => { await until replay.is_open })
+    rest -= Clock.monotonic() - since
+  }
 }
 
 // A browser may take its GPU away, as after a long sleep, and then have none for a while.
@@ -89,6 +96,13 @@ task play {
     }
 
     if (now / reading_ms).floor() > (before / reading_ms).floor() { @reading = storm.reading() }
+
+    // The pointer may be anywhere by now, and mustn't stir the air on its way there.
+    if replay.has_just_ended() {
+      storm.point(none, seconds)
+      storm.point(arrows.hand else pointer.hand, seconds)
+    }
+
     arrows.glide(seconds)
     storm.point(arrows.hand else pointer.hand, seconds)
 

@@ -1,5 +1,6 @@
 // Plays the thunder, once it has been asked for.
 import browser
+import ./replay
 import ./storm/strike { Strike }
 import ./thunder
 
@@ -20,6 +21,16 @@ action silence(context: AudioContext) {
   overlap if running
 
   await context.close()
+}
+
+// A clap that's on its way waits with the storm, so that a replay is silent.
+task wait_out_replay {
+  restart on replay.is_open
+
+  context = @audio else return
+
+  // These fail only if thunder has been switched off meanwhile.
+  (if replay.is_open { await context.suspend() } else { await context.resume() }) catch _ {}
 }
 
 pub fn play_thunder(strike: Strike) {
