@@ -2,6 +2,7 @@
 import icons { Icon }
 import ./reel { Scene }
 import ./replay
+import ./session
 
 pub view Player(scene: Scene) {
   index = replay.reel.open_at else return
@@ -46,6 +47,7 @@ pub view Player(scene: Scene) {
       </button>
     </div>
     <div class="actions">
+      <button on.click={session.save_picture(scene)}><Icon name={icons.download}/>"Save picture"</button>
       <button on.click={replay.close()}><Icon name={icons.undo_2}/>"Back to the storm"</button>
     </div>
   </section>

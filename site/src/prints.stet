@@ -76,11 +76,15 @@ fn save(exposure: Exposure) {
     :print(developed) => developed
   }
 
+  await download(pixels, "{exposure.number}")
+}
+
+pub fn download(pixels: ImageData, name: Text) {
   paper = OffscreenCanvas(pixels.width, pixels.height)
   pen = paper.get_context("2d") else panic("a new canvas has a 2D context")
   pen.put_image_data(pixels, 0, 0)
   png = await paper.convert_to_blob(type: "image/png")
-  Files.download(File([png], "lightning-in-the-ash-{exposure.number}.png"))
+  Files.download(File([png], "lightning-in-the-ash-{name}.png"))
 }
 
 view Print(exposure: Exposure, shrink: Int = 1) {

@@ -2,9 +2,10 @@ import shading { Vec2, direction, vec2 }
 import test_tabs { BrowserTab, TestColor, becomes_true, css, role, wait }
 import ./helpers {
   color_at, color_on_print, corner_of, finish_photograph, frame_time, height, interrupted,
-  is_channel, is_fiery, is_white, next_strike, number_in, numbers_stored, open_world, trunk_of,
-  twin_storm, wait_for_eruption, wait_for_flash, width,
+  is_channel, is_fiery, is_white, next_strike, number_in, numbers_stored, open_world, pixel_of,
+  places_only_on, trunk_of, twin_storm, wait_for_eruption, wait_for_flash, width,
 }
+import ./picture/png
 import ./storm/land
 import ./storm/storm { Speck, Stroke }
 
@@ -471,4 +472,51 @@ test "a photograph that was just finished is stored during a replay" {
   tab.press("r")
   wait(3s)
   expect numbers_stored(tab) == [1] and progress_of(tab) == 60
+}
+
+// A saved file's color at a place in the world.
+fn color_in(pixels: [u8], at: Vec2) -> TestColor {
+  (x, y) = pixel_of(at)
+  start = (y.to_int_clamped(0, height) * width + x.to_int_clamped(0, width)) * 4
+  TestColor { r: pixels[start], g: pixels[start + 1], b: pixels[start + 2], a: pixels[start + 3] }
+}
+
+test "Save picture gives the scene as it's shown, with no other bolt, and leaves the album alone" {
+  set_time_limit(12m)
+  strikes = twin_strokes(4).map(stroke => stroke.strike)
+  others =
+    List.filled_by(3, k => places_only_on(strikes, k)).flat_map(own => own).filter(at => at.y < 55)
+  places = trunk_of(strikes[3])
+    + List.filled_by(49, k => vec2(F32(k % 7) * 27.1 - 80, F32(k / 7) * 17.1 + 1))
+  tab = world_at(7s)
+  tab.press("r")
+  for earlier, progress in [100, 50] {
+    show(tab, progress)
+    shown = colors_at(tab, places)
+    tab.set_gpu_drawing(true)
+    tab.click("Save picture")
+
+    // Whatever is done next, the file is of what was showing.
+    if progress == 50 { tab.press("escape") }
+    draw_frame(tab)
+    expect becomes_true(2s, () => tab.downloads().size > earlier)
+    file = tab.downloads()[earlier]
+    expect file.name == "lightning-in-the-ash-bolt-4.png"
+    expect (file.body.be32(16), file.body.be32(20)) == (some(u32(480)), some(u32(300)))
+
+    pixels = png.pixels_of(file.body)
+    expect places.map(at => color_in(pixels, at)) == shown
+    if progress == 100 {
+      expect shown.count(is_white) >= 7
+      expect others.size > 10 and not others.any(at => is_white(color_in(pixels, at)))
+
+      // The second picture has the map as well as the marks.
+      tab.press("c")
+      wait(300ms)
+    }
+  }
+
+  tab.click("Open the album")
+  expect tab.texts(css(".album h2")) == ["No. 1 · 4 flashes"]
+  expect tab.is_disabled("Earlier") and tab.is_disabled("Later") and numbers_stored(tab) == []
 }

@@ -6,7 +6,9 @@ import router
 import ./album
 import ./arrows
 import ./picture/painter { Painter }
+import ./picture/photograph { Photograph }
 import ./pointer
+import ./prints
 import ./reel { Scene }
 import ./replay
 import ./speaker
@@ -32,11 +34,14 @@ pub var reading: Reading? = none
 pub var shows_charges = false
 var wants_blast = false
 var wants_new_exposure = false
+var wanted_picture: Scene? = none
 var screen: HTMLCanvasElement? = none
 
 pub fn show_on(canvas: HTMLCanvasElement) { @screen = canvas }
 
 pub fn start_new_exposure() { @wants_new_exposure = true }
+
+pub fn save_picture(scene: Scene) { @wanted_picture = scene }
 
 pub fn toggle_charges() { @shows_charges = not @shows_charges }
 
@@ -65,6 +70,8 @@ task find_gpu {
       @reading = none
       album.lose_plates()
       replay.forget()
+      @wanted_picture = none
+      download.stop()
     } else if @gpu_status is :awaited {
       @gpu_status = :missing
     }
@@ -88,6 +95,14 @@ task play {
     before = replace(edit last_frame, now)
     seconds = F32((now - before) / 1000)
     graphics.resize_to_display(canvas, most_pixels)
+
+    // The replay may have moved on since Save picture was pressed, so that scene is drawn again.
+    if @wanted_picture.take() is some(scene) {
+      picture = Photograph(canvas.width, canvas.height)
+      draw_replay(scene, painter, canvas, copy_to: picture)
+      download(picture, scene.number)
+    }
+
     replay.play_for((now.floor() - before.floor()).to_int_clamped())
     if replay.scene is some(scene) {
       painter.fade_map(seconds, @shows_charges)
@@ -144,14 +159,21 @@ fn step(edit storm: Storm, edit painter: Painter, canvas: HTMLCanvasElement) {
   speaker.play_thunder(strike)
 }
 
-fn draw_replay(scene: Scene, painter: Painter, canvas: HTMLCanvasElement) {
+fn draw_replay(scene: Scene, painter: Painter, canvas: HTMLCanvasElement, copy_to: Photograph? = none) {
   painter.draw_replay(
     canvas,
     scene.still().snapshot,
     scene.stroke.strike,
     scene.progress,
     replay.prefers_less_motion(),
+    copy_to,
   )
+}
+
+action download(picture: Photograph, number: Int) {
+  overlap if running
+
+  await prints.download(await picture.develop(), "bolt-{number}")
 }
 
 fn draw(storm: Storm, painter: Painter, canvas: HTMLCanvasElement) {

@@ -68,7 +68,7 @@ pub fn Painter.draw(
   frame.render_to_screen(black, (edit pass) => @show(edit pass, stage, layers, storm, specks))
 }
 
-// A replay has none of the live storm's flashes, and no photograph sees it.
+// A replay has none of the live storm's flashes, and goes on no plate but `copy_to`.
 pub fn Painter.draw_replay(
   self,
   canvas: HTMLCanvasElement,
@@ -76,6 +76,7 @@ pub fn Painter.draw_replay(
   strike: Strike,
   progress: Progress,
   is_gentle: Bool,
+  copy_to: Photograph?,
 ) {
   var frame = Frame.new(canvas), flashes = List<Flash>()
 
@@ -88,12 +89,17 @@ pub fn Painter.draw_replay(
   plume = Plume(edit frame, stage, @billows, storm.specks, flashes)
   specks = gpu.Buffer.of(storm.specks)
   layers = Layers(edit frame, stage, plume, flashes, specks)
-  frame.render_to_screen(black, (edit pass) => {
+  whole = frame.render_to_texture(frame.width, frame.height, transparent, (edit pass) => {
     @show(edit pass, stage, layers, storm, specks)
-    if progress < 100 {
-      marks.draw(edit pass, stage, storm.specks, strike, progress, @map_strength)
-    }
+    if progress < 100 { marks.draw(edit pass, stage, storm.specks, strike, progress, @map_strength) }
   })
+
+  if copy_to is some(picture) { picture.plate.redraw(none, (edit pass) => fill_from(edit pass, whole)) }
+  frame.render_to_screen(black, (edit pass) => fill_from(edit pass, whole))
+}
+
+fn fill_from(edit pass: RenderPass, picture: Texture) {
+  pass.fill(pixel => picture.load(pixel.column(), pixel.row()).rgb())
 }
 
 fn Painter.show(
