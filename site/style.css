@@ -39,16 +39,46 @@ dialog.album { width: fit-content; max-width: 98vw; max-height: 98dvh; padding: 
 .replaying #world { cursor: default; outline: 3px solid #b9aaffb0; outline-offset: -3px; }
 .replaying > header [role="status"] { width: fit-content; padding: 0.15rem 0.6rem; border-radius: 0.8rem; background: #3a3266e0; color: white; }
 
-.replay { position: fixed; left: 13rem; right: 1.25rem; bottom: 1rem; display: flex; flex-wrap: wrap-reverse; justify-content: end; align-items: start; gap: 0.4rem 0.75rem; pointer-events: none; }
+.replay { position: fixed; left: 13rem; right: 1.25rem; bottom: 1rem; display: flex; flex-wrap: wrap-reverse; justify-content: end; align-items: flex-start; gap: 0.4rem 0.75rem; pointer-events: none; }
 .replay > * { pointer-events: auto; }
-.player { flex: 1 1 20rem; max-width: 34rem; margin-inline: auto; padding: 0.3rem 0.4rem; display: grid; grid-template-columns: auto auto 1fr auto; align-items: center; gap: 0.1rem 0.4rem; border: 1px solid #b9aaff70; border-radius: 0.75rem; background: #0a0e1ad8; }
+.player { flex: 1 1 19rem; max-width: 34rem; margin-inline: auto; padding: 0.3rem 0.4rem; display: grid; grid-template-columns: auto auto 1fr auto; align-items: center; gap: 0.1rem 0.4rem; border: 1px solid #b9aaff70; border-radius: 0.75rem; background: #0a0e1ad8; }
 .player h2 { grid-column: 1 / -1; margin: 0; font: 0.85rem/1.4 var(--font-sans); font-variant-numeric: tabular-nums; text-align: center; color: #f1e7dc; }
 .player input { width: 100%; min-width: 0; height: 2rem; touch-action: none; }
 .actions { display: grid; gap: 0.4rem; }
 
+/* On an upright phone, there's room above the plume and over the lake. */
 @media (max-width: 720px) {
   main > header { max-width: none; }
   .controls { top: 5.6rem; right: auto; left: 1.25rem; }
+}
+
+@media (max-width: 440px) {
+  .controls { --gap: 0.25rem; right: 0.25rem; }
+  :is(.controls, .actions) button { padding-inline: 0.5rem; gap: 0.25rem; font-size: 0.8rem; }
+}
+
+@media (max-width: 350px) { .controls svg { display: none; } }
+
+@media (max-width: 720px) and (orientation: portrait) {
+  .replay { left: 1.25rem; display: grid; grid-template: auto minmax(6.25rem, auto) / 100%; align-items: end; }
+  .player { width: 100%; }
+  .actions { justify-self: end; max-width: calc(100% - 11.5rem); }
+  .actions button { height: auto; white-space: normal; line-height: 1.1; }
+}
+
+/* On its side, the plume reaches the top of the window, so the buttons keep to the corners. */
+@media (max-height: 500px) and (orientation: landscape) {
+  main > header { max-width: 15rem; }
+  .replaying > header { top: 0.6rem; left: 0.75rem; max-width: 7.75rem; }
+  .replaying > header h1 { font-size: 0.85rem; }
+  .replaying > header [role="status"] { padding-inline: 0.4rem; font-size: 0.7rem; }
+  .controls { top: 0.5rem; right: 0.5rem; left: auto; display: grid; grid-template-columns: 1fr 1fr; gap: 0.25rem; }
+  .controls button { flex-direction: column; gap: 0; height: 2.75rem; padding: 0 0.4rem; border-radius: 0.75rem; font-size: 0.75rem; line-height: 1.2; }
+  .replay { right: 0.5rem; bottom: 0.5rem; gap: 0.25rem 0.5rem; }
+  .player { padding-block: 0.1rem; }
+  .player h2 { font-size: 0.75rem; }
+  .actions { gap: 0.25rem; }
+  .actions button { padding-inline: 0.5rem; gap: 0.25rem; font-size: 0.75rem; }
 }
 
 @media (orientation: portrait) { .print { width: min(24vw, 11dvh); font-size: 0.65rem; } }

@@ -1,11 +1,14 @@
 import shading { Vec2, direction, vec2 }
-import test_tabs { BrowserTab, TestColor, becomes_true, css, role, wait }
+import test_tabs {
+  BoundingBox, BrowserTab, TestColor, becomes_true, css, open_blank_tab, role, wait,
+}
 import ./helpers {
   color_at, color_on_print, corner_of, finish_photograph, frame_time, height, interrupted,
   is_channel, is_fiery, is_white, next_strike, number_in, numbers_stored, open_world, pixel_of,
   places_only_on, trunk_of, twin_storm, wait_for_eruption, wait_for_flash, width,
 }
 import ./picture/png
+import ./picture/stage
 import ./storm/land
 import ./storm/storm { Speck, Stroke }
 
@@ -519,4 +522,57 @@ test "Save picture gives the scene as it's shown, with no other bolt, and leaves
   tab.click("Open the album")
   expect tab.texts(css(".album h2")) == ["No. 1 · 4 flashes"]
   expect tab.is_disabled("Earlier") and tab.is_disabled("Later") and numbers_stored(tab) == []
+}
+
+// The crater and the plume above it, in a window of this size.
+fn plume_in(across: Int, down: Int) -> BoundingBox {
+  camera = stage.camera_for(F32(across) / F32(down))
+  scale = F32(down) / camera.size.y
+  (corner, size) = ((vec2(-35, 5) - camera.top_left) * scale, vec2(70, 65) * scale)
+  BoundingBox { x: F64(corner.x), y: F64(corner.y), width: F64(size.x), height: F64(size.y) }
+}
+
+test "on a phone, either way up, a replay works by touch and covers neither itself nor the plume" {
+  set_time_limit(12m)
+  tab = open_blank_tab()
+  tab.add_gpu()
+  tab.add_touch_screen()
+  tab.set_frame_rate(20)
+  tab.set_gpu_drawing(false)
+  tab.visit("/?seed=3")
+  wait(7s)
+  upright = [(390, 800), (360, 640), (320, 568), (768, 1024)]
+  for (across, down) in upright[..] + [(800, 390), (844, 300), (667, 375), (568, 320), (480, 300)] {
+    tab.resize(across, down)
+    tab.tap("Replay")
+    parts = "main > header, .controls button, .instruments, .player > *, .actions button"
+    boxes = tab.bounding_boxes(css(parts))
+    for k, box in boxes {
+      expect box.x >= 0 and box.x + box.width <= F64(across)
+      expect box.y >= 0 and box.y + box.height <= F64(down)
+      expect not boxes[..k].any(other => other.overlaps(box))
+    }
+
+    covers = tab.bounding_boxes(css("main > header, .controls button, .player, .actions button"))
+    expect not covers.any(box => box.overlaps(plume_in(across, down)))
+
+    tab.tap("Earlier bolt")
+    expect tab.has_text(css(".player h2"), "Bolt 3 ")
+    tab.tap("Later bolt")
+    slider = tab.bounding_box("Progress")
+    tab.finger_down("Progress", 8, slider.height / 2)
+    tab.finger_move("Progress", slider.width, slider.height / 2)
+    tab.finger_up()
+    expect caption_of(tab) == ["Bolt 4 · to the ground · 580 of 580 grains"]
+
+    tab.tap("Play")
+    tab.tap("Pause")
+    earlier = tab.downloads().size
+    tab.tap("Save picture")
+    expect becomes_true(2s, () => tab.downloads().size > earlier)
+    file = tab.downloads()[earlier].body
+    expect file.be32(16) == u32(across) and file.be32(20) == u32(down)
+    tab.tap("Back to the storm")
+    expect caption_of(tab) == []
+  }
 }
