@@ -47,7 +47,9 @@ pub view Player(scene: Scene) {
       </button>
     </div>
     <div class="actions">
-      <button on.click={session.save_picture(scene)}><Icon name={icons.download}/>"Save picture"</button>
+      <button on.click={session.save_picture(scene)}>
+        <Icon name={icons.download}/>"Save picture"
+      </button>
       <button on.click={replay.close()}><Icon name={icons.undo_2}/>"Back to the storm"</button>
     </div>
   </section>

@@ -20,6 +20,7 @@ pub type Reel {
   pub readonly is_playing: Bool = false,
 }
   claim @strokes.size == min(@count, 8)
+  claim every stroke in @strokes { stroke.is_truthful() }
   claim if @open_at is some(index) { index < @strokes.size }
   // It stops at the end.
   claim 0 <= @played_ms <= 5000 and not (@is_playing and @played_ms == 5000)
@@ -27,7 +28,11 @@ pub type Reel {
 pub fn Reel.new() -> Reel { Reel {} }
 
 pub fn Reel.add(edit self, take stroke: Stroke) {
-  claim @count == old @count + 1 and @open_at == old @open_at
+  proved require stroke.is_truthful()
+  claim @count == old @count + 1 and identical(@strokes[@strokes.size - 1], Frozen.of(stroke))
+
+  // The others keep their numbers, and only the oldest of eight goes.
+  claim identical(@strokes[..@strokes.size - 1], (old @strokes)[max(old @strokes.size - 7, 0)..])
 
   if @strokes.size == most_strokes { _ = @strokes.remove(0) }
   @strokes.push(Frozen.of(stroke))

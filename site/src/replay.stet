@@ -13,7 +13,11 @@ pub live is_open = @reel.open_at is not none
 
 pub fn prefers_less_motion() -> Bool { Window.matches_media("(prefers-reduced-motion: reduce)") }
 
-pub fn keep(take stroke: Stroke) { @reel.add(stroke) }
+pub fn keep(take stroke: Stroke) {
+  proved require stroke.is_truthful()
+
+  @reel.add(stroke)
+}
 
 pub fn forget() { @reel = Reel() }
 

@@ -94,6 +94,7 @@ task play {
     now = await Window.next_frame()
     before = replace(edit last_frame, now)
     seconds = F32((now - before) / 1000)
+    if (now / reading_ms).floor() > (before / reading_ms).floor() { @reading = storm.reading() }
     graphics.resize_to_display(canvas, most_pixels)
 
     // The replay may have moved on since Save picture was pressed, so that scene is drawn again.
@@ -104,32 +105,45 @@ task play {
     }
 
     replay.play_for((now.floor() - before.floor()).to_int_clamped())
-    if replay.scene is some(scene) {
-      painter.fade_map(seconds, @shows_charges)
-      draw_replay(scene, painter, canvas)
-      continue
-    }
-
-    if (now / reading_ms).floor() > (before / reading_ms).floor() { @reading = storm.reading() }
-
-    // The pointer may be anywhere by now, and mustn't stir the air on its way there.
-    if replay.has_just_ended() {
-      storm.point(none, seconds)
-      storm.point(arrows.hand else pointer.hand, seconds)
-    }
-
-    arrows.glide(seconds)
-    storm.point(arrows.hand else pointer.hand, seconds)
-
-    // Steps are all the same length. A hidden tab gets no frames, so the gap is limited.
-    unspent = min(unspent + seconds, (F32(most_steps_a_frame) + 0.25) * step_seconds)
-    while unspent >= step_seconds {
-      step(edit storm, edit painter, canvas)
-      unspent -= step_seconds
-    }
-
-    draw(storm, painter, canvas)
+    show_frame(replay.scene, edit storm, edit painter, edit unspent, seconds, canvas)
   }
+}
+
+// `unspent` is the time that's left over from the storm's steps.
+fn show_frame(
+  replayed: Scene?,
+  edit storm: Storm,
+  edit painter: Painter,
+  edit unspent: F32,
+  seconds: F32,
+  canvas: HTMLCanvasElement,
+) {
+  // In a replay, the storm and its flashes wait, and there's nothing to photograph or to hear.
+  claim if replayed is not none {
+    identical(storm, old storm)
+      and identical(unspent, old unspent)
+      and painter.has_flashes_of(old painter)
+      and album.exposing never called
+      and album.wind_on never called
+      and speaker.play_thunder never called
+  }
+
+  if replayed is some(scene) {
+    painter.fade_map(seconds, @shows_charges)
+    draw_replay(scene, painter, canvas)
+    return
+  }
+
+  follow_hand(edit storm, seconds)
+
+  // Steps are all the same length. A hidden tab gets no frames, so the gap is limited.
+  unspent = min(unspent + seconds, (F32(most_steps_a_frame) + 0.25) * step_seconds)
+  while unspent >= step_seconds {
+    step(edit storm, edit painter, canvas)
+    unspent -= step_seconds
+  }
+
+  draw(storm, painter, canvas)
 }
 
 // An address such as /?seed=7 always gives the same eruption.
@@ -137,6 +151,17 @@ fn start_storm() -> Storm {
   var storm = Storm(u32.wrap(router.query("seed")?.to_int() else Random.below(1_000_000)))
   for _ in 0..head_start_steps { _ = storm.step() }
   storm
+}
+
+fn follow_hand(edit storm: Storm, seconds: F32) {
+  // The pointer may be anywhere by now, and mustn't stir the air on its way there.
+  if replay.has_just_ended() {
+    storm.point(none, seconds)
+    storm.point(arrows.hand else pointer.hand, seconds)
+  }
+
+  arrows.glide(seconds)
+  storm.point(arrows.hand else pointer.hand, seconds)
 }
 
 fn step(edit storm: Storm, edit painter: Painter, canvas: HTMLCanvasElement) {
@@ -150,6 +175,14 @@ fn step(edit storm: Storm, edit painter: Painter, canvas: HTMLCanvasElement) {
   claim before album.count_flash(_) { Storm.step returned some(_) }
   claim Painter.add_flash.calls.size <= 1 and album.count_flash.calls.size <= 1
 
+  // That bolt, and no other, is kept for a replay.
+  claim after Storm.step returned some(_) { replay.keep called }
+  claim before replay.keep(kept) {
+    last Storm.step returned some(struck) and identical(kept.strike, struck)
+  }
+
+  claim replay.keep.calls.size <= 1
+
   if replace(edit @wants_blast, false) { storm.blast() }
   painter.step(step_seconds, @shows_charges)
   strike = storm.step() else return
@@ -159,7 +192,12 @@ fn step(edit storm: Storm, edit painter: Painter, canvas: HTMLCanvasElement) {
   speaker.play_thunder(strike)
 }
 
-fn draw_replay(scene: Scene, painter: Painter, canvas: HTMLCanvasElement, copy_to: Photograph? = none) {
+fn draw_replay(
+  scene: Scene,
+  painter: Painter,
+  canvas: HTMLCanvasElement,
+  copy_to: Photograph? = none,
+) {
   painter.draw_replay(
     canvas,
     scene.still().snapshot,

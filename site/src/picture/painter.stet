@@ -31,6 +31,10 @@ pub fn Painter.add_flash(edit self, strike: Strike, is_gentle: Bool) {
 
 pub fn Painter.is_about_to_flash(self) -> Bool { @flashes.any(flash => not flash.has_blazed()) }
 
+pub spec fn Painter.has_flashes_of(self, other: Painter) -> Bool {
+  identical(@flashes, other.flashes)
+}
+
 pub fn Painter.step(edit self, seconds: F32, shows_charges: Bool) {
   @fade_map(seconds, shows_charges)
   for edit flash in @flashes { flash.grow_older(seconds) }
@@ -91,10 +95,15 @@ pub fn Painter.draw_replay(
   layers = Layers(edit frame, stage, plume, flashes, specks)
   whole = frame.render_to_texture(frame.width, frame.height, transparent, (edit pass) => {
     @show(edit pass, stage, layers, storm, specks)
-    if progress < 100 { marks.draw(edit pass, stage, storm.specks, strike, progress, @map_strength) }
+    if progress < 100 {
+      marks.draw(edit pass, stage, storm.specks, strike, progress, @map_strength)
+    }
   })
 
-  if copy_to is some(picture) { picture.plate.redraw(none, (edit pass) => fill_from(edit pass, whole)) }
+  if copy_to is some(picture) {
+    picture.plate.redraw(none, (edit pass) => fill_from(edit pass, whole))
+  }
+
   frame.render_to_screen(black, (edit pass) => fill_from(edit pass, whole))
 }
 

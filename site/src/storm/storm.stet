@@ -62,6 +62,20 @@ pub data Still { snapshot: Snapshot, reading: Reading }
 // A bolt, with the storm as it found it and as it left it.
 pub data Stroke { strike: Strike, before: Still, after: Still }
 
+// The charges sum to zero before and after. No grain moves, and only those on the branches differ.
+pub spec fn Stroke.is_truthful(self) -> Bool {
+  (found, left) = (@before.snapshot.specks, @after.snapshot.specks)
+  @before.reading.is_balanced()
+    and @after.reading.is_balanced()
+    and found.size == left.size
+    and every k in 0..found.size {
+      identical(found[k].grain, left[k].grain)
+        and (identical(found[k].charge, left[k].charge) or @strike.reaches(found[k].grain.at))
+    }
+}
+
+pub spec fn Reading.is_balanced(self) -> Bool { @small_grains + @large_grains + @ground == 0 }
+
 // Only a step moves charge, so its claims cover all that the page can do to a storm.
 claim never uses Charges.rub except [Storm.step]
 claim never uses Charges.earth except [Storm.step]
@@ -83,6 +97,8 @@ export fn Storm.new(seed: u32) -> Storm {
 export fn Storm.snapshot(self) -> Snapshot { @snapshot_with(@charges, @field) }
 
 fn Storm.snapshot_with(self, charges: Charges, field: Field) -> Snapshot {
+  claim @is_shown_as(charges, result)
+
   var specks = List<Speck>()
   for id, grain in @grains {
     if grain.is_aloft {
@@ -96,6 +112,14 @@ fn Storm.snapshot_with(self, charges: Charges, field: Field) -> Snapshot {
     time: @time(),
     force: @vent.force(),
     updraft: @updraft,
+  }
+}
+
+// A snapshot has just the grains that are aloft, each with its own charge.
+spec fn Storm.is_shown_as(self, charges: Charges, snapshot: Snapshot) -> Bool {
+  aloft = range_list(0, grain_count).filter(id => @grains[id].is_aloft)
+  snapshot.specks.size == aloft.size and every k, id in aloft {
+    identical(snapshot.specks[k], Speck { grain: @grains[id], charge: F32(charges.grains[id]) })
   }
 }
 
@@ -121,7 +145,7 @@ fn Storm.reading_with(self, charges: Charges, field: Field) -> Reading {
 }
 
 spec fn Storm.is_read_as(self, charges: Charges, reading: Reading) -> Bool {
-  reading.small_grains + reading.large_grains + reading.ground == 0
+  reading.is_balanced()
     and reading.ground == charges.ground
     and reading.large_grains == @charge_of_large(charges, grain_count)
 }
@@ -135,6 +159,13 @@ spec fn Storm.charge_of_large(self, charges: Charges, count: Int) -> Int {
 
 // `strike` is what the latest step returned.
 export fn Storm.stroke(self, strike: Strike) -> Stroke {
+  claim identical(result.strike, strike)
+  claim @is_shown_as(@charges_before_bolt, result.before.snapshot)
+    and @is_read_as(@charges_before_bolt, result.before.reading)
+  claim @is_shown_as(@charges, result.after.snapshot)
+    and @is_read_as(@charges, result.after.reading)
+  claim if @is_left_by(strike) { result.is_truthful() }
+
   // The storm's own field is still the one that started the bolt, and catches up in its own time.
   var drained = copy @field
   drained.follow(@grains, @charges.grains)
@@ -143,6 +174,12 @@ export fn Storm.stroke(self, strike: Strike) -> Stroke {
     strike,
     before: @still_with(@charges_before_bolt, @field),
     after: @still_with(@charges, drained),
+  }
+}
+
+pub spec fn Storm.is_left_by(self, strike: Strike) -> Bool {
+  every id in 0..grain_count {
+    @charges.grains[id] == @charges_before_bolt.grains[id] or strike.reaches(@grains[id].at)
   }
 }
 
@@ -202,6 +239,14 @@ export fn Storm.step(edit self) -> Strike? {
       and every id in bolt.grains { @grains[id].is_aloft }
   }
 
+  // The charges that are kept for a replay are those after the collisions, and before the bolt.
+  claim if result is some(strike) {
+    @is_left_by(strike) and last Crowd.hits returned hits and every id, grain in @grains {
+      not grain.is_aloft
+        or @charges_before_bolt.grains[id] == (old @charges).grains[id] + gained_in(hits, id)
+    }
+  }
+
   // The field that starts it was worked out from the grains and charges of that moment, and
   // settled.
   claim before lightning.strike(charges, grains, field, _) {
@@ -251,6 +296,7 @@ export fn Storm.step(edit self) -> Strike? {
 // The field lags a little behind the charges, so it's settled before it's trusted to start a bolt.
 fn Storm.strike(edit self) -> Bolt? {
   claim if result is some(bolt) { lightning.is_breaking_down(@grains[bolt.grains[0]], @field) }
+  claim result is none or identical(@charges_before_bolt, old @charges)
   claim every id in 0..grain_count {
     @charges.grains[id] == (old @charges).grains[id]
       or (result is some(bolt) and bolt.grains.has(id))
