@@ -421,7 +421,7 @@ fn leaf_through<T>(tab: BrowserTab, look: fn() -> T) -> List<T> {
 
 fn number_of(caption: Str) -> Int { number_in(caption.words().list()[1]) }
 
-const not_stored = "Not stored. Save it to keep it."
+const not_stored = "Not stored. Save it before you leave."
 
 type Happening = finish | finish_unstored | visit | lose_gpu
 

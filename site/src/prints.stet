@@ -34,7 +34,7 @@ view Album(index: Size, shown: Exposure) {
         <Print exposure={shown} key={shown.number}/>
       </Zoomable>
     </figure>
-    if shown.is_refused { <p role="status">"Not stored. Save it to keep it."</p> }
+    if shown.is_refused { <p role="status">"Not stored. Save it before you leave."</p> }
     <div class="row">
       <button
         class="ghost icon"
