@@ -1,13 +1,12 @@
 import random
 import shading { Vec2, vec2 }
-import test_tabs {
-  BrowserTab, TestColor, TestFile, becomes_true, css, open_blank_tab, open_tab, role, wait,
-}
+import test_tabs { BrowserTab, TestColor, becomes_true, css, open_blank_tab, open_tab, role, wait }
 import ./helpers {
-  color_at, color_on_print, corner_of, finish_photograph, frame_time, height, interrupted,
-  is_channel, is_fiery, is_white, next_strike, number_in, numbers_stored, open_world, pixel_of,
-  places_only_on, save_shown, skip_through, small_window, trunk_of, twin_storm, wait_for_eruption,
-  wait_for_flash, width,
+  Seen, color_at, color_on_print, corner_of, finish_photograph, frame_time, height, interrupted,
+  is_channel, is_fiery, is_white, leaf_through, look_at_shown, next_strike, not_stored, number_in,
+  number_of, numbers_finished, numbers_stored, open_previous, open_world, pixel_of, places_only_on,
+  save_shown, size_shown, skip_through, small_window, stored_bytes, trunk_of, twin_storm,
+  wait_for_eruption, wait_for_flash, width,
 }
 import ./picture/png
 import ./picture/stage
@@ -327,11 +326,6 @@ test "a full album doesn't throw away the photograph that someone is looking at"
   expect tab.has_text(css(".album h2"), "No. 1 ")
 }
 
-fn open_previous(tab: BrowserTab) {
-  tab.click("Open the album")
-  tab.click("Earlier")
-}
-
 test "a finished photograph is the same after a reload, and gathers no more light" {
   set_time_limit(24m)
   tab = open_world(seed: 3, size: small_window)
@@ -369,11 +363,6 @@ test "a finished photograph is the same after a reload, and gathers no more ligh
   expect becomes_true(1s, () => tab.bounding_box(css(".album canvas")).width > box.width * 1.2)
 }
 
-// The size in pixels of the photograph that's open.
-fn size_shown(tab: BrowserTab) -> List<Text> {
-  ["width", "height"].filter_map(side => tab.attribute(css(".album canvas"), side))
-}
-
 test "a finished photograph outlasts a lost GPU, and keeps its size" {
   set_time_limit(12m)
   tab = open_world()
@@ -392,36 +381,6 @@ test "a finished photograph outlasts a lost GPU, and keeps its size" {
   tab.click("Earlier")
   expect tab.texts(css(".album h2")) == ["No. 1 · 0 flashes"] and size_shown(tab) == ["480", "300"]
 }
-
-// All that can be seen of a finished photograph. `notes` are what the album says under it.
-data Seen { caption: Text, size: List<Text>, file: TestFile, notes: List<Text> }
-
-fn look_at_shown(tab: BrowserTab) -> Seen {
-  Seen {
-    caption: tab.texts(css(".album h2"))[0],
-    size: size_shown(tab),
-    file: save_shown(tab),
-    notes: tab.texts(css(".album p")),
-  }
-}
-
-// Looks at each finished photograph, from the oldest on, and closes the album again.
-fn leaf_through<T>(tab: BrowserTab, look: fn() -> T) -> List<T> {
-  tab.click("Open the album")
-  expect tab.texts(css(".album p")) == []
-  var seen = List<T>()
-  while tab.is_enabled("Earlier") {
-    tab.click("Earlier")
-    seen.insert(0, look())
-  }
-
-  tab.click("Close")
-  seen
-}
-
-fn number_of(caption: Str) -> Int { number_in(caption.words().list()[1]) }
-
-const not_stored = "Not stored. Save it before you leave."
 
 type Happening = finish | finish_unstored | visit | lose_gpu
 
@@ -461,10 +420,6 @@ test "whatever happens to the page, the album has just the photographs that a pl
     expect corner_of(tab) == "No. {highest + 1} · 0 flashes"
     expect leaf_through(tab, () => look_at_shown(tab)) == finished
   }
-}
-
-fn numbers_finished(tab: BrowserTab) -> List<Int> {
-  leaf_through(tab, () => number_of(tab.texts(css(".album h2"))[0]))
 }
 
 test "a later visit has the last eleven photographs, and those that were dropped aren't stored" {
@@ -521,10 +476,6 @@ test "a stored photograph that's overwritten with rubbish is left out" {
   wait_for_eruption(tab)
   expect corner_of(tab) == "No. 4 · 0 flashes" and numbers_finished(tab) == [1, 3]
   wait_for_flash(tab)
-}
-
-fn stored_bytes(tab: BrowserTab, number: Int) -> List<u8> {
-  tab.stored_file("photograph/{number}")?.body else panic("No. {number} is stored")
 }
 
 fn with_bit_flipped(take bytes: List<u8>, at: Int) -> List<u8> {

@@ -27,6 +27,14 @@ pub fn open_world(seed: u32 = 1, size: (Int, Int) = (width, height)) -> BrowserT
   tab
 }
 
+// The page at `/?seed=3`, this long after it opened. Nothing more is drawn until that's asked for.
+pub fn world_at(time: Duration, size: (Int, Int) = (width, height)) -> BrowserTab {
+  tab = open_world(seed: 3, size: size)
+  tab.set_gpu_drawing(false)
+  wait(time - frame_time * 3)
+  tab
+}
+
 // Drawing in software is slow, so this only draws the last frames, once `steps` are over.
 pub fn skip_through(tab: BrowserTab, steps: fn()) {
   tab.set_gpu_drawing(false)
@@ -113,6 +121,54 @@ pub fn save_shown(tab: BrowserTab) -> TestFile {
   tab.click("Save")
   expect becomes_true(2s, () => tab.downloads().size > earlier)
   tab.downloads()[earlier]
+}
+
+pub fn open_previous(tab: BrowserTab) {
+  tab.click("Open the album")
+  tab.click("Earlier")
+}
+
+// The size in pixels of the photograph that's open.
+pub fn size_shown(tab: BrowserTab) -> List<Text> {
+  ["width", "height"].filter_map(side => tab.attribute(css(".album canvas"), side))
+}
+
+// All that can be seen of a finished photograph. `notes` are what the album says under it.
+pub data Seen { caption: Text, size: List<Text>, file: TestFile, notes: List<Text> }
+
+pub fn look_at_shown(tab: BrowserTab) -> Seen {
+  Seen {
+    caption: tab.texts(css(".album h2"))[0],
+    size: size_shown(tab),
+    file: save_shown(tab),
+    notes: tab.texts(css(".album p")),
+  }
+}
+
+// Looks at each finished photograph, from the oldest on, and closes the album again.
+pub fn leaf_through<T>(tab: BrowserTab, look: fn() -> T) -> List<T> {
+  tab.click("Open the album")
+  expect tab.texts(css(".album p")) == []
+  var seen = List<T>()
+  while tab.is_enabled("Earlier") {
+    tab.click("Earlier")
+    seen.insert(0, look())
+  }
+
+  tab.click("Close")
+  seen
+}
+
+pub fn number_of(caption: Str) -> Int { number_in(caption.words().list()[1]) }
+
+pub const not_stored = "Not stored. Save it before you leave."
+
+pub fn numbers_finished(tab: BrowserTab) -> List<Int> {
+  leaf_through(tab, () => number_of(tab.texts(css(".album h2"))[0]))
+}
+
+pub fn stored_bytes(tab: BrowserTab, number: Int) -> List<u8> {
+  tab.stored_file("photograph/{number}")?.body else panic("No. {number} is stored")
 }
 
 pub fn numbers_stored(tab: BrowserTab) -> List<Int> {

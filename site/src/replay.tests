@@ -5,7 +5,7 @@ import test_tabs {
 import ./helpers {
   color_at, color_on_print, corner_of, finish_photograph, frame_time, height, interrupted,
   is_channel, is_fiery, is_white, next_strike, number_in, numbers_stored, open_world, pixel_of,
-  places_only_on, trunk_of, twin_storm, wait_for_eruption, wait_for_flash, width,
+  places_only_on, trunk_of, twin_storm, wait_for_eruption, wait_for_flash, width, world_at,
 }
 import ./picture/png
 import ./picture/stage
@@ -16,14 +16,6 @@ with test_tabs
 
 const hint =
   "Sweep through the plume to stir it. Press and hold, or use the arrow keys, to steer its updraft."
-
-// The page at `/?seed=3`, this long after it opened. Nothing more is drawn until that's asked for.
-fn world_at(time: Duration, size: (Int, Int) = (width, height)) -> BrowserTab {
-  tab = open_world(seed: 3, size: size)
-  tab.set_gpu_drawing(false)
-  wait(time - frame_time * 3)
-  tab
-}
 
 fn caption_of(tab: BrowserTab) -> List<Text> { tab.texts(css(".player h2")) }
 
