@@ -9,11 +9,23 @@ const flashes_per_exposure = 8
 // Each takes up to 10 MB.
 const most_exposures = 12
 
+// To wind on, the album needs a place for the picture that's open and one for the new exposure.
+pub const most_kept = most_exposures - 2
+
 // A plate is on the GPU, and is lost with it. So once it's finished, it's developed into a print.
 pub type Picture = plate(Photograph) | print(ImageData)
 
-// `is_refused` says that storage wouldn't take it.
-pub data Exposure { number: Int, picture: Picture, flashes: Int = 0, is_refused: Bool = false }
+// `is_chosen` says that someone wants it kept, and `is_refused` that storage wouldn't take it.
+pub data Exposure {
+  number: Int,
+  picture: Picture,
+  flashes: Int = 0,
+  is_chosen: Bool = false,
+  is_refused: Bool = false,
+}
+
+// A plate could still be lost with the GPU, so only a print is shown as kept.
+pub fn Exposure.is_kept(self) -> Bool { @is_chosen and @picture is :print(_) }
 
 // `open_at` is the number of the picture that someone is looking at.
 type Album { exposures: List<Exposure> = [], open_at: Int? = none }
@@ -22,6 +34,7 @@ type Album { exposures: List<Exposure> = [], open_at: Int? = none }
     any exposure in @exposures { exposure.number == number }
   }
   claim @exposures.size <= 12
+  claim @exposures.count(exposure => exposure.is_chosen) <= 10
   // They're in order, and no two share a number.
   claim every later in 0..@exposures.size {
     every earlier in 0..later { @exposures[earlier].number < @exposures[later].number }
@@ -29,26 +42,31 @@ type Album { exposures: List<Exposure> = [], open_at: Int? = none }
 
 fn Album.highest_number(self) -> Int { @exposures.last()?.number else 0 }
 
+fn Album.can_keep_more(self) -> Bool { @exposures.count(exposure => exposure.is_chosen) < most_kept }
+
 // Returns the number of the picture that was dropped to make room, if one was.
 fn Album.add(edit self, take exposure: Exposure) -> Int? {
   proved require exposure.number > @highest_number()
+  proved require not exposure.is_chosen or @can_keep_more()
   claim @open_at == old @open_at
   claim (result is none) == (old @exposures.size < 12)
   claim identical(@exposures.last(), some(exposure))
 
-  // All the others stay just as they were, and the one that goes is the oldest that isn't open.
+  // All the others stay just as they were, and the one that goes is the oldest that's neither open nor chosen.
   claim every other in old @exposures {
     other.number == result or any kept in @exposures { identical(kept, other) }
   }
 
   claim if result is some(dropped) {
     dropped != @open_at
-      and every kept in @exposures { kept.number > dropped or kept.number == @open_at }
+      and every kept in @exposures { kept.number > dropped or kept.number == @open_at or kept.is_chosen }
   }
 
   var gone: Int? = none
   if @exposures.size == most_exposures {
-    gone = @exposures.remove(if @exposures[0].number == @open_at { 1 } else { 0 }).number
+    oldest = @exposures.find_where(other => not other.is_chosen and other.number != @open_at)
+      else panic("at most ten are chosen, and one is open")
+    gone = @exposures.remove(oldest).number
   }
 
   @exposures.push(exposure)
@@ -61,6 +79,13 @@ fn Album.index_of(self, number: Int?) -> Size? {
 
 fn Album.set_print(edit self, index: Size, pixels: ImageData) {
   @exposures[index].picture = :print(pixels)
+}
+
+// Returns false if there's no room to keep another.
+fn Album.toggle_keep(edit self, index: Size) -> Bool {
+  if not @exposures[index].is_chosen and not @can_keep_more() { return false }
+  @exposures[index].is_chosen = not @exposures[index].is_chosen
+  true
 }
 
 fn Album.mark_refused(edit self, number: Int) {
@@ -86,6 +111,7 @@ var album = Album {}
 
 pub live exposures = @album.exposures
 pub live open_index = @album.index_of(@album.open_at)
+pub live can_keep_more = @album.can_keep_more()
 
 // The shutter can't open until the earlier photographs are back, since it takes the next number.
 pub var is_restored = false
@@ -103,6 +129,7 @@ task restore {
 
 fn add(take exposure: Exposure) {
   proved require exposure.number > @album.highest_number()
+  proved require not exposure.is_chosen or @album.can_keep_more()
 
   // A picture leaves storage just when it's dropped.
   claim after Album.add returned some(number) { shelf.remove(number) called }
@@ -114,6 +141,12 @@ fn add(take exposure: Exposure) {
 pub fn turn_to(index: Int) { @album.turn_to(index) }
 
 pub fn close() { @album.close() }
+
+// Keeps the photograph that's open, or lets it go.
+pub fn toggle_keep() {
+  index = @open_index else return
+  _ = @album.toggle_keep(index)
+}
 
 // The GPU has gone. A plate's number may now be used again, so none goes on being developed.
 pub fn lose_plates() {
@@ -166,7 +199,10 @@ pub fn count_flash(canvas: HTMLCanvasElement) {
   @album.count_flash()
 }
 
-pub fn Exposure.caption(self) -> Text { "No. {@number} · {@flashes.with_noun("flash", "flashes")}" }
+pub fn Exposure.caption(self) -> Text {
+  mark = if @is_kept() { " · kept" } else { "" }
+  "No. {@number} · {@flashes.with_noun("flash", "flashes")}{mark}"
+}
 
 pub fn Picture.size(self) -> (Int, Int) {
   match self {

@@ -22,6 +22,7 @@ pub view Prints() {
 
 view Album(index: Size, shown: Exposure) {
   (width, height) = shown.picture.size()
+  can_toggle = shown.is_chosen or album.can_keep_more
 
   <Dialog class="album" aria-label="Album" on.close={album.close()}>
     <figure style.--shape={F64(width) / F64(height)}>
@@ -35,6 +36,7 @@ view Album(index: Size, shown: Exposure) {
       </Zoomable>
     </figure>
     if shown.is_refused { <p role="status">"Not stored. Save it before you leave."</p> }
+    if not can_toggle { <p role="status">"{album.most_kept} are kept. Let one go to keep this one."</p> }
     <div class="row">
       <button
         class="ghost icon"
@@ -62,6 +64,10 @@ view Album(index: Size, shown: Exposure) {
       >
         <Icon name={icons.aperture}/>"New exposure"
       </button>
+      <label>
+        <input type="checkbox" role="switch" checked={shown.is_kept()} disabled={not can_toggle} on.change={album.toggle_keep()}/>
+        "Keep"
+      </label>
       <button class="primary" on.click={await save(shown)}>
         <Icon name={icons.download}/>"Save"
       </button>

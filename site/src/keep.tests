@@ -1,0 +1,119 @@
+import test_tabs { BrowserTab, css, wait }
+import ./helpers {
+  corner_of, finish_photograph, leaf_through, look_at_shown, number_of, numbers_finished,
+  numbers_stored, open_world, small_window, wait_for_flash,
+}
+
+with test_tabs
+
+const no_room = "10 are kept. Let one go to keep this one."
+
+// No. 1 has its first frames of light, and nothing more is drawn until that's asked for.
+fn open_undrawn() -> BrowserTab {
+  tab = open_world(seed: 3, size: small_window)
+  tab.set_gpu_drawing(false)
+  tab
+}
+
+fn caption_of(tab: BrowserTab) -> Text { tab.texts(css(".album h2"))[0] }
+
+fn notes_of(tab: BrowserTab) -> List<Text> { tab.texts(css(".album p")) }
+
+// The caption and the switch have to agree.
+fn is_shown_as_kept(tab: BrowserTab) -> Bool {
+  is_on = tab.is_checked("Keep")
+  expect caption_of(tab).ends_with(" · kept") == is_on
+  is_on
+}
+
+fn finish_until(tab: BrowserTab, exposing: Int) {
+  while number_of(corner_of(tab)) < exposing { finish_photograph(tab) }
+}
+
+fn open_at(tab: BrowserTab, number: Int) {
+  tab.click("Open the album")
+  while number_of(caption_of(tab)) != number { tab.click("Earlier") }
+}
+
+fn press_keep_on(tab: BrowserTab, number: Int) {
+  open_at(tab, number)
+  tab.click("Keep")
+  tab.click("Close")
+}
+
+// The numbers of all the photographs, with the one that's exposing, and of those that are kept.
+fn contents_of(tab: BrowserTab) -> (List<Int>, List<Int>) {
+  var numbers = List<Int>(), kept = List<Int>()
+  tab.click("Open the album")
+  loop {
+    numbers.insert(0, number_of(caption_of(tab)))
+    if is_shown_as_kept(tab) { kept.insert(0, numbers[0]) }
+    if tab.is_disabled("Earlier") { break }
+    tab.click("Earlier")
+  }
+
+  tab.click("Close")
+  (numbers, kept)
+}
+
+fn from_to(first: Int, last: Int) -> List<Int> { List.filled_by(last - first + 1, k => first + k) }
+
+test "a kept photograph stays in its place, and once it's let go it takes its turn by age" {
+  set_time_limit(12m)
+  tab = open_undrawn()
+  finish_until(tab, 4)
+  press_keep_on(tab, 2)
+  finish_until(tab, 15)
+  expect contents_of(tab) == ([2] + from_to(5, 15), [2])
+
+  press_keep_on(tab, 2)
+  expect contents_of(tab) == ([2] + from_to(5, 15), [])
+  finish_photograph(tab)
+  expect contents_of(tab) == (from_to(5, 16), [])
+  expect numbers_stored(tab) == from_to(5, 15)
+}
+
+test "with ten kept, an eleventh has to wait, and the film winds on past the one that's open" {
+  set_time_limit(12m)
+  tab = open_undrawn()
+  finish_until(tab, 12)
+  tab.click("Open the album")
+  tab.click("Earlier")
+  for _ in 0..10 {
+    tab.click("Earlier")
+    expect notes_of(tab) == []
+    tab.click("Keep")
+  }
+
+  tab.click("Close")
+  open_at(tab, 11)
+  expect tab.is_disabled("Keep") and notes_of(tab) == [no_room]
+
+  // This makes the next flash wind the film on.
+  tab.resize(small_window.0, small_window.1 + 50)
+  wait_for_flash(tab)
+  expect number_of(caption_of(tab)) == 11
+  tab.click("Later")
+  expect tab.is_disabled("Keep") and notes_of(tab) == [no_room]
+  tab.click("Close")
+  expect contents_of(tab) == (from_to(1, 11) + [13], from_to(1, 10))
+
+  press_keep_on(tab, 4)
+  press_keep_on(tab, 11)
+  finish_photograph(tab)
+  expect contents_of(tab) == ([1, 2, 3] + from_to(5, 11) + [13, 14], [1, 2, 3] + from_to(5, 11))
+}
+
+test "Keep comes before Save for the keyboard, and Space flips it" {
+  set_time_limit(12m)
+  tab = open_undrawn()
+  finish_photograph(tab)
+  open_at(tab, 1)
+  tab.focus("Save")
+  tab.press("shift+tab")
+  for caption in ["No. 1 · 0 flashes · kept", "No. 1 · 0 flashes"] {
+    tab.press("space")
+    expect caption_of(tab) == caption and tab.is_focused("Keep")
+    expect is_shown_as_kept(tab) == caption.ends_with("kept")
+  }
+}
