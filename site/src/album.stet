@@ -81,11 +81,8 @@ fn Album.set_print(edit self, index: Size, pixels: ImageData) {
   @exposures[index].picture = :print(pixels)
 }
 
-// Returns false if there's no room to keep another.
-fn Album.toggle_keep(edit self, index: Size) -> Bool {
-  if not @exposures[index].is_chosen and not @can_keep_more() { return false }
-  @exposures[index].is_chosen = not @exposures[index].is_chosen
-  true
+fn Album.toggle_keep(edit self, index: Size) {
+  @exposures[index].is_chosen = not @exposures[index].is_chosen and @can_keep_more()
 }
 
 fn Album.mark_refused(edit self, number: Int) {
@@ -145,8 +142,10 @@ pub fn close() { @album.close() }
 // Keeps the photograph that's open, or lets it go.
 pub fn toggle_keep() {
   index = @open_index else return
-  _ = @album.toggle_keep(index)
+  @album.toggle_keep(index)
 }
+
+pub fn is_exposing_chosen() -> Bool { @exposures.last()?.is_chosen else false }
 
 // The GPU has gone. A plate's number may now be used again, so none goes on being developed.
 pub fn lose_plates() {

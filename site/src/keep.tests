@@ -1,7 +1,8 @@
-import test_tabs { BrowserTab, css, wait }
+import test_tabs { BrowserTab, becomes_true, css, wait }
 import ./helpers {
-  corner_of, finish_photograph, leaf_through, look_at_shown, number_of, numbers_finished,
-  numbers_stored, open_world, small_window, wait_for_flash,
+  color_on_print, corner_of, finish_photograph, frame_time, is_white, next_strike, number_of,
+  numbers_stored, open_world, small_window, trunk_of, twin_storm, wait_for_eruption, wait_for_flash,
+  world_at,
 }
 
 with test_tabs
@@ -116,4 +117,78 @@ test "Keep comes before Save for the keyboard, and Space flips it" {
     expect caption_of(tab) == caption and tab.is_focused("Keep")
     expect is_shown_as_kept(tab) == caption.ends_with("kept")
   }
+}
+
+test "keeping the photograph that's exposing finishes it, and the next bolt is on the next alone" {
+  set_time_limit(12m)
+  tab = world_at(7s, size: small_window)
+  tab.click("Open the album")
+  tab.click("Keep")
+  wait(frame_time)
+  expect caption_of(tab) == "No. 1 · 4 flashes · kept" and is_shown_as_kept(tab)
+  tab.click("Later")
+  expect caption_of(tab) == "No. 2 · 0 flashes" and not is_shown_as_kept(tab)
+
+  // The bolt is due at 9.63 seconds, which is between these two frames.
+  wait(2550ms)
+  expect caption_of(tab) == "No. 2 · 0 flashes"
+  wait(frame_time)
+  expect caption_of(tab) == "No. 2 · 1 flash"
+  tab.click("Earlier")
+  expect caption_of(tab) == "No. 1 · 4 flashes · kept"
+  tab.click("Close")
+  tab.click("Replay")
+  expect tab.has_text(css(".player h2"), "Bolt 5 ")
+    and tab.has_text(css(".player h2"), " of 974 grains")
+}
+
+test "a bolt that strikes in the very frame after Keep is on the next photograph" {
+  set_time_limit(12m)
+  tab = world_at(9600ms, size: small_window)
+  tab.click("Open the album")
+  tab.click("Keep")
+  wait(frame_time)
+  expect caption_of(tab) == "No. 1 · 4 flashes · kept" and corner_of(tab) == "No. 2 · 1 flash"
+}
+
+test "a bolt that was counted before Keep still reaches the kept photograph" {
+  set_time_limit(12m)
+  var twin = twin_storm(seed: 11)
+  trunk = trunk_of(next_strike(edit twin))
+  tab = open_world(seed: 11)
+  tab.set_gpu_drawing(false)
+  tab.click("Open the album")
+  wait_for_flash(tab)
+  tab.set_gpu_drawing(true)
+  tab.click("Keep")
+  expect becomes_true(400ms, () => is_shown_as_kept(tab))
+  expect caption_of(tab) == "No. 1 · 1 flash · kept" and corner_of(tab) == "No. 2 · 0 flashes"
+  expect trunk.all(at => is_white(color_on_print(tab, at, print: ".album canvas")))
+}
+
+test "pressing Keep twice on the photograph that's exposing finishes it once, and lets it go" {
+  set_time_limit(12m)
+  tab = open_undrawn()
+  if each(false, true) { wait_for_flash(tab) }
+  tab.click("Open the album")
+  tab.click("Keep")
+  tab.click("Keep")
+  wait(500ms)
+  tab.click("Close")
+  expect contents_of(tab) == ([1, 2], [])
+}
+
+test "however soon after Keep the GPU is lost, a photograph that was shown as kept is still there" {
+  set_time_limit(12m)
+  (frames, outcome) = each((0, false), (2, false), (6, true))
+  tab = open_undrawn()
+  tab.click("Open the album")
+  wait_for_flash(tab)
+  tab.click("Keep")
+  wait(frame_time * frames)
+  expect is_shown_as_kept(tab) == outcome
+  tab.lose_gpu(missing_for: 1s)
+  wait_for_eruption(tab)
+  wait(500ms)
+  expect contents_of(tab) == if outcome { ([1, 2], [1]) } else { ([1], []) }
 }

@@ -65,7 +65,7 @@ view Album(index: Size, shown: Exposure) {
         <Icon name={icons.aperture}/>"New exposure"
       </button>
       <label>
-        <input type="checkbox" role="switch" checked={shown.is_kept()} disabled={not can_toggle} on.change={album.toggle_keep()}/>
+        <input type="checkbox" role="switch" checked={shown.is_kept()} disabled={not can_toggle} on.change={session.toggle_keep()}/>
         "Keep"
       </label>
       <button class="primary" on.click={await save(shown)}>

@@ -34,12 +34,23 @@ pub var reading: Reading? = none
 pub var shows_charges = false
 var wants_blast = false
 var wants_new_exposure = false
+var is_about_to_flash = false
 var wanted_picture: Scene? = none
 var screen: HTMLCanvasElement? = none
 
 pub fn show_on(canvas: HTMLCanvasElement) { @screen = canvas }
 
 pub fn start_new_exposure() { @wants_new_exposure = true }
+
+// Keeping the photograph that's exposing finishes it. That doesn't wait for a frame, which might
+// bring another bolt, unless one that has been counted has yet to reach the plate.
+pub fn toggle_keep() {
+  album.toggle_keep()
+  if album.is_exposing_chosen() and @screen is some(canvas) {
+    start_new_exposure()
+    wind_on_if_due(canvas)
+  }
+}
 
 pub fn save_picture(scene: Scene) { @wanted_picture = scene }
 
@@ -69,6 +80,7 @@ task find_gpu {
       @gpu_status = :interrupted
       @reading = none
       album.lose_plates()
+      @wants_new_exposure = false
       replay.forget()
       @wanted_picture = none
       download.stop()
@@ -217,9 +229,13 @@ action download(picture: Photograph, number: Int) {
 fn draw(storm: Storm, painter: Painter, canvas: HTMLCanvasElement) {
   (photograph, flashes) = album.exposing()
   painter.draw(canvas, storm.snapshot(), photograph, flashes)
+  @is_about_to_flash = painter.is_about_to_flash()
+  wind_on_if_due(canvas)
+}
 
+fn wind_on_if_due(canvas: HTMLCanvasElement) {
   // A bolt that has been counted has to reach its plate first.
-  if @wants_new_exposure and not painter.is_about_to_flash() {
+  if @wants_new_exposure and not @is_about_to_flash {
     @wants_new_exposure = false
     album.wind_on(canvas)
   }
