@@ -15,7 +15,8 @@ pub const most_kept = most_exposures - 2
 // A plate is on the GPU, and is lost with it. So once it's finished, it's developed into a print.
 pub type Picture = plate(Photograph) | print(ImageData)
 
-// `is_chosen` says that someone wants it kept, and `is_refused` that storage wouldn't take it.
+// `is_chosen` says that someone wants it kept, and `is_refused` that storage wouldn't take it,
+// or that choice, when it was last asked.
 pub data Exposure {
   number: Int,
   picture: Picture,
@@ -85,8 +86,8 @@ fn Album.toggle_keep(edit self, index: Size) {
   @exposures[index].is_chosen = not @exposures[index].is_chosen and @can_keep_more()
 }
 
-fn Album.mark_refused(edit self, number: Int) {
-  if @index_of(number) is some(index) { @exposures[index].is_refused = true }
+fn Album.set_refused(edit self, number: Int, is_refused: Bool) {
+  if @index_of(number) is some(index) { @exposures[index].is_refused = is_refused }
 }
 
 fn Album.lose_plates(edit self) {
@@ -115,9 +116,10 @@ pub var is_restored = false
 
 task restore {
   for finished in (await shelf.open()).sorted_by(found => found.number) {
-    Finished { number, flashes, pixels } = finished
+    Finished { number, flashes, is_kept, pixels } = finished
     if number > @album.highest_number() {
-      add(Exposure { number, flashes, picture: :print(pixels) })
+      is_chosen = is_kept and @album.can_keep_more()
+      add(Exposure { number, flashes, is_chosen, picture: :print(pixels) })
     }
   }
 
@@ -143,6 +145,7 @@ pub fn close() { @album.close() }
 pub fn toggle_keep() {
   index = @open_index else return
   @album.toggle_keep(index)
+  store(@exposures[index].number)
 }
 
 pub fn is_exposing_chosen() -> Bool { @exposures.last()?.is_chosen else false }
@@ -171,16 +174,34 @@ action develop(number: Int, plate: Photograph) {
   // The album may have dropped it meanwhile.
   index = @album.index_of(number) else return
   @album.set_print(index, pixels)
-  store(Finished { number, flashes: @exposures[index].flashes, pixels })
+  store(number)
 }
 
-action store(finished: Finished) {
-  overlap if running
+// The photographs that are waiting their turn to be stored.
+var unstored = Set<Int>()
 
-  number = finished.number
-  packed = await shelf.pack(finished) catch _ { return @album.mark_refused(number) }
+// However often Keep is pressed meanwhile, a photograph waits only once.
+fn store(number: Int) {
+  if not @unstored.has(number) {
+    @unstored.add(number)
+    store_in_turn(number)
+  }
+}
+
+// Each is stored as it is when its turn comes, so an earlier choice can't overtake a later one.
+action store_in_turn(number: Int) {
+  queue if running
+
+  _ = @unstored.swap_remove(number)
+  index = @album.index_of(number) else return
+
+  // A plate is stored once it has been developed.
+  Exposure { picture: :print(pixels), flashes, is_chosen, .. } = @exposures[index] else return
+  finished = Finished { number, flashes, is_kept: is_chosen, pixels }
+  packed = await shelf.pack(finished) catch _ { return @album.set_refused(number, true) }
   if @album.index_of(number) is none { return }
-  if not await shelf.put(number, packed) { @album.mark_refused(number) }
+  is_stored = await shelf.put(number, packed)
+  @album.set_refused(number, not is_stored)
 }
 
 // The plate that's gathering light, and how many flashes it has had.

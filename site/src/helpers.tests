@@ -172,7 +172,7 @@ pub fn stored_bytes(tab: BrowserTab, number: Int) -> List<u8> {
 }
 
 pub fn numbers_stored(tab: BrowserTab) -> List<Int> {
-  List.filled_by(20, k => k).filter(number => tab.stored_file("photograph/{number}") is not none)
+  List.filled_by(30, k => k).filter(number => tab.stored_file("photograph/{number}") is not none)
 }
 
 pub fn number_in(text: Str) -> Int {

@@ -1,9 +1,12 @@
+import random
+import sha256
 import test_tabs { BrowserTab, becomes_true, css, wait }
 import ./helpers {
-  color_on_print, corner_of, finish_photograph, frame_time, is_white, next_strike, number_of,
-  numbers_stored, open_world, small_window, trunk_of, twin_storm, wait_for_eruption, wait_for_flash,
-  world_at,
+  Seen, leaf_through, look_at_shown, not_stored, save_shown, color_on_print, corner_of,
+  finish_photograph, frame_time, is_white, next_strike, number_of, numbers_stored, open_world,
+  small_window, trunk_of, twin_storm, wait_for_eruption, wait_for_flash, world_at,
 }
+import ./picture/png
 
 with test_tabs
 
@@ -59,16 +62,66 @@ fn contents_of(tab: BrowserTab) -> (List<Int>, List<Int>) {
 
 fn from_to(first: Int, last: Int) -> List<Int> { List.filled_by(last - first + 1, k => first + k) }
 
-test "a kept photograph stays in its place, and once it's let go it takes its turn by age" {
-  set_time_limit(12m)
-  tab = open_undrawn()
+fn reload_later(tab: BrowserTab) {
+  wait(3s)
+  tab.reload()
+  wait_for_eruption(tab)
+}
+
+fn look_at(tab: BrowserTab, number: Int) -> Seen {
+  open_at(tab, number)
+  seen = look_at_shown(tab)
+  tab.click("Close")
+  seen
+}
+
+// Gives the photograph a frame of light first, so that no two are alike.
+fn finish_lit(tab: BrowserTab) {
+  tab.set_gpu_drawing(true)
+  wait(frame_time)
+  tab.set_gpu_drawing(false)
+  finish_photograph(tab)
+}
+
+fn as_kept(seen: Seen) -> Seen { Seen { ..seen, caption: "{seen.caption} · kept" } }
+
+// The ticket's second case. It returns No. 2 as it was before it was kept.
+fn keep_second_of_fifteen(tab: BrowserTab) -> Seen {
+  finish_photograph(tab)
+  finish_lit(tab)
   finish_until(tab, 4)
+  before = look_at(tab, 2)
   press_keep_on(tab, 2)
   finish_until(tab, 15)
   expect contents_of(tab) == ([2] + from_to(5, 15), [2])
+  before
+}
 
+test "a kept photograph stays in its place, unchanged, through a reload and a lost GPU" {
+  set_time_limit(12m)
+  tab = open_undrawn()
+  before = keep_second_of_fifteen(tab)
+  expect before.file.name == "lightning-in-the-ash-2.png"
+  expect Set.of(png.pixels_of(before.file.body)).size > 50
+  expect look_at(tab, 2) == as_kept(before)
+
+  reload_later(tab)
+  expect contents_of(tab) == ([2] + from_to(5, 15), [2]) and look_at(tab, 2) == as_kept(before)
+
+  tab.lose_gpu(missing_for: 10s)
+  wait_for_eruption(tab)
+  expect contents_of(tab) == ([2] + from_to(5, 15), [2]) and look_at(tab, 2) == as_kept(before)
+}
+
+test "a photograph that's let go is unchanged, outlasts a reload, and then takes its turn by age" {
+  set_time_limit(12m)
+  tab = open_undrawn()
+  before = keep_second_of_fifteen(tab)
   press_keep_on(tab, 2)
-  expect contents_of(tab) == ([2] + from_to(5, 15), [])
+  expect contents_of(tab) == ([2] + from_to(5, 15), []) and look_at(tab, 2) == before
+
+  reload_later(tab)
+  expect contents_of(tab) == ([2] + from_to(5, 15), []) and look_at(tab, 2) == before
   finish_photograph(tab)
   expect contents_of(tab) == (from_to(5, 16), [])
   expect numbers_stored(tab) == from_to(5, 15)
@@ -191,4 +244,124 @@ test "however soon after Keep the GPU is lost, a photograph that was shown as ke
   wait_for_eruption(tab)
   wait(500ms)
   expect contents_of(tab) == if outcome { ([1, 2], [1]) } else { ([1], []) }
+  tab.reload()
+  wait_for_eruption(tab)
+  expect contents_of(tab) == if outcome { ([1, 2], [1]) } else { ([1], []) }
+}
+
+test "a choice that storage refuses holds for this visit, and the album says that it isn't stored" {
+  set_time_limit(12m)
+  tab = open_undrawn()
+  finish_photograph(tab)
+  was_kept = each(false, true)
+  if was_kept { press_keep_on(tab, 1) }
+  wait(3s)
+  before = look_at(tab, 1)
+  tab.set_storage_full(true)
+  open_at(tab, 1)
+  tab.click("Keep")
+  expect becomes_true(3s, () => notes_of(tab) == ["Not stored. Save it before you leave."])
+  expect is_shown_as_kept(tab) == not was_kept
+
+  tab.lose_gpu(missing_for: 1s)
+  wait_for_eruption(tab)
+  open_at(tab, 1)
+  expect is_shown_as_kept(tab) == not was_kept and notes_of(tab) == [not_stored]
+
+  reload_later(tab)
+  expect look_at(tab, 1) == before
+}
+
+test "keeping a photograph that storage refused stores it after all, if there's room by then" {
+  set_time_limit(12m)
+  tab = open_undrawn()
+  tab.set_storage_full(true)
+  finish_photograph(tab)
+  before = look_at(tab, 1)
+  expect before.notes == [not_stored]
+  tab.set_storage_full(false)
+  press_keep_on(tab, 1)
+  expect look_at(tab, 1) == Seen { ..as_kept(before), notes: [] }
+  reload_later(tab)
+  expect look_at(tab, 1) == Seen { ..as_kept(before), notes: [] }
+}
+
+fn made_up_pixels(number: Int) -> List<u8> {
+  List.filled_by(16 * 10 * 4, k => if k % 4 == 3 { u8(255) } else { u8.wrap(k * number) })
+}
+
+// A file as the page stored it before there was a Keep.
+fn old_file(number: Int) -> List<u8> {
+  label = "\{\"number\":{number},\"flashes\":{number + 4},\"width\":16}\n"
+  sealed = concat([label, made_up_pixels(number)])
+  concat([sha256.sha256(sealed), sealed])
+}
+
+test "photographs from before there was a Keep come back as ordinary ones, and can be kept" {
+  set_time_limit(12m)
+  tab = open_undrawn()
+  for number in 1..=3 { tab.store_file("photograph/{number}", old_file(number)) }
+  tab.reload()
+  wait_for_eruption(tab)
+  expect contents_of(tab) == ([1, 2, 3, 4], [])
+  back = leaf_through(tab, () => look_at_shown(tab))
+  for k, seen in back {
+    expect seen.caption == "No. {k + 1} · {k + 5} flashes"
+    expect png.pixels_of(seen.file.body) == made_up_pixels(k + 1)
+  }
+
+  press_keep_on(tab, 2)
+  reload_later(tab)
+  expect contents_of(tab) == ([1, 2, 3, 4], [2])
+  expect leaf_through(tab, () => look_at_shown(tab)) == [back[0], as_kept(back[1]), back[2]]
+}
+
+type Deed = finish | press_keep | visit | lose_gpu
+
+test "whatever is kept and let go, the album has just the photographs that a plain list would" {
+  set_time_limit(24m)
+  tab = open_undrawn()
+  var rng = random.new(each(1, 2)), finished = List<Int>(), kept = Set<Int>()
+  var deeds = List.filled(14, Deed.finish) + List.filled(24, Deed.press_keep)
+  deeds.extend([:visit, :lose_gpu])
+  rng.shuffle(edit deeds)
+  deeds.push(:visit)
+  for deed in deeds {
+    exposing = (finished.last() else 0) + 1
+    match deed {
+      :finish => {
+        finish_photograph(tab)
+        finished.push(exposing)
+      }
+      :press_keep => {
+        number = finished.get(rng.below(finished.size + 1)) else exposing
+        if kept.size == 10 and not kept.has(number) { continue }
+        press_keep_on(tab, number)
+        if kept.has(number) { _ = kept.swap_remove(number) } else { kept.add(number) }
+        if number == exposing {
+          expect becomes_true(1s, () => number_of(corner_of(tab)) == exposing + 1)
+          finished.push(exposing)
+        }
+      }
+      :visit | :lose_gpu => {
+        if deed is :visit {
+          tab.visit("/?seed={rng.below(100)}")
+        } else {
+          tab.lose_gpu(missing_for: 1s)
+        }
+
+        wait_for_eruption(tab)
+        expect contents_of(tab)
+          == (finished + [exposing], finished.filter(number => kept.has(number)))
+      }
+    }
+
+    if finished.size == 12 {
+      _ = finished.remove(
+        finished.find_where(number => not kept.has(number)) else panic("ten are kept")
+      )
+    }
+
+    expect numbers_stored(tab) == finished
+  }
 }

@@ -1,14 +1,16 @@
 // Keeps finished photographs in the browser's storage. Each is one file, so that a picture can't be
 // parted from its caption: a SHA-256 of all the rest, a line with its label, and then its pixels.
-// They aren't compressed, since a busy page can take eight seconds to make a PNG.
+// They aren't compressed, since a busy page can take eight seconds to make a PNG. Keeping one
+// changes the file's name, and none of its bytes.
 import browser
 import graphics { Extent }
 import json { Json }
 
 const key_prefix = "photograph/"
 const seal_size = 32
+const kept_name = "kept"
 
-pub data Finished { number: Int, flashes: Int, pixels: ImageData }
+pub data Finished { number: Int, flashes: Int, is_kept: Bool, pixels: ImageData }
 
 data Label { number: Int, flashes: Size, width: Extent }
 Label is Json { is_saved = true }
@@ -24,7 +26,7 @@ pub fn open() -> List<Finished> {
   for (key, file) in files {
     // One that the browser can't read today is left where it is, but a damaged one is cleared away.
     bytes = await Files.read_bytes(file) else continue
-    unpacked = await unpack(bytes) catch _ { continue }
+    unpacked = await unpack(bytes, is_marked(file)) catch _ { continue }
     if unpacked is some(finished) and key == key_of(finished.number) {
       found.push(finished)
     } else {
@@ -52,14 +54,17 @@ action clear(key: Text) {
 
 fn key_of(number: Int) -> Text { "{key_prefix}{number}" }
 
+fn is_marked(file: File) -> Bool { Files.name(file) == kept_name }
+
 pub fn pack(finished: Finished) -> File {
-  Finished { number, flashes, pixels } = finished
+  Finished { number, flashes, is_kept, pixels } = finished
   label = json.encode(Label { number, flashes, width: pixels.width })
   sealed = Blob([label, "\n", pixels.data])
-  File([await seal_of(Uint8Array(await sealed.array_buffer())), sealed], "photograph")
+  seal = await seal_of(Uint8Array(await sealed.array_buffer()))
+  File([seal, sealed], if is_kept { kept_name } else { "photograph" })
 }
 
-fn unpack(bytes: [u8]) -> Finished? {
+fn unpack(bytes: [u8], is_kept: Bool) -> Finished? {
   if bytes.size < seal_size { return none }
   sealed = bytes[seal_size..]
   if (await seal_of(Uint8Array(sealed))).list() != bytes[..seal_size] { return none }
@@ -67,7 +72,7 @@ fn unpack(bytes: [u8]) -> Finished? {
   (line, rest) = sealed.cut('\n')
   Label { number, flashes, width } = try json.try_decode<Label>(try line.utf8())
   pixels = ImageData(Uint8ClampedArray(try rest), width) catch _ { return none }
-  Finished { number, flashes, pixels }
+  Finished { number, flashes, is_kept, pixels }
 }
 
 fn seal_of(bytes: Uint8Array) -> ArrayBuffer { await window.crypto.subtle.digest("SHA-256", bytes) }
