@@ -43,7 +43,9 @@ type Album { exposures: List<Exposure> = [], open_at: Int? = none }
 
 fn Album.highest_number(self) -> Int { @exposures.last()?.number else 0 }
 
-fn Album.can_keep_more(self) -> Bool { @exposures.count(exposure => exposure.is_chosen) < most_kept }
+fn Album.can_keep_more(self) -> Bool {
+  @exposures.count(exposure => exposure.is_chosen) < most_kept
+}
 
 // Returns the number of the picture that was dropped to make room, if one was.
 fn Album.add(edit self, take exposure: Exposure) -> Int? {
@@ -53,14 +55,16 @@ fn Album.add(edit self, take exposure: Exposure) -> Int? {
   claim (result is none) == (old @exposures.size < 12)
   claim identical(@exposures.last(), some(exposure))
 
-  // All the others stay just as they were, and the one that goes is the oldest that's neither open nor chosen.
+  // All the others stay just as they were, and the one that goes is the oldest that's neither open
+  // nor chosen.
   claim every other in old @exposures {
     other.number == result or any kept in @exposures { identical(kept, other) }
   }
 
   claim if result is some(dropped) {
-    dropped != @open_at
-      and every kept in @exposures { kept.number > dropped or kept.number == @open_at or kept.is_chosen }
+    dropped != @open_at and every kept in @exposures {
+      kept.number > dropped or kept.number == @open_at or kept.is_chosen
+    }
   }
 
   var gone: Int? = none

@@ -365,3 +365,70 @@ test "whatever is kept and let go, the album has just the photographs that a pla
     expect numbers_stored(tab) == finished
   }
 }
+
+test "another tab neither replaces nor drops a kept photograph, even at the same moment" {
+  set_time_limit(24m)
+  tabs = [open_undrawn(), open_world(seed: 1, size: small_window)]
+  tabs[1].set_gpu_drawing(false)
+  finish_photograph(tabs[0])
+  press_keep_on(tabs[0], 1)
+  finish_photograph(tabs[1])
+  expect look_at(tabs[1], 1).notes == [not_stored]
+
+  // Both finish a No. 2 in one frame, and one of them keeps it.
+  for tab in tabs { tab.click("Open the album") }
+  wait_for_flash(tabs[0])
+  tabs[0].click("Keep")
+  wait(frame_time * each(3, 4))
+  tabs[1].click("New exposure")
+  expect becomes_true(1s, () => is_shown_as_kept(tabs[0]))
+  tabs[0].click("Close")
+  favorites = [look_at(tabs[0], 1), look_at(tabs[0], 2)]
+  expect favorites.all(seen => seen.notes == [])
+
+  press_keep_on(tabs[1], 2)
+  expect look_at(tabs[1], 2).notes == [not_stored]
+  press_keep_on(tabs[1], 2)
+  tabs[0].close()
+  finish_until(tabs[1], 14)
+  expect contents_of(tabs[1]) == (from_to(3, 14), [])
+  reload_later(tabs[1])
+  expect contents_of(tabs[1]) == ([1, 2] + from_to(5, 14), [1, 2])
+  expect [look_at(tabs[1], 1), look_at(tabs[1], 2)] == favorites
+}
+
+test "two tabs that have the same photograph can both keep it, and either can let it go" {
+  set_time_limit(12m)
+  first = open_undrawn()
+  finish_photograph(first)
+  second = open_undrawn()
+  for tab in [first, second] {
+    press_keep_on(tab, 1)
+    expect look_at(tab, 1).notes == []
+  }
+
+  press_keep_on(second, 1)
+  reload_later(first)
+  expect contents_of(first) == ([1, 2], [])
+}
+
+test "storage never has more kept than can come back, and drops one whose release it refused" {
+  set_time_limit(12m)
+  tab = open_undrawn()
+  for number in 1..=11 { tab.store_file("photograph/{number}", old_file(number)) }
+  tab.reload()
+  wait_for_eruption(tab)
+  for number in 1..=10 { press_keep_on(tab, number) }
+  tab.set_storage_full(true)
+  press_keep_on(tab, 1)
+  tab.set_storage_full(false)
+  press_keep_on(tab, 11)
+  seen = look_at(tab, 11)
+  expect seen.caption.ends_with("kept") and seen.notes == [not_stored]
+
+  finish_photograph(tab)
+  expect numbers_stored(tab) == from_to(2, 12)
+  for _ in 0..2 { press_keep_on(tab, 11) }
+  reload_later(tab)
+  expect contents_of(tab) == (from_to(2, 13), from_to(2, 11))
+}

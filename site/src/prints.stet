@@ -36,7 +36,9 @@ view Album(index: Size, shown: Exposure) {
       </Zoomable>
     </figure>
     if shown.is_refused { <p role="status">"Not stored. Save it before you leave."</p> }
-    if not can_toggle { <p role="status">"{album.most_kept} are kept. Let one go to keep this one."</p> }
+    if not can_toggle {
+      <p role="status">"{album.most_kept} are kept. Let one go to keep this one."</p>
+    }
     <div class="row">
       <button
         class="ghost icon"
@@ -65,7 +67,13 @@ view Album(index: Size, shown: Exposure) {
         <Icon name={icons.aperture}/>"New exposure"
       </button>
       <label>
-        <input type="checkbox" role="switch" checked={shown.is_kept()} disabled={not can_toggle} on.change={session.toggle_keep()}/>
+        <input
+          type="checkbox"
+          role="switch"
+          checked={shown.is_kept()}
+          disabled={not can_toggle}
+          on.change={session.toggle_keep()}
+        />
         "Keep"
       </label>
       <button class="primary" on.click={await save(shown)}>

@@ -3,12 +3,16 @@
 // They aren't compressed, since a busy page can take eight seconds to make a PNG. Keeping one
 // changes the file's name, and none of its bytes.
 import browser
+import codec
 import graphics { Extent }
 import json { Json }
+import ./album
 
 const key_prefix = "photograph/"
 const seal_size = 32
-const kept_name = "kept"
+
+// The seal follows this in a kept file's name, since two tabs may each have a No. 2.
+const kept_prefix = "kept "
 
 pub data Finished { number: Int, flashes: Int, is_kept: Bool, pixels: ImageData }
 
@@ -18,6 +22,9 @@ Label is Json { is_saved = true }
 // While it isn't known what the shelf holds, nothing on it is replaced or removed.
 var is_open = false
 
+// The name that each key's file had when this tab last read or wrote it.
+var names = Map<Text, Text>()
+
 // The photographs that can be read, in no particular order.
 pub fn open() -> List<Finished> {
   files = await Storage.files(key_prefix) else return []
@@ -26,6 +33,7 @@ pub fn open() -> List<Finished> {
   for (key, file) in files {
     // One that the browser can't read today is left where it is, but a damaged one is cleared away.
     bytes = await Files.read_bytes(file) else continue
+    @names[key] = Files.name(file)
     unpacked = await unpack(bytes, is_marked(file)) catch _ { continue }
     if unpacked is some(finished) and key == key_of(finished.number) {
       found.push(finished)
@@ -37,10 +45,8 @@ pub fn open() -> List<Finished> {
   found
 }
 
-// Returns false if storage is full or refused.
-pub fn put(number: Int, packed: File) -> Bool {
-  @is_open and await Storage.set_file(key_of(number), packed)
-}
+// Returns false if storage is full or refused, or if a kept photograph is in the way.
+pub fn put(number: Int, packed: File) -> Bool { @is_open and await write(key_of(number), packed) }
 
 pub fn remove(number: Int) {
   if @is_open { clear(key_of(number)) }
@@ -49,19 +55,52 @@ pub fn remove(number: Int) {
 action clear(key: Text) {
   overlap if running
 
-  _ = await Storage.set_file(key, none)
+  _ = await write(key, none)
+}
+
+// Tabs take turns, so that nothing is kept between looking at the shelf and changing it.
+fn write(key: Text, file: File?) -> Bool {
+  _ = await window.navigator.locks.request(key_prefix, _ => {
+    // The lock passes on a failure, but no result.
+    if not await write_in_turn(key, file) { fail BrowserError { name: "AbortError", message: key } }
+  }) catch _ {
+    return false
+  }
+
+  true
+}
+
+fn write_in_turn(key: Text, file: File?) -> Bool {
+  name = file.map(it => Files.name(it)) else ""
+  stored = await Storage.files(key_prefix) else return false
+  var others_kept = 0
+  for (other_key, other) in stored {
+    if not is_marked(other) { continue }
+    if other_key != key {
+      others_kept += 1
+    } else if Files.name(other) != name and Files.name(other) != @names.get(key) {
+      // Another tab has kept this number.
+      return false
+    }
+  }
+
+  // An album couldn't bring back any more than this.
+  if name.starts_with(kept_prefix) and others_kept >= album.most_kept { return false }
+  if not await Storage.set_file(key, file) { return false }
+  @names[key] = name
+  true
 }
 
 fn key_of(number: Int) -> Text { "{key_prefix}{number}" }
 
-fn is_marked(file: File) -> Bool { Files.name(file) == kept_name }
+fn is_marked(file: File) -> Bool { Files.name(file).starts_with(kept_prefix) }
 
 pub fn pack(finished: Finished) -> File {
   Finished { number, flashes, is_kept, pixels } = finished
   label = json.encode(Label { number, flashes, width: pixels.width })
   sealed = Blob([label, "\n", pixels.data])
   seal = await seal_of(Uint8Array(await sealed.array_buffer()))
-  File([seal, sealed], if is_kept { kept_name } else { "photograph" })
+  File([seal, sealed], if is_kept { "{kept_prefix}{codec.hex(seal.list())}" } else { "photograph" })
 }
 
 fn unpack(bytes: [u8], is_kept: Bool) -> Finished? {
