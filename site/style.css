@@ -14,12 +14,29 @@ main > header p { margin: 0.25rem 0 0; font-size: 0.8rem; color: #b4bccf; }
 .print canvas { display: block; width: 100%; max-height: 35dvh; object-fit: contain; }
 .print:hover { background: #eee7d8; }
 
-dialog.album { width: fit-content; max-width: 98vw; max-height: 98dvh; padding: 0.75rem; }
-.album figure { --width: min(88vw, (94dvh - 6rem) * var(--shape)); width: var(--width); margin: 0 auto; }
-.album canvas { display: block; width: var(--width); }
+dialog.album { --bar: 6rem; --notes: 0rem; width: fit-content; max-width: 98vw; max-height: 98dvh; padding: 0.75rem; }
+.album:has(p + p) { --notes: 1.5rem; }
+.album figure { --width: min(88vw, (94dvh - var(--bar) - var(--notes)) * var(--shape)); width: max(var(--width), 8rem); margin: 0 auto; }
+.album canvas { display: block; width: var(--width); margin-inline: auto; }
 .album p { margin: 0.25rem 0 0; font-size: 0.8rem; text-align: center; color: #ffb27a; }
-.album .row { --gap: 0.25rem; margin-top: 0.5rem; }
-.album h2 { margin: 0; font-size: 1rem; font-style: italic; font-weight: 400; }
+.album .row { --gap: 0.25rem; justify-content: space-between; }
+.album > .row { margin-top: 0.5rem; }
+.album label { align-self: stretch; align-content: center; align-items: center; margin: 0; padding-inline: 0.5rem; column-gap: 0.4rem; }
+
+/* The caption has room for "kept" already, so that the switch doesn't move as it's pressed. */
+.album h2 { min-width: 11.5em; margin: 0; font-size: 1rem; font-style: italic; font-weight: 400; text-align: center; }
+
+@media (max-width: 790px) {
+  .album h2 { font-size: 0.9rem; }
+  .tools :is(button, label) { padding-inline: 0.4rem; column-gap: 0.25rem; font-size: 0.8rem; }
+}
+
+@media (max-width: 660px) {
+  dialog.album { --bar: 9rem; }
+  .album > .row { flex-direction: column; align-items: stretch; }
+}
+
+@media (max-width: 380px) { .tools svg { display: none; } }
 
 .instruments { position: fixed; left: 1.25rem; bottom: 1rem; width: 11rem; font-size: 0.75rem; line-height: 1.35; font-variant-numeric: tabular-nums; color: #b4bccf; pointer-events: none; }
 .instruments dl { display: block; margin: 0; }

@@ -1,6 +1,6 @@
 import random
 import sha256
-import test_tabs { BrowserTab, becomes_true, css, wait }
+import test_tabs { BrowserTab, becomes_true, css, open_blank_tab, wait }
 import ./helpers {
   Seen, leaf_through, look_at_shown, not_stored, save_shown, color_on_print, corner_of,
   finish_photograph, frame_time, is_white, next_strike, number_of, numbers_stored, open_world,
@@ -431,4 +431,71 @@ test "storage never has more kept than can come back, and drops one whose releas
   for _ in 0..2 { press_keep_on(tab, 11) }
   reload_later(tab)
   expect contents_of(tab) == (from_to(2, 13), from_to(2, 11))
+}
+
+fn expect_album_to_fit(tab: BrowserTab, window: (Int, Int)) {
+  dialog = tab.bounding_box(css(".album"))
+  expect dialog.x >= 0 and dialog.x + dialog.width <= F64(window.0)
+  expect dialog.y >= 0 and dialog.y + dialog.height <= F64(window.1)
+
+  // The buttons that zoom lie on the picture.
+  boxes = tab.bounding_boxes(css(".album :is(figure, p, h2, label, .row > button)"))
+  for k, box in boxes {
+    expect box.x >= dialog.x and box.x + box.width <= dialog.x + dialog.width
+    expect box.y >= dialog.y and box.y + box.height <= dialog.y + dialog.height
+    expect not boxes[..k].any(other => other.overlaps(box))
+  }
+
+  expect tab.bounding_box("Zoom in").x >= boxes[0].x
+}
+
+const phones = [(390, 800), (800, 390), (320, 568), (568, 320), (667, 375), (844, 300)]
+
+fn open_phone(size: (Int, Int)) -> BrowserTab {
+  tab = open_blank_tab()
+  tab.add_gpu()
+  tab.add_touch_screen()
+  tab.resize(size.0, size.1)
+  tab.set_frame_rate(20)
+  tab.set_gpu_drawing(false)
+  tab.visit("/?seed=3")
+  wait_for_eruption(tab)
+  tab
+}
+
+test "on a phone, either way up, a tap keeps a photograph or lets it go, and the album fits" {
+  set_time_limit(12m)
+  tab = open_phone(each((390, 800), (800, 390), (320, 568)))
+  finish_photograph(tab)
+  open_at(tab, 1)
+  for window in phones {
+    tab.resize(window.0, window.1)
+    place = tab.bounding_box("Keep")
+    for is_kept in [true, false] {
+      tab.tap("Keep")
+      expect is_shown_as_kept(tab) == is_kept and tab.bounding_box("Keep") == place
+      expect_album_to_fit(tab, window)
+    }
+  }
+}
+
+test "the album still fits a phone with a long number and both of its notes" {
+  set_time_limit(12m)
+  tab = open_phone(each((195, 400), (400, 195)))
+  for number in 101..=110 { tab.store_file("photograph/{number}", old_file(number)) }
+  tab.reload()
+  wait_for_eruption(tab)
+  tab.resize(800, 600)
+  for number in 101..=110 { press_keep_on(tab, number) }
+  tab.set_storage_full(true)
+  finish_photograph(tab)
+  open_at(tab, 111)
+  expect notes_of(tab) == [not_stored, no_room]
+  for window in phones {
+    tab.resize(window.0, window.1)
+    expect_album_to_fit(tab, window)
+    tab.tap("Earlier")
+    expect_album_to_fit(tab, window)
+    tab.tap("Later")
+  }
 }

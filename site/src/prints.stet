@@ -40,46 +40,50 @@ view Album(index: Size, shown: Exposure) {
       <p role="status">"{album.most_kept} are kept. Let one go to keep this one."</p>
     }
     <div class="row">
-      <button
-        class="ghost icon"
-        aria-label="Earlier"
-        disabled={index == 0}
-        on.click={album.turn_to(index - 1)}
-      >
-        <Icon name={icons.chevron_left}/>
-      </button>
-      <h2>{shown.caption()}</h2>
-      <button
-        class="ghost icon"
-        aria-label="Later"
-        disabled={index == album.exposures.size - 1}
-        on.click={album.turn_to(index + 1)}
-      >
-        <Icon name={icons.chevron_right}/>
-      </button>
-      <button
-        class="ghost end"
-        on.click={
-          session.start_new_exposure()
-          album.close()
-        }
-      >
-        <Icon name={icons.aperture}/>"New exposure"
-      </button>
-      <label>
-        <input
-          type="checkbox"
-          role="switch"
-          checked={shown.is_kept()}
-          disabled={not can_toggle}
-          on.change={session.toggle_keep()}
-        />
-        "Keep"
-      </label>
-      <button class="primary" on.click={await save(shown)}>
-        <Icon name={icons.download}/>"Save"
-      </button>
-      <button class="ghost" autofocus on.click={album.close()}>"Close"</button>
+      <div class="row">
+        <button
+          class="ghost icon"
+          aria-label="Earlier"
+          disabled={index == 0}
+          on.click={album.turn_to(index - 1)}
+        >
+          <Icon name={icons.chevron_left}/>
+        </button>
+        <h2>{shown.caption()}</h2>
+        <button
+          class="ghost icon"
+          aria-label="Later"
+          disabled={index == album.exposures.size - 1}
+          on.click={album.turn_to(index + 1)}
+        >
+          <Icon name={icons.chevron_right}/>
+        </button>
+      </div>
+      <div class="row tools">
+        <button
+          class="ghost"
+          on.click={
+            session.start_new_exposure()
+            album.close()
+          }
+        >
+          <Icon name={icons.aperture}/>"New exposure"
+        </button>
+        <label>
+          <input
+            type="checkbox"
+            role="switch"
+            checked={shown.is_kept()}
+            disabled={not can_toggle}
+            on.change={session.toggle_keep()}
+          />
+          "Keep"
+        </label>
+        <button class="primary" on.click={await save(shown)}>
+          <Icon name={icons.download}/>"Save"
+        </button>
+        <button class="ghost" autofocus on.click={album.close()}>"Close"</button>
+      </div>
     </div>
   </Dialog>
 }
