@@ -67,8 +67,13 @@ fn Album.add(edit self, take exposure: Exposure) -> Int? {
     }
   }
 
+  // Nobody loses a favorite to make room.
+  claim every other in old @exposures { not other.is_chosen or other.number != result }
+
   var gone: Int? = none
   if @exposures.size == most_exposures {
+    // There's always one that can go.
+    prove any other in @exposures { not other.is_chosen and other.number != @open_at }
     oldest = @exposures.find_where(other => not other.is_chosen and other.number != @open_at)
       else panic("at most ten are chosen, and one is open")
     gone = @exposures.remove(oldest).number
@@ -87,6 +92,20 @@ fn Album.set_print(edit self, index: Size, pixels: ImageData) {
 }
 
 fn Album.toggle_keep(edit self, index: Size) {
+  // It can always be let go, and can be kept unless ten are.
+  claim @exposures[index].is_chosen
+    == (not (old @exposures)[index].is_chosen
+      and (old @exposures).count(other => other.is_chosen) < 10)
+
+  // Nothing else changes, in that photograph or in any other.
+  claim @open_at == old @open_at and @exposures.size == old @exposures.size
+  claim every at, before in old @exposures {
+    identical(
+      @exposures[at],
+      if at == index { Exposure { ..before, is_chosen: @exposures[at].is_chosen } } else { before },
+    )
+  }
+
   @exposures[index].is_chosen = not @exposures[index].is_chosen and @can_keep_more()
 }
 
@@ -97,6 +116,11 @@ fn Album.set_refused(edit self, number: Int, is_refused: Bool) {
 fn Album.lose_plates(edit self) {
   claim every exposure in old @exposures {
     exposure.picture is :plate(_) or any kept in @exposures { identical(kept, exposure) }
+  }
+
+  // Nobody loses a photograph that they've been shown as kept.
+  claim every exposure in old @exposures {
+    not exposure.is_kept() or any kept in @exposures { identical(kept, exposure) }
   }
 
   @open_at = none

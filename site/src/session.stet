@@ -45,6 +45,8 @@ pub fn start_new_exposure() { @wants_new_exposure = true }
 // Keeping the photograph that's exposing finishes it. That doesn't wait for a frame, which might
 // bring another bolt, unless one that has been counted has yet to reach the plate.
 pub fn toggle_keep() {
+  claim before album.wind_on(_) { album.is_exposing_chosen returned true }
+
   album.toggle_keep()
   if album.is_exposing_chosen() and @screen is some(canvas) {
     start_new_exposure()
