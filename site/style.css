@@ -22,6 +22,7 @@ dialog.album { --bar: 6rem; --notes: 0rem; width: fit-content; max-width: 98vw; 
 .album .row { --gap: 0.25rem; justify-content: space-between; }
 .album > .row { margin-top: 0.5rem; }
 .album label { align-self: stretch; align-content: center; align-items: center; margin: 0; padding-inline: 0.5rem; column-gap: 0.4rem; }
+.album input[aria-busy="true"] { background-color: #ff9a5280; cursor: progress; }
 
 /* The caption has room for "kept" already, so that the switch doesn't move as it's pressed. */
 .album h2 { min-width: 11.5em; margin: 0; font-size: 1rem; font-style: italic; font-weight: 400; text-align: center; }

@@ -2,9 +2,9 @@ import random
 import sha256
 import test_tabs { BrowserTab, becomes_true, css, open_blank_tab, wait }
 import ./helpers {
-  Seen, leaf_through, look_at_shown, not_stored, save_shown, color_on_print, corner_of,
-  finish_photograph, frame_time, is_white, next_strike, number_of, numbers_stored, open_world,
-  small_window, trunk_of, twin_storm, wait_for_eruption, wait_for_flash, world_at,
+  Seen, color_on_print, corner_of, finish_photograph, frame_time, is_white, leaf_through,
+  look_at_shown, next_strike, not_stored, number_of, numbers_stored, open_world, small_window,
+  trunk_of, twin_storm, wait_for_eruption, wait_for_flash, world_at,
 }
 import ./picture/png
 
@@ -240,6 +240,7 @@ test "however soon after Keep the GPU is lost, a photograph that was shown as ke
   tab.click("Keep")
   wait(frame_time * frames)
   expect is_shown_as_kept(tab) == outcome
+  expect tab.attribute("Keep", "aria-busy") == "{not outcome}"
   tab.lose_gpu(missing_for: 1s)
   wait_for_eruption(tab)
   wait(500ms)

@@ -74,6 +74,7 @@ view Album(index: Size, shown: Exposure) {
             type="checkbox"
             role="switch"
             checked={shown.is_kept()}
+            aria-busy={shown.is_chosen and not shown.is_kept()}
             disabled={not can_toggle}
             on.change={session.toggle_keep()}
           />
