@@ -3,7 +3,7 @@
 ## 2027-01-08, after Keep (741f6f7)
 I tried the built page in Chromium 156, on a software GPU with most draws skipped, and in test tabs.
 - **The album:** Keep through a reload, a crashed GPU process, a killed browser, a real storage quota and leaving in the middle of a write. Two tabs, one of them out of date or frozen. Ten kept, zooming while the film winds on, and 150 random steps.
-- **Windows:** the album's layout in 28 sizes and with larger text, and photographs in windows from 1 by 1 to 9,000 by 200.
+- **Windows:** the album's layout in 29 sizes and with larger text, and photographs in windows from 1 by 1 to 9,000 by 200.
 - **The storm's rules:** ten minutes each left alone, steered, circled and wildly stirred. At all 1,859 bolts the charges summed to zero, only grains on the branches changed, and the exact field was over 100.1. On the page, the total stayed 0 through a minute of stirring and eight replays.
 
 I found no fault in the storm or the replay. Nothing ran on a real GPU, a phone, Safari or Firefox.
