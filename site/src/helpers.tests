@@ -178,3 +178,76 @@ pub fn numbers_stored(tab: BrowserTab) -> List<Int> {
 pub fn number_in(text: Str) -> Int {
   text.replace("−", "-").replace(",", "").to_int() else panic("{text} isn't a number")
 }
+
+// No. 1 has its first frames of light, and nothing more is drawn until that's asked for.
+pub fn open_undrawn() -> BrowserTab {
+  tab = open_world(seed: 3, size: small_window)
+  tab.set_gpu_drawing(false)
+  tab
+}
+
+pub fn caption_of(tab: BrowserTab) -> Text { tab.texts(css(".album h2"))[0] }
+
+pub fn notes_of(tab: BrowserTab) -> List<Text> { tab.texts(css(".album p")) }
+
+// The caption and the switch have to agree.
+pub fn is_shown_as_kept(tab: BrowserTab) -> Bool {
+  is_on = tab.is_checked("Keep")
+  expect caption_of(tab).ends_with(" · kept") == is_on
+  is_on
+}
+
+pub fn finish_until(tab: BrowserTab, exposing: Int) {
+  while number_of(corner_of(tab)) < exposing { finish_photograph(tab) }
+}
+
+pub fn open_at(tab: BrowserTab, number: Int) {
+  tab.click("Open the album")
+  while number_of(caption_of(tab)) != number { tab.click("Earlier") }
+}
+
+pub fn press_keep_on(tab: BrowserTab, number: Int) {
+  open_at(tab, number)
+  tab.click("Keep")
+  tab.click("Close")
+}
+
+// The numbers of all the photographs, with the one that's exposing, and of those that are kept.
+pub fn contents_of(tab: BrowserTab) -> (List<Int>, List<Int>) {
+  var numbers = List<Int>(), kept = List<Int>()
+  tab.click("Open the album")
+  loop {
+    numbers.insert(0, number_of(caption_of(tab)))
+    if is_shown_as_kept(tab) { kept.insert(0, numbers[0]) }
+    if tab.is_disabled("Earlier") { break }
+    tab.click("Earlier")
+  }
+
+  tab.click("Close")
+  (numbers, kept)
+}
+
+pub fn from_to(first: Int, last: Int) -> List<Int> {
+  List.filled_by(last - first + 1, k => first + k)
+}
+
+pub fn reload_later(tab: BrowserTab) {
+  wait(3s)
+  tab.reload()
+  wait_for_eruption(tab)
+}
+
+pub fn look_at(tab: BrowserTab, number: Int) -> Seen {
+  open_at(tab, number)
+  seen = look_at_shown(tab)
+  tab.click("Close")
+  seen
+}
+
+// Gives the photograph a frame of light first, so that no two are alike.
+pub fn finish_lit(tab: BrowserTab) {
+  tab.set_gpu_drawing(true)
+  wait(frame_time)
+  tab.set_gpu_drawing(false)
+  finish_photograph(tab)
+}

@@ -2,86 +2,17 @@ import random
 import sha256
 import test_tabs { BrowserTab, becomes_true, css, open_blank_tab, wait }
 import ./helpers {
-  Seen, color_on_print, corner_of, finish_photograph, frame_time, is_white, leaf_through,
-  look_at_shown, next_strike, not_stored, number_of, numbers_stored, open_world, small_window,
-  trunk_of, twin_storm, wait_for_eruption, wait_for_flash, world_at,
+  Seen, caption_of, color_on_print, contents_of, corner_of, finish_lit, finish_photograph,
+  finish_until, frame_time, from_to, is_shown_as_kept, is_white, leaf_through, look_at,
+  look_at_shown, next_strike, not_stored, notes_of, number_of, numbers_stored, open_at,
+  open_undrawn, open_world, press_keep_on, reload_later, small_window, trunk_of, twin_storm,
+  wait_for_eruption, wait_for_flash, width, world_at,
 }
 import ./picture/png
 
 with test_tabs
 
 const no_room = "10 are kept. Let one go to keep this one."
-
-// No. 1 has its first frames of light, and nothing more is drawn until that's asked for.
-fn open_undrawn() -> BrowserTab {
-  tab = open_world(seed: 3, size: small_window)
-  tab.set_gpu_drawing(false)
-  tab
-}
-
-fn caption_of(tab: BrowserTab) -> Text { tab.texts(css(".album h2"))[0] }
-
-fn notes_of(tab: BrowserTab) -> List<Text> { tab.texts(css(".album p")) }
-
-// The caption and the switch have to agree.
-fn is_shown_as_kept(tab: BrowserTab) -> Bool {
-  is_on = tab.is_checked("Keep")
-  expect caption_of(tab).ends_with(" · kept") == is_on
-  is_on
-}
-
-fn finish_until(tab: BrowserTab, exposing: Int) {
-  while number_of(corner_of(tab)) < exposing { finish_photograph(tab) }
-}
-
-fn open_at(tab: BrowserTab, number: Int) {
-  tab.click("Open the album")
-  while number_of(caption_of(tab)) != number { tab.click("Earlier") }
-}
-
-fn press_keep_on(tab: BrowserTab, number: Int) {
-  open_at(tab, number)
-  tab.click("Keep")
-  tab.click("Close")
-}
-
-// The numbers of all the photographs, with the one that's exposing, and of those that are kept.
-fn contents_of(tab: BrowserTab) -> (List<Int>, List<Int>) {
-  var numbers = List<Int>(), kept = List<Int>()
-  tab.click("Open the album")
-  loop {
-    numbers.insert(0, number_of(caption_of(tab)))
-    if is_shown_as_kept(tab) { kept.insert(0, numbers[0]) }
-    if tab.is_disabled("Earlier") { break }
-    tab.click("Earlier")
-  }
-
-  tab.click("Close")
-  (numbers, kept)
-}
-
-fn from_to(first: Int, last: Int) -> List<Int> { List.filled_by(last - first + 1, k => first + k) }
-
-fn reload_later(tab: BrowserTab) {
-  wait(3s)
-  tab.reload()
-  wait_for_eruption(tab)
-}
-
-fn look_at(tab: BrowserTab, number: Int) -> Seen {
-  open_at(tab, number)
-  seen = look_at_shown(tab)
-  tab.click("Close")
-  seen
-}
-
-// Gives the photograph a frame of light first, so that no two are alike.
-fn finish_lit(tab: BrowserTab) {
-  tab.set_gpu_drawing(true)
-  wait(frame_time)
-  tab.set_gpu_drawing(false)
-  finish_photograph(tab)
-}
 
 fn as_kept(seen: Seen) -> Seen { Seen { ..seen, caption: "{seen.caption} · kept" } }
 
