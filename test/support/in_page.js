@@ -1,0 +1,119 @@
+// Runs in each page before the page's own script, and has what the scripts do and see there.
+
+const sleep = ms => new Promise(resolve => setTimeout(resolve, ms))
+
+async function until(is_so) {
+  while (!(await is_so())) await sleep(20)
+}
+
+// The storm stands still, so that no bolt comes and the film winds on only when it's asked to.
+// Drawing in software is slow, so nothing is drawn.
+{
+  const request_frame = requestAnimationFrame
+  window.requestAnimationFrame = show => request_frame(() => show(0))
+  for (const draw of ["draw", "drawIndexed"]) GPURenderPassEncoder.prototype[draw] = () => {}
+}
+
+// Holding up the browser's work.
+
+const held = new Set()
+let waiting = 0
+
+async function wait_while_held(job) {
+  waiting += 1
+  await until(() => !held.has(job))
+  waiting -= 1
+}
+
+function let_hold(job, type, method) {
+  const real = type.prototype[method]
+  type.prototype[method] = async function (...values) {
+    const result = await real.apply(this, values)
+    if (held.has(job)) await wait_while_held(job)
+    return result
+  }
+}
+
+let_hold("sealing", SubtleCrypto, "digest")
+
+// The browser can't read the stored photograph whose number is in the address, as in `&unreadable=2`.
+{
+  const number = new URLSearchParams(location.search).get("unreadable")
+  const real = Blob.prototype.arrayBuffer
+  Blob.prototype.arrayBuffer = async function () {
+    const bytes = await real.call(this)
+    if (this instanceof File && new TextDecoder().decode(bytes).includes(`"number":${number},`)) {
+      throw new DOMException("", "NotReadableError")
+    }
+
+    return bytes
+  }
+}
+
+// Using the page.
+
+const texts = selector => [...document.querySelectorAll(selector)].map(found => found.textContent)
+const corner = () => texts(".print span")[0]
+const caption = () => texts(".album h2")[0]
+const number_in = text => Number(text.split(" ")[1])
+
+const control = label =>
+  [...document.querySelectorAll("button, label")].find(
+    found => (found.ariaLabel ?? found.textContent.trim()) == label
+  )
+
+async function press(label) {
+  control(label).click()
+  await sleep(0)
+}
+
+async function open_at(number) {
+  if (!caption()) await press("Open the album")
+  while (number_in(caption()) != number) {
+    await press(number_in(caption()) > number ? "Earlier" : "Later")
+  }
+}
+
+async function finish() {
+  const before = number_in(corner())
+  await open_at(before)
+  await press("New exposure")
+  await until(() => number_in(corner()) > before)
+}
+
+async function keep(number) {
+  await open_at(number)
+  await press("Keep")
+}
+
+// Each photograph's caption, and then its notes.
+async function album() {
+  const seen = []
+  for (await open_at(number_in(corner())); ; await press("Earlier")) {
+    seen.unshift([caption(), ...texts(".album p")].join(" | "))
+    if (control("Earlier").disabled) return seen
+  }
+}
+
+// Looking at storage.
+
+const answer = request => new Promise(resolve => (request.onsuccess = () => resolve(request.result)))
+
+async function open_database() {
+  const [{ name }] = await indexedDB.databases()
+  return answer(indexedDB.open(name))
+}
+
+// The seal of each stored photograph, by its number, followed by " kept" if it's marked so.
+async function stored() {
+  const database = await open_database()
+  const files = await answer(database.transaction("files").objectStore("files").getAll())
+  database.close()
+  const seals = {}
+  for (const { key, name, body } of files) {
+    const seal = (await new Response(body).bytes()).slice(0, 32).join()
+    seals[key.split("/")[1]] = name.startsWith("kept") ? `${seal} kept` : seal
+  }
+
+  return seals
+}
