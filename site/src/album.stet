@@ -191,7 +191,8 @@ pub fn wind_on(canvas: HTMLCanvasElement) {
   }
 
   fresh = Photograph(canvas.width, canvas.height)
-  add(Exposure { number: @album.highest_number() + 1, picture: :plate(fresh) })
+  number = max(@album.highest_number(), shelf.highest_unread) + 1
+  add(Exposure { number, picture: :plate(fresh) })
 }
 
 action develop(number: Int, plate: Photograph) {

@@ -9,6 +9,7 @@ import ./pointer
 import ./prints { Prints }
 import ./replay
 import ./session
+import ./shelf
 
 const config = site.Config { wasm: ["site/src/storm/storm"] }
 
@@ -57,7 +58,7 @@ view Page() {
         <Player scene={scene}/>
       } else {
         <Instruments reading={reading}/>
-        <Prints/>
+        if not shelf.is_out_of_date { <Prints/> }
       }
     }
   </main>

@@ -22,6 +22,18 @@ Label is Json { is_saved = true }
 // While it isn't known what the shelf holds, nothing on it is replaced or removed.
 var is_open = false
 
+// Back and Forward may resume a page that has been left, which knows nothing of later visits. So it
+// changes nothing more, even if it was about to, and makes way for a fresh one.
+pub var is_out_of_date = false
+
+task reload_on_return {
+  window.on_pagehide(_ => @is_out_of_date = true)
+  window.on_pageshow(event => if event.persisted { Nav.reload() })
+}
+
+// A photograph that the browser can't read today still has its number.
+pub var highest_unread = 0
+
 // The name that each key's file had when this tab last read or wrote it.
 var names = Map<Text, Text>()
 
@@ -32,9 +44,17 @@ pub fn open() -> List<Finished> {
   var found = List<Finished>()
   for (key, file) in files {
     // One that the browser can't read today is left where it is, but a damaged one is cleared away.
-    bytes = await Files.read_bytes(file) else continue
+    bytes = await Files.read_bytes(file) else {
+      pass_over(key)
+      continue
+    }
+
     @names[key] = Files.name(file)
-    unpacked = await unpack(bytes, is_marked(file)) catch _ { continue }
+    unpacked = await unpack(bytes, is_marked(file)) catch _ {
+      pass_over(key)
+      continue
+    }
+
     if unpacked is some(finished) and key == key_of(finished.number) {
       found.push(finished)
     } else {
@@ -43,6 +63,12 @@ pub fn open() -> List<Finished> {
   }
 
   found
+}
+
+fn pass_over(key: Str) {
+  if key.strip_prefix(key_prefix)?.to_int() is some(number) {
+    @highest_unread = max(@highest_unread, number)
+  }
 }
 
 // Returns false if storage is full or refused, or if a kept photograph is in the way.
@@ -86,7 +112,7 @@ fn write_in_turn(key: Text, file: File?) -> Bool {
 
   // An album couldn't bring back any more than this.
   if name.starts_with(kept_prefix) and others_kept >= album.most_kept { return false }
-  if not await Storage.set_file(key, file) { return false }
+  if @is_out_of_date or not await Storage.set_file(key, file) { return false }
   @names[key] = name
   true
 }
