@@ -36,6 +36,15 @@ function let_hold(job, type, method) {
 
 let_hold("sealing", SubtleCrypto, "digest")
 
+// A tab that's held here has its turn to store, and has stopped just as it began.
+{
+  const real = LockManager.prototype.request
+  LockManager.prototype.request = function (...values) {
+    const work = values.pop()
+    return real.call(this, ...values, lock => wait_while_held("storing").then(() => work(lock)))
+  }
+}
+
 // The browser can't read the stored photograph whose number is in the address, as in `&unreadable=2`.
 {
   const number = new URLSearchParams(location.search).get("unreadable")
