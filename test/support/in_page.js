@@ -34,6 +34,7 @@ function let_hold(job, type, method) {
   }
 }
 
+let_hold("copying", GPUBuffer, "mapAsync")
 let_hold("sealing", SubtleCrypto, "digest")
 
 // A tab that's held here has its turn to store, and has stopped just as it began.
@@ -42,6 +43,21 @@ let_hold("sealing", SubtleCrypto, "digest")
   LockManager.prototype.request = function (...values) {
     const work = values.pop()
     return real.call(this, ...values, lock => wait_while_held("storing").then(() => work(lock)))
+  }
+}
+
+// A transaction that won't end gets in just ahead of the page's own.
+{
+  const real = IDBDatabase.prototype.transaction
+  IDBDatabase.prototype.transaction = function (stores, mode, ...rest) {
+    const job = mode == "readwrite" ? "writing" : "reading"
+    if (held.has(job)) {
+      const files = real.call(this, "files", "readwrite").objectStore("files")
+      const linger = () => { if (held.has(job)) files.count().onsuccess = linger }
+      linger()
+    }
+
+    return real.call(this, stores, mode, ...rest)
   }
 }
 
