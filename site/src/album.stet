@@ -12,17 +12,23 @@ const most_exposures = 12
 // To wind on, the album needs a place for the picture that's open and one for the new exposure.
 pub const most_kept = most_exposures - 2
 
+// The note is due at three seconds, and a busy page's timers run late.
+const patience = 2800ms
+
 // A plate is on the GPU, and is lost with it. So once it's finished, it's developed into a print.
 pub type Picture = plate(Photograph) | print(ImageData)
 
-// `is_chosen` says that someone wants it kept, and `is_refused` that storage wouldn't take it,
-// or that choice, when it was last asked.
+// Once a photograph is finished, kept or let go, it's `waiting` until storage has it as it's shown.
+// It's `unstored` if storage refuses or takes too long, and the album then says so.
+pub type Storing = settled | waiting | unstored
+
+// `is_chosen` says that someone wants it kept.
 pub data Exposure {
   number: Int,
   picture: Picture,
   flashes: Int = 0,
   is_chosen: Bool = false,
-  is_refused: Bool = false,
+  storing: Storing = :settled,
 }
 
 // A plate could still be lost with the GPU, so only a print is shown as kept.
@@ -109,8 +115,10 @@ fn Album.toggle_keep(edit self, index: Size) {
   @exposures[index].is_chosen = not @exposures[index].is_chosen and @can_keep_more()
 }
 
-fn Album.set_refused(edit self, number: Int, is_refused: Bool) {
-  if @index_of(number) is some(index) { @exposures[index].is_refused = is_refused }
+fn Album.storing_of(self, number: Int) -> Storing? { @exposures[try @index_of(number)].storing }
+
+fn Album.set_storing(edit self, number: Int, storing: Storing) {
+  if @index_of(number) is some(index) { @exposures[index].storing = storing }
 }
 
 fn Album.lose_plates(edit self) {
@@ -173,6 +181,7 @@ pub fn close() { @album.close() }
 pub fn toggle_keep() {
   index = @open_index else return
   @album.toggle_keep(index)
+  watch_storing(@exposures[index].number)
   store(@exposures[index].number)
 }
 
@@ -187,6 +196,7 @@ pub fn lose_plates() {
 // Closes the shutter, and opens it on a fresh plate that has the canvas's shape.
 pub fn wind_on(canvas: HTMLCanvasElement) {
   if @exposures.last() is some(finished) and finished.picture is :plate(plate) {
+    watch_storing(finished.number)
     develop(finished.number, plate)
   }
 
@@ -206,13 +216,28 @@ action develop(number: Int, plate: Photograph) {
   store(number)
 }
 
+// The time runs from the earliest change that isn't stored, whatever it is that holds it up.
+action watch_storing(number: Int) {
+  overlap if running
+
+  if @album.storing_of(number) is not some(:settled) { return }
+  @album.set_storing(number, :waiting)
+  await race(
+    () => {
+      await sleep(patience)
+      @album.set_storing(number, :unstored)
+    },
+    () => { await until @album.storing_of(number) is not some(:waiting) },
+  )
+}
+
 // The photographs that are waiting their turn to be stored.
-var unstored = Set<Int>()
+var queued = Set<Int>()
 
 // However often Keep is pressed meanwhile, a photograph waits only once.
 fn store(number: Int) {
-  if not @unstored.has(number) {
-    @unstored.add(number)
+  if not @queued.has(number) {
+    @queued.add(number)
     store_in_turn(number)
   }
 }
@@ -221,16 +246,18 @@ fn store(number: Int) {
 action store_in_turn(number: Int) {
   queue if running
 
-  _ = @unstored.swap_remove(number)
+  _ = @queued.swap_remove(number)
   index = @album.index_of(number) else return
 
   // A plate is stored once it has been developed.
   Exposure { picture: :print(pixels), flashes, is_chosen, .. } = @exposures[index] else return
   finished = Finished { number, flashes, is_kept: is_chosen, pixels }
-  packed = await shelf.pack(finished) catch _ { return @album.set_refused(number, true) }
+  packed = await shelf.pack(finished) catch _ { return @album.set_storing(number, :unstored) }
   if @album.index_of(number) is none { return }
-  is_stored = await shelf.put(number, packed)
-  @album.set_refused(number, not is_stored)
+  if not await shelf.put(number, packed) { return @album.set_storing(number, :unstored) }
+
+  // If Keep was pressed meanwhile, what has been stored isn't what's shown.
+  if not @queued.has(number) { @album.set_storing(number, :settled) }
 }
 
 // The plate that's gathering light, and how many flashes it has had.

@@ -35,7 +35,7 @@ view Album(index: Size, shown: Exposure) {
         <Print exposure={shown} key={shown.number}/>
       </Zoomable>
     </figure>
-    if shown.is_refused { <p role="status">"Not stored. Save it before you leave."</p> }
+    if shown.storing is :unstored { <p role="status">"Not stored. Save it before you leave."</p> }
     if not can_toggle {
       <p role="status">"{album.most_kept} are kept. Let one go to keep this one."</p>
     }
