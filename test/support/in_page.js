@@ -16,7 +16,9 @@ async function until(is_so) {
 
 // Holding up the browser's work.
 
-const held = new Set()
+// The address can hold a job from the start, as in `&held=reading`.
+const query = new URLSearchParams(location.search)
+const held = new Set(query.getAll("held"))
 let waiting = 0
 
 async function wait_while_held(job) {
@@ -63,7 +65,7 @@ let_hold("sealing", SubtleCrypto, "digest")
 
 // The browser can't read the stored photograph whose number is in the address, as in `&unreadable=2`.
 {
-  const number = new URLSearchParams(location.search).get("unreadable")
+  const number = query.get("unreadable")
   const real = Blob.prototype.arrayBuffer
   Blob.prototype.arrayBuffer = async function () {
     const bytes = await real.call(this)
