@@ -39,7 +39,15 @@ var names = Map<Text, Text>()
 
 // The photographs that can be read, in no particular order.
 pub fn open() -> List<Finished> {
-  files = await Storage.files(key_prefix) else return []
+  // A read waits for as long as another tab's write is stuck.
+  files = await race(
+    () => await Storage.files(key_prefix),
+    () => {
+      await sleep(20s)
+      none
+    },
+  ) else return []
+
   @is_open = true
   var found = List<Finished>()
   for (key, file) in files {
