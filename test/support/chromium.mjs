@@ -36,12 +36,17 @@ const chromium = spawn(
   { stdio: ["ignore", "ignore", "ignore", "pipe", "pipe"] },
 )
 
-const replies = new Map()
+const [replies, downloads] = [new Map(), new Map()]
 let [unread, last_id] = ["", 0]
 chromium.stdio[4].setEncoding("utf8").on("data", text => {
   const messages = (unread + text).split("\0")
   unread = messages.pop()
-  for (const message of messages.map(JSON.parse)) replies.get(message.id)?.(message)
+  for (const message of messages.map(JSON.parse)) {
+    replies.get(message.id)?.(message)
+    if (message.method?.startsWith("Browser.download")) {
+      downloads.set(message.params.guid, { ...downloads.get(message.params.guid), ...message.params })
+    }
+  }
 })
 
 async function send(method, params = {}, sessionId) {
@@ -60,6 +65,26 @@ export async function until(what, is_so) {
   }
 
   throw new Error(`it never happened that ${what}`)
+}
+
+await send(
+  "Browser.setDownloadBehavior",
+  { behavior: "allowAndName", downloadPath: `${folder}/downloads`, eventsEnabled: true },
+)
+
+// Waits for `count` files, and returns all that have come since the last call, as [name, bytes].
+export async function take_downloads(count) {
+  const files = () => [...downloads.values()].filter(file => file.state == "completed")
+  await until(`${count} files arrive`, () => files().length >= count)
+
+  // One too many would come about now.
+  await sleep(300)
+  await until("the rest arrive", () => files().length == downloads.size)
+  const taken = files().map(
+    file => [file.suggestedFilename, readFileSync(`${folder}/downloads/${file.guid}`)]
+  )
+  downloads.clear()
+  return taken.sort(([a], [b]) => a.localeCompare(b, "en", { numeric: true }))
 }
 
 class Tab {
@@ -127,6 +152,7 @@ export async function run_tests(tests) {
     }
 
     network.held = null
+    downloads.clear()
     await Promise.allSettled(tabs.splice(0).map(tab => tab.close()))
   }
 

@@ -7,11 +7,15 @@ async function until(is_so) {
 }
 
 // The storm stands still, so that no bolt comes and the film winds on only when it's asked to.
-// Drawing in software is slow, so nothing is drawn.
+// Drawing in software is slow, so nothing is drawn unless that's asked for.
+let is_drawing = false
 {
   const request_frame = requestAnimationFrame
   window.requestAnimationFrame = show => request_frame(() => show(0))
-  for (const draw of ["draw", "drawIndexed"]) GPURenderPassEncoder.prototype[draw] = () => {}
+  const real = GPURenderPassEncoder.prototype.draw
+  GPURenderPassEncoder.prototype.draw = function (...values) {
+    if (is_drawing) real.apply(this, values)
+  }
 }
 
 // Holding up the browser's work.
@@ -38,6 +42,7 @@ function let_hold(job, type, method) {
 
 let_hold("copying", GPUBuffer, "mapAsync")
 let_hold("sealing", SubtleCrypto, "digest")
+let_hold("encoding", OffscreenCanvas, "convertToBlob")
 
 // A tab that's held here has its turn to store, and has stopped just as it began.
 {
@@ -106,6 +111,14 @@ async function finish() {
   await open_at(before)
   await press("New exposure")
   await until(() => number_in(corner()) > before)
+}
+
+// Gives the photograph a frame of light first.
+async function finish_lit() {
+  is_drawing = true
+  await new Promise(requestAnimationFrame)
+  is_drawing = false
+  await finish()
 }
 
 async function keep(number) {
