@@ -13,7 +13,57 @@ const save = (tab, number) =>
     return [was_busy, is_busy()]
   }, number)
 
+// Each photograph has a width of its own, by which its file is known.
+async function save_at_random(jobs, seed) {
+  const below = limit => (seed = (seed * 48271) % 2147483647) % limit
+  const tab = await open_tab()
+  let [photographs, saving, width] = [[{ number: 1, width: 160 }], new Set(), 160]
+  for (let round = 0; round < 4; round++) {
+    await tab.run(jobs => jobs.forEach(job => held.add(job)), jobs)
+    for (let step = 0; step < 12; step++) {
+      if (below(5) < 2) {
+        await tab.resize(++width, 100)
+        await tab.run(() => finish())
+        photographs = [...photographs.slice(-11), { number: photographs.at(-1).number + 1, width }]
+      } else {
+        // The oldest is soon dropped, and the newest is still exposing.
+        const chosen = photographs.at([0, -1, below(photographs.length)][below(3)])
+        assert.deepEqual(await save(tab, chosen.number), [saving.has(chosen), true])
+        saving.add(chosen)
+      }
+    }
+
+    await tab.run(() => held.clear())
+    const files = await take_downloads(saving.size)
+    assert.deepEqual(
+      files.map(([name, bytes]) => `${name} ${bytes.readUInt32BE(16)}`).sort(),
+      [...saving].map(it => `lightning-in-the-ash-${it.number}.png ${it.width}`).sort(),
+    )
+    saving.clear()
+  }
+
+  assert.ok(photographs[0].number > 3, "some were dropped")
+}
+
 await run_tests({
+  "each press gives the photograph that was open, while files are slow to make": () =>
+    save_at_random(["encoding"], 1),
+
+  "each press gives the photograph that was open, while the GPU is slow too": () =>
+    save_at_random(["copying", "encoding"], 2),
+
+  async "a new exposure can be saved while the lost one of its number still is"() {
+    const tab = await open_tab()
+    await tab.run(() => held.add("encoding"))
+    await save(tab, 1)
+    await tab.resize(170, 100)
+    await tab.run(() => until(() => waiting == 1).then(lose_gpu))
+    assert.deepEqual(await save(tab, 1), [false, true])
+    await tab.run(() => held.clear())
+    const files = await take_downloads(2)
+    assert.deepEqual(files.map(([, bytes]) => bytes.readUInt32BE(16)).sort(), [160, 170])
+  },
+
   async "Save on four photographs gives four files, though none has been made by the last press"() {
     const tab = await open_tab()
     const alone = []

@@ -18,6 +18,20 @@ let is_drawing = false
   }
 }
 
+let device
+{
+  const real = GPUAdapter.prototype.requestDevice
+  GPUAdapter.prototype.requestDevice = async function (...values) {
+    return (device = await real.apply(this, values))
+  }
+}
+
+async function lose_gpu() {
+  device.destroy()
+  await until(() => !corner())
+  await until(corner)
+}
+
 // Holding up the browser's work.
 
 // The address can hold a job from the start, as in `&held=reading`.
