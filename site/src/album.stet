@@ -1,5 +1,6 @@
 // The photographs from this visit and earlier ones. The shutter is still open on the last one.
 import browser
+import page
 import ./picture/photograph { Photograph }
 import ./shelf { Finished }
 
@@ -22,8 +23,10 @@ pub type Picture = plate(Photograph) | print(ImageData)
 // It's `unstored` if storage refuses or takes too long, and the album then says so.
 pub type Storing = settled | waiting | unstored
 
-// `is_chosen` says that someone wants it kept.
+// A number is used again if its plate is lost, but an `id` never is. `is_chosen` says that someone
+// wants it kept.
 pub data Exposure {
+  id: Text,
   number: Int,
   picture: Picture,
   flashes: Int = 0,
@@ -155,7 +158,7 @@ task restore {
     Finished { number, flashes, is_kept, pixels } = finished
     if number > @album.highest_number() {
       is_chosen = is_kept and @album.can_keep_more()
-      add(Exposure { number, flashes, is_chosen, picture: :print(pixels) })
+      add(Exposure { id: page.uuid(), number, flashes, is_chosen, picture: :print(pixels) })
     }
   }
 
@@ -202,7 +205,7 @@ pub fn wind_on(canvas: HTMLCanvasElement) {
 
   fresh = Photograph(canvas.width, canvas.height)
   number = max(@album.highest_number(), shelf.highest_unread) + 1
-  add(Exposure { number, picture: :plate(fresh) })
+  add(Exposure { id: page.uuid(), number, picture: :plate(fresh) })
 }
 
 action develop(number: Int, plate: Photograph) {

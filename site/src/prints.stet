@@ -80,7 +80,11 @@ view Album(index: Size, shown: Exposure) {
           />
           "Keep"
         </label>
-        <button class="primary" on.click={await save(shown)}>
+        <button
+          class="primary"
+          aria-busy={save.running_for(shown.id)}
+          on.click={save(shown.id, shown)}
+        >
           <Icon name={icons.download}/>"Save"
         </button>
         <button class="ghost" autofocus on.click={album.close()}>"Close"</button>
@@ -89,7 +93,10 @@ view Album(index: Size, shown: Exposure) {
   </Dialog>
 }
 
-fn save(exposure: Exposure) {
+// It has its own copy of the photograph, so the album can move on, close or drop it.
+action save(id: Text, exposure: Exposure) {
+  skip if running for id
+
   pixels = match exposure.picture {
     :plate(photograph) => await photograph.develop()
     :print(developed) => developed
