@@ -3,7 +3,7 @@ import sha256
 import test_tabs { BrowserTab, becomes_true, css, open_blank_tab, wait }
 import ./helpers {
   Seen, caption_of, color_on_print, contents_of, corner_of, finish_lit, finish_photograph,
-  finish_until, frame_time, from_to, is_shown_as_kept, is_white, leaf_through, look_at,
+  finish_until, frame_time, from_to, is_channel, is_shown_as_kept, is_white, leaf_through, look_at,
   look_at_shown, next_strike, not_stored, notes_of, number_of, numbers_stored, open_at,
   open_undrawn, open_world, press_keep_on, reload_later, small_window, trunk_of, twin_storm,
   wait_for_eruption, wait_for_flash, width, world_at,
@@ -148,6 +148,55 @@ test "a bolt that was counted before Keep still reaches the kept photograph" {
   expect becomes_true(400ms, () => is_shown_as_kept(tab))
   expect caption_of(tab) == "No. 1 · 1 flash · kept" and corner_of(tab) == "No. 2 · 0 flashes"
   expect trunk.all(at => is_white(color_on_print(tab, at, print: ".album canvas")))
+}
+
+// The album is open, and has just counted the first bolt, which is still on its way to the plate.
+fn open_at_first_flash() -> BrowserTab {
+  tab = open_world(seed: 3)
+  tab.set_gpu_drawing(false)
+  tab.click("Open the album")
+  wait_for_flash(tab)
+  tab.set_gpu_drawing(true)
+  tab
+}
+
+// How many of ten places on that bolt's main channels are lit on the photograph that's open.
+fn places_with_first_bolt(tab: BrowserTab) -> Int {
+  var twin = twin_storm(seed: 3)
+  trunk = trunk_of(next_strike(edit twin))
+  trunk.count(at => is_channel(color_on_print(tab, at, print: ".album canvas")))
+}
+
+test "a photograph that's kept just after a bolt is stored with it, though the tab is then hidden" {
+  set_time_limit(12m)
+  tab = open_at_first_flash()
+  tab.click("Keep")
+  wait(100ms)
+  tab.hide()
+  wait(3s)
+  expect numbers_stored(tab) == [1]
+  reloads = each(true, false)
+  if reloads { tab.reload() }
+  tab.show()
+  if reloads { wait_for_eruption(tab) } else { tab.click("Close") }
+
+  // If the storm has gone on, this is the rest of the flash's peak.
+  wait(frame_time * 5)
+  tab.click("Open the album")
+  wait(frame_time)
+  expect caption_of(tab) == "No. 2 · 0 flashes" and places_with_first_bolt(tab) == 0
+  tab.click("Earlier")
+  expect caption_of(tab) == "No. 1 · 1 flash · kept" and notes_of(tab) == []
+  expect places_with_first_bolt(tab) == 10
+
+  tab.set_gpu_drawing(false)
+  tab.click("Close")
+  expect becomes_true(
+    7s,
+    () => corner_of(tab) == if reloads { "No. 2 · 4 flashes" } else { "No. 2 · 3 flashes" },
+  )
+  tab.click("Replay")
+  expect tab.texts(css(".player h2")) == ["Bolt 4 · to the ground · 1 of 580 grains"]
 }
 
 test "pressing Keep twice on the photograph that's exposing finishes it once, and lets it go" {
