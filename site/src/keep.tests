@@ -199,6 +199,59 @@ test "a photograph that's kept just after a bolt is stored with it, though the t
   expect tab.texts(css(".player h2")) == ["Bolt 4 · to the ground · 1 of 580 grains"]
 }
 
+type Holdup = hidden | replaying | one_frame_a_second
+
+test "whatever stops the storm's frames, a photograph that's been finished by hand is stored" {
+  set_time_limit(24m)
+  (presses, frames, holdup) = each(
+    ("Keep", 0, Holdup.hidden),
+    ("Keep", 4, Holdup.hidden),
+    ("Keep", 1, Holdup.replaying),
+    ("Keep", 0, Holdup.one_frame_a_second),
+    ("Keep, Keep", 2, Holdup.hidden),
+    ("Keep, Keep", 3, Holdup.replaying),
+    ("New exposure", 0, Holdup.hidden),
+  )
+  tab = open_at_first_flash()
+  wait(frame_time * frames)
+  for button in presses.split_text(", ") { tab.click(button) }
+  match holdup {
+    :hidden => tab.hide()
+    :one_frame_a_second => tab.set_frame_rate(1)
+    :replaying => {
+      tab.click("Close")
+      tab.click("Replay")
+
+      // No photograph gains any light once the replay is under way.
+      tab.set_gpu_drawing(false)
+    }
+  }
+
+  wait(3s)
+  tab.set_gpu_drawing(false)
+  tab.reload()
+  tab.show()
+  wait_for_eruption(tab)
+  expect contents_of(tab) == ([1, 2], if presses == "Keep" { [1] } else { [] })
+  open_at(tab, 1)
+  expect caption_of(tab).starts_with("No. 1 · 1 flash") and places_with_first_bolt(tab) == 10
+}
+
+test "New exposure still waits for a replay to end, even in a hidden tab" {
+  set_time_limit(12m)
+  tab = open_undrawn()
+  tab.click("Open the album")
+  wait_for_flash(tab)
+  tab.click("New exposure")
+  tab.click("Replay")
+  tab.hide()
+  wait(3s)
+  tab.show()
+  tab.click("Replay")
+  expect corner_of(tab) == "No. 1 · 1 flash" and numbers_stored(tab) == []
+  expect becomes_true(400ms, () => corner_of(tab) == "No. 2 · 0 flashes")
+}
+
 test "pressing Keep twice on the photograph that's exposing finishes it once, and lets it go" {
   set_time_limit(12m)
   tab = open_undrawn()
