@@ -190,6 +190,9 @@ pub fn toggle_keep() {
 
 pub fn is_exposing_chosen() -> Bool { @exposures.last()?.is_chosen else false }
 
+// Whether Keep has been pressed on the photograph that's exposing, even if it was then let go.
+pub live is_exposing_awaited = @exposures.last()?.storing is some(:waiting | :unstored)
+
 // The GPU has gone. A plate's number may now be used again, so none goes on being developed.
 pub fn lose_plates() {
   develop.stop()

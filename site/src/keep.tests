@@ -3,8 +3,8 @@ import sha256
 import test_tabs { BrowserTab, becomes_true, css, open_blank_tab, wait }
 import ./helpers {
   Seen, caption_of, color_on_print, contents_of, corner_of, finish_lit, finish_photograph,
-  finish_until, frame_time, from_to, is_channel, is_shown_as_kept, is_white, leaf_through, look_at,
-  look_at_shown, next_strike, not_stored, notes_of, number_of, numbers_stored, open_at,
+  finish_until, frame_time, from_to, height, is_channel, is_shown_as_kept, is_white, leaf_through,
+  look_at, look_at_shown, next_strike, not_stored, notes_of, number_of, numbers_stored, open_at,
   open_undrawn, open_world, press_keep_on, reload_later, small_window, trunk_of, twin_storm,
   wait_for_eruption, wait_for_flash, width, world_at,
 }
@@ -151,11 +151,11 @@ test "a bolt that was counted before Keep still reaches the kept photograph" {
 }
 
 // The album is open, and has just counted the first bolt, which is still on its way to the plate.
-fn open_at_first_flash() -> BrowserTab {
-  tab = open_world(seed: 3)
-  tab.set_gpu_drawing(false)
+fn open_at_first_flash(frames_ago: Int = 0) -> BrowserTab {
+  tab = open_phone((width, height))
   tab.click("Open the album")
   wait_for_flash(tab)
+  wait(frame_time * frames_ago)
   tab.set_gpu_drawing(true)
   tab
 }
@@ -180,8 +180,8 @@ test "a photograph that's kept just after a bolt is stored with it, though the t
   tab.show()
   if reloads { wait_for_eruption(tab) } else { tab.click("Close") }
 
-  // If the storm has gone on, this is the rest of the flash's peak.
-  wait(frame_time * 5)
+  // If the storm has gone on, these frames have the flash's peak.
+  wait(frame_time * 3)
   tab.click("Open the album")
   wait(frame_time)
   expect caption_of(tab) == "No. 2 · 0 flashes" and places_with_first_bolt(tab) == 0
@@ -212,8 +212,7 @@ test "whatever stops the storm's frames, a photograph that's been finished by ha
     ("Keep, Keep", 3, Holdup.replaying),
     ("New exposure", 0, Holdup.hidden),
   )
-  tab = open_at_first_flash()
-  wait(frame_time * frames)
+  tab = open_at_first_flash(frames_ago: frames)
   for button in presses.split_text(", ") { tab.click(button) }
   match holdup {
     :hidden => tab.hide()

@@ -3,6 +3,7 @@ import browser
 import gpu
 import graphics
 import router
+import tab
 import ./album
 import ./arrows
 import ./picture/painter { Painter }
@@ -29,18 +30,30 @@ const reading_ms = 200.0
 // A GPU is `interrupted` if the page has had one, and `missing` if it never has.
 pub type GpuStatus = awaited | missing | running | interrupted
 
+// When the film is to wind on, if it has been asked to.
+type Winding = unasked | in_a_frame | at_once
+
 pub var gpu_status = GpuStatus.awaited
 pub var reading: Reading? = none
 pub var shows_charges = false
 var wants_blast = false
-var wants_new_exposure = false
+var winding = Winding.unasked
 var is_about_to_flash = false
 var wanted_picture: Scene? = none
 var screen: HTMLCanvasElement? = none
 
 pub fn show_on(canvas: HTMLCanvasElement) { @screen = canvas }
 
-pub fn start_new_exposure() { @wants_new_exposure = true }
+pub fn start_new_exposure() { @winding = :in_a_frame }
+
+// A hidden tab gets no frames, a slow one gets few, and a replay's are no use. New exposure can
+// wait for a replay to end, but a choice has to be stored.
+task limit_wait_for_frames {
+  run while @winding is :in_a_frame and (album.is_exposing_awaited or not replay.is_open)
+
+  await race(() => sleep(1s), () => { await until not tab.visible or replay.is_open })
+  @winding = :at_once
+}
 
 // Keeping the photograph that's exposing finishes it. That doesn't wait for a frame, which might
 // bring another bolt, unless one that has been counted has yet to reach the plate.
@@ -82,7 +95,7 @@ task find_gpu {
       @gpu_status = :interrupted
       @reading = none
       album.lose_plates()
-      @wants_new_exposure = false
+      @winding = :unasked
       replay.forget()
       @wanted_picture = none
       download.stop()
@@ -105,7 +118,11 @@ task play {
 
   var last_frame = await Window.next_frame(), unspent = step_seconds / 4
   loop {
-    now = await Window.next_frame()
+    now = await next_frame_unless_hurried() else {
+      wind_on_at_once(storm, painter, canvas)
+      continue
+    }
+
     before = replace(edit last_frame, now)
     seconds = F32((now - before) / 1000)
     if (now / reading_ms).floor() > (before / reading_ms).floor() { @reading = storm.reading() }
@@ -121,6 +138,16 @@ task play {
     replay.play_for((now.floor() - before.floor()).to_int_clamped())
     show_frame(replay.scene, edit storm, edit painter, edit unspent, seconds, canvas)
   }
+}
+
+fn next_frame_unless_hurried() -> F64? {
+  await race(
+    () => some(await Window.next_frame()),
+    () => {
+      await until @winding is :at_once
+      none
+    },
+  )
 }
 
 // `unspent` is the time that's left over from the storm's steps.
@@ -235,10 +262,20 @@ fn draw(storm: Storm, painter: Painter, canvas: HTMLCanvasElement) {
   wind_on_if_due(canvas)
 }
 
+// The plate gets its bolt early, and the storm and its own flash go on as they would have.
+fn wind_on_at_once(storm: Storm, painter: Painter, canvas: HTMLCanvasElement) {
+  if painter.is_about_to_flash() {
+    latest = replay.reel.strokes.last() else panic("each flash's bolt is kept for a replay")
+    draw(storm, painter.at_peak_of(latest.strike, replay.prefers_less_motion()), canvas)
+  } else {
+    draw(storm, painter, canvas)
+  }
+}
+
 fn wind_on_if_due(canvas: HTMLCanvasElement) {
   // A bolt that has been counted has to reach its plate first.
-  if @wants_new_exposure and not @is_about_to_flash {
-    @wants_new_exposure = false
+  if @winding is not :unasked and not @is_about_to_flash {
+    @winding = :unasked
     album.wind_on(canvas)
   }
 }

@@ -31,6 +31,12 @@ pub fn Painter.add_flash(edit self, strike: Strike, is_gentle: Bool) {
 
 pub fn Painter.is_about_to_flash(self) -> Bool { @flashes.any(flash => not flash.has_blazed()) }
 
+// Another painter, which has only this bolt's flash, at its peak.
+pub fn Painter.at_peak_of(self, strike: Strike, is_gentle: Bool) -> Painter {
+  flashes: List<Flash> = [Flash.at_peak(strike, is_gentle, 1)]
+  Painter { billows: @billows, flashes, map_strength: @map_strength }
+}
+
 pub spec fn Painter.has_flashes_of(self, other: Painter) -> Bool {
   identical(@flashes, other.flashes)
 }
