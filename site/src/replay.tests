@@ -516,45 +516,98 @@ test "Save picture gives the scene as it's shown, with no other bolt, and leaves
   expect tab.is_disabled("Earlier") and tab.is_disabled("Later") and numbers_stored(tab) == []
 }
 
-// The crater and the plume above it, in a window of this size.
-fn plume_in(across: Int, down: Int) -> BoundingBox {
+// Where a part of the world is, in a window of this size.
+fn box_in(across: Int, down: Int, from: Vec2, to: Vec2) -> BoundingBox {
   camera = stage.camera_for(F32(across) / F32(down))
   scale = F32(down) / camera.size.y
-  (corner, size) = ((vec2(-35, 5) - camera.top_left) * scale, vec2(70, 65) * scale)
+  (corner, size) = ((from - camera.top_left) * scale, (to - from) * scale)
   BoundingBox { x: F64(corner.x), y: F64(corner.y), width: F64(size.x), height: F64(size.y) }
 }
 
-test "on a phone, either way up, a replay works by touch and covers neither itself nor the plume" {
-  set_time_limit(12m)
+// The crater and the plume above it.
+fn plume_in(across: Int, down: Int) -> BoundingBox {
+  box_in(across, down, vec2(-35, 5), vec2(35, 70))
+}
+
+fn phone_at(time: Duration) -> BrowserTab {
   tab = open_blank_tab()
   tab.add_gpu()
   tab.add_touch_screen()
   tab.set_frame_rate(20)
   tab.set_gpu_drawing(false)
   tab.visit("/?seed=3")
-  wait(7s)
-  upright = [(390, 800), (360, 640), (320, 568), (768, 1024)]
-  for (across, down) in upright[..] + [(800, 390), (844, 300), (667, 375), (568, 320), (480, 300)] {
-    tab.resize(across, down)
-    tab.tap("Replay")
-    parts = "main > header, .controls button, .instruments, .player > *, .actions button"
+  wait(time)
+  tab
+}
+
+fn expect_replay_to_fit(tab: BrowserTab, across: Int, down: Int) {
+  crater = box_in(across, down, land.vent - vec2(6, 8), land.vent + vec2(6, 4))
+  for player in [".player", ".player > *"] {
+    parts = "main > header, .controls button, .instruments, {player}, .actions button"
     boxes = tab.bounding_boxes(css(parts))
     for k, box in boxes {
       expect box.x >= 0 and box.x + box.width <= F64(across)
       expect box.y >= 0 and box.y + box.height <= F64(down)
       expect not boxes[..k].any(other => other.overlaps(box))
+      expect not box.overlaps(crater)
+    }
+  }
+}
+
+fn drag_progress_to_end(tab: BrowserTab) {
+  slider = tab.bounding_box("Progress")
+  tab.finger_down("Progress", 8, slider.height / 2)
+  tab.finger_move("Progress", slider.width, slider.height / 2)
+  tab.finger_up()
+}
+
+test "on a small phone on its side, a tap on Thunder or Replay reaches that button" {
+  set_time_limit(12m)
+  tab = phone_at(6s)
+  for (across, down) in [(568, 240), (568, 260), (640, 256)] {
+    tab.resize(across, down)
+    tab.tap("Replay")
+    expect_replay_to_fit(tab, across, down)
+    for is_on in ["true", "false"] {
+      tab.tap("Thunder")
+      expect tab.attribute("Thunder", "aria-pressed") == is_on
     }
 
+    tab.tap("Replay")
+    wait(frame_time * 2)
+    expect caption_of(tab) == [] and tab.downloads() == []
+  }
+}
+
+test "on a small upright phone, a replay leaves the crater and the figures in view" {
+  set_time_limit(12m)
+  tab = phone_at(6s)
+  for (across, down) in [(320, 454), (320, 480), (412, 430)] {
+    tab.resize(across, down)
+    tab.tap("Replay")
+    drag_progress_to_end(tab)
+    expect caption_of(tab) == ["Bolt 4 · to the ground · 580 of 580 grains"]
+    expect figures_of(tab) == ["−124,135", "+53,760", "+70,375", "0", "Field at 67% of breakdown"]
+    expect_replay_to_fit(tab, across, down)
+    tab.tap("Back to the storm")
+  }
+}
+
+test "on a phone, either way up, a replay works by touch and covers neither itself nor the plume" {
+  set_time_limit(12m)
+  tab = phone_at(7s)
+  upright = [(390, 800), (360, 640), (320, 568), (768, 1024)]
+  for (across, down) in upright[..] + [(800, 390), (844, 300), (667, 375), (568, 320), (480, 300)] {
+    tab.resize(across, down)
+    tab.tap("Replay")
+    expect_replay_to_fit(tab, across, down)
     covers = tab.bounding_boxes(css("main > header, .controls button, .player, .actions button"))
     expect not covers.any(box => box.overlaps(plume_in(across, down)))
 
     tab.tap("Earlier bolt")
     expect tab.has_text(css(".player h2"), "Bolt 3 ")
     tab.tap("Later bolt")
-    slider = tab.bounding_box("Progress")
-    tab.finger_down("Progress", 8, slider.height / 2)
-    tab.finger_move("Progress", slider.width, slider.height / 2)
-    tab.finger_up()
+    drag_progress_to_end(tab)
     expect caption_of(tab) == ["Bolt 4 · to the ground · 580 of 580 grains"]
 
     tab.tap("Play")
