@@ -1,3 +1,4 @@
+import random
 import shading { Vec2, direction, vec2 }
 import test_tabs {
   BoundingBox, BrowserTab, TestColor, becomes_true, css, open_blank_tab, role, wait,
@@ -529,10 +530,10 @@ fn plume_in(across: Int, down: Int) -> BoundingBox {
   box_in(across, down, vec2(-35, 5), vec2(35, 70))
 }
 
-fn phone_at(time: Duration) -> BrowserTab {
+fn phone_at(time: Duration, has_touch_screen: Bool = true) -> BrowserTab {
   tab = open_blank_tab()
   tab.add_gpu()
-  tab.add_touch_screen()
+  if has_touch_screen { tab.add_touch_screen() }
   tab.set_frame_rate(20)
   tab.set_gpu_drawing(false)
   tab.visit("/?seed=3")
@@ -590,6 +591,42 @@ test "on a small upright phone, a replay leaves the crater and the figures in vi
     expect figures_of(tab) == ["−124,135", "+53,760", "+70,375", "0", "Field at 67% of breakdown"]
     expect_replay_to_fit(tab, across, down)
     tab.tap("Back to the storm")
+  }
+}
+
+// The height of each control and figure, and of the words that say that it's a replay.
+fn heights_of(tab: BrowserTab) -> List<F64> {
+  parts = "header p, .controls button, .instruments :is(dd, span), .replay :is(h2, button, input)"
+  tab.bounding_boxes(css(parts)).map(box => box.height)
+}
+
+test "a replay fits any window that's as large as one of the smallest three, with nothing shrunk" {
+  set_time_limit(12m)
+  tab = phone_at(6s, has_touch_screen: each(true, false))
+  tab.press("r")
+  tab.type("Progress", "100")
+
+  // These are as small as they've been on a large phone, one way up or the other.
+  least = [(390, 800), (844, 390)].map(((across, down)) => {
+    tab.resize(across, down)
+    heights_of(tab)
+  })
+
+  var rng = random.new(1)
+  for (narrowest, lowest) in [(568, 240), (320, 454), (412, 430)] {
+    // Most of the windows are near the smallest, and many are just as narrow or as low.
+    for room in [8, 30, 150, 400, 1500] {
+      for _ in 0..12 {
+        across = narrowest + max(rng.below(room * 5 / 4) - room / 4, 0)
+        down = lowest + max(rng.below(room * 5 / 4) - room / 4, 0)
+        tab.resize(across, down)
+        expect_replay_to_fit(tab, across, down)
+        heights = heights_of(tab)
+        expect heights.size == least[0].size
+        for k, tall in heights { expect tall >= min(least[0][k], least[1][k]) - 0.1 }
+        expect tab.bounding_boxes(css("button, input")).all(box => box.width >= 32)
+      }
+    }
   }
 }
 
