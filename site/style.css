@@ -84,6 +84,18 @@ dialog.album { --bar: 6rem; --notes: 0rem; width: fit-content; max-width: 98vw; 
   .actions button { height: auto; white-space: normal; line-height: 1.1; }
 }
 
+/* In a shorter one, the player would hide the crater, so it takes the title's place. */
+@media (max-width: 720px) and (orientation: portrait) and ((height < 568px) or ((width >= 440px) and (height < 610px))) {
+  .replaying > header { top: auto; bottom: 7.25rem; }
+  .replaying > header p { margin: 0; }
+  .replaying > header h1 { display: none; }
+  .player { position: fixed; top: 0.4rem; left: 0.5rem; right: 0.5rem; width: auto; max-width: none; padding-inline: 0.2rem; }
+  .actions { grid-row: 2; }
+}
+
+/* A long caption may take a second line there. */
+@media (width < 360px) and (height < 568px) and (orientation: portrait) { .replaying .controls { top: 6.6rem; } }
+
 /* On its side, the plume reaches the top of the window, so the buttons keep to the corners. */
 @media (max-height: 500px) and (orientation: landscape) {
   main > header { max-width: 15rem; }
@@ -97,6 +109,12 @@ dialog.album { --bar: 6rem; --notes: 0rem; width: fit-content; max-width: 98vw; 
   .player h2 { font-size: 0.75rem; }
   .actions { gap: 0.25rem; }
   .actions button { padding-inline: 0.5rem; gap: 0.25rem; font-size: 0.75rem; }
+}
+
+/* In a lower one, there's room for just one more row of buttons above the player. */
+@media (height < 280px) and (orientation: landscape) {
+  .actions { grid-auto-flow: column; }
+  .actions button { width: 5.6rem; height: 2.75rem; white-space: normal; line-height: 1.1; }
 }
 
 @media (orientation: portrait) { .print { width: min(24vw, 11dvh); font-size: 0.65rem; } }
