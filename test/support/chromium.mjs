@@ -22,7 +22,7 @@ const server = createServer(async (request, response) => {
   if (!type) return response.writeHead(404).end()
   response.writeHead(200, { "content-type": type }).end(readFileSync(join(process.env.SITE, path)))
 })
-await new Promise(resolve => server.listen(Number(process.env.PORT), "127.0.0.1", resolve))
+await new Promise(resolve => server.listen(0, "127.0.0.1", resolve))
 const origin = `http://127.0.0.1:${server.address().port}`
 
 // It sees only this site, and its own sandbox won't start for root.
@@ -117,9 +117,12 @@ class Tab {
     await this.wait_for_visit()
   }
 
-  resize(width, height) {
+  // The next photograph takes the canvas's size, which changes only in a frame.
+  async resize(width, height) {
     const screen = { width, height, deviceScaleFactor: 1, mobile: false }
-    return this.send("Emulation.setDeviceMetricsOverride", screen)
+    await this.send("Emulation.setDeviceMetricsOverride", screen)
+    const has_width = width => [...document.querySelectorAll("#world")].every(it => it.width == width)
+    await until("the canvas has that size", () => this.run(has_width, width))
   }
 
   close() { return send("Target.closeTarget", { targetId: this.target }) }
