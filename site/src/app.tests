@@ -51,7 +51,7 @@ test "without a GPU, the page says what it needs" {
 
 test "a volcano with streams of lava stands over a lake that mirrors it, and a camp of watchers" {
   set_time_limit(12m)
-  tab = open_world()
+  tab = open_world(draws: :all_frames)
   (sky, slope) = (color_at(tab, vec2(-40, 72)), color_at(tab, vec2(14, 79)))
   expect sky.b > sky.r + 20 and slope.b < sky.b - 20
   expect colors_along(tab, vec2(-6, 70), vec2(6, 70), 30).any(is_fiery)
@@ -65,7 +65,7 @@ test "a volcano with streams of lava stands over a lake that mirrors it, and a c
 
 test "the plume hides the sky, and glows from below" {
   set_time_limit(12m)
-  tab = open_world()
+  tab = open_world(draws: :all_frames)
   (cloud, sky) = (color_at(tab, vec2(0, 24)), color_at(tab, vec2(75, 24)))
   expect sky.b > sky.r + 20 and cloud.b < cloud.r + 20
   expect is_fiery(color_at(tab, vec2(0, 64)))
@@ -76,7 +76,7 @@ test "a bolt shows where it struck, lights the plume, fades, and stays on the ph
   var twin = twin_storm()
   trunk = trunk_of(next_strike(edit twin))
   beside = trunk[0] + vec2(6, -6)
-  tab = open_world()
+  tab = open_world(draws: :all_frames)
   expect tab.texts(css(".print span")) == ["No. 1 · 0 flashes"]
   unlit = color_at(tab, beside)
   unexposed = trunk.map(at => color_on_print(tab, at).b)
@@ -103,7 +103,7 @@ test "a new exposure starts blank, and the old one can still be seen and saved" 
   set_time_limit(12m)
   var twin = twin_storm()
   trunk = trunk_of(next_strike(edit twin))
-  tab = open_world()
+  tab = open_world(draws: :all_frames)
   skip_to_peak_of_flash(tab, "No. 1 · 1 flash")
   skip_through(tab, () => wait(1400ms))
   caption = tab.texts(css(".print span"))
@@ -149,7 +149,6 @@ test "a flash that's under way when a new exposure starts is on the old photogra
   trunk = trunk_of(next_strike(edit twin))
   tab = open_world(seed: 11)
   tab.click("Open the album")
-  tab.set_gpu_drawing(false)
   while tab.texts(css(".print span")) != ["No. 1 · 1 flash"] { wait(frame_time) }
   tab.set_gpu_drawing(true)
   tab.click("New exposure")
@@ -172,7 +171,6 @@ test "a flash that's under way when a new exposure starts is on the old photogra
 test "the film winds on at the ninth flash" {
   set_time_limit(12m)
   tab = open_world()
-  tab.set_gpu_drawing(false)
   var captions = Set<Text>()
   while captions.size < 10 {
     captions.add(tab.texts(css(".print span"))[0])
@@ -195,7 +193,7 @@ test "eight flashes all stay on their photograph, and the ninth is alone on the 
   expect places.all(own => not own.is_empty())
   (first_eight, ninth) = (places[..8].flat_map(own => own), places[8])
 
-  tab = open_world(seed: 13)
+  tab = open_world(seed: 13, draws: :all_frames)
   for count in 1..=8 {
     skip_to_peak_of_flash(tab, "No. 1 · {count.with_noun("flash", "flashes")}")
   }
@@ -239,7 +237,6 @@ test "once a phone has been turned on its side, a bolt near the window's edge is
   expect flashes <= 8
 
   tab = open_world(size: (200, 400))
-  tab.set_gpu_drawing(false)
   tab.resize(width, height)
   tab.point_at(css("#world"), 470, 150)
   tab.pointer_down()
@@ -262,7 +259,6 @@ test "however the window changes shape, each flash goes on a photograph of all t
   usual = (width, height)
   wide = (600, 200)
   tab = open_world()
-  tab.set_gpu_drawing(false)
 
   // This goes from each shape to each of the others.
   for (across, down) in [upright, wide, usual, wide, upright, usual] {
@@ -295,7 +291,6 @@ fn wind_on_to(tab: BrowserTab, last: Int) {
 test "the album keeps the last twelve photographs" {
   set_time_limit(12m)
   tab = open_world()
-  tab.set_gpu_drawing(false)
   wind_on_to(tab, 13)
   tab.click("Open the album")
   for _ in 0..11 { tab.click("Earlier") }
@@ -305,7 +300,6 @@ test "the album keeps the last twelve photographs" {
 test "a full album doesn't throw away the photograph that someone is looking at" {
   set_time_limit(12m)
   tab = open_world()
-  tab.set_gpu_drawing(false)
   wind_on_to(tab, 12)
   tab.click("Open the album")
   for _ in 0..11 { tab.click("Earlier") }
@@ -328,7 +322,7 @@ test "a full album doesn't throw away the photograph that someone is looking at"
 
 test "a finished photograph is the same after a reload, and gathers no more light" {
   set_time_limit(24m)
-  tab = open_world(seed: 3, size: small_window)
+  tab = open_world(seed: 3, size: small_window, draws: :all_frames)
   skip_to_peak_of_flash(tab, "No. 1 · 8 flashes")
   tab.set_gpu_drawing(false)
   wait_for_flash(tab)
@@ -366,7 +360,6 @@ test "a finished photograph is the same after a reload, and gathers no more ligh
 test "a finished photograph outlasts a lost GPU, and keeps its size" {
   set_time_limit(12m)
   tab = open_world()
-  tab.set_gpu_drawing(false)
   finish_photograph(tab)
   wait(3s)
   tab.lose_gpu(missing_for: 10s)
@@ -386,7 +379,7 @@ type Happening = finish | finish_unstored | visit | lose_gpu
 
 test "whatever happens to the page, the album has just the photographs that a plain list would" {
   set_time_limit(24m)
-  tab = open_world(size: small_window)
+  tab = open_world(size: small_window, draws: :all_frames)
   var rng = random.new(each(1, 2)), finished = List<Seen>()
   var happenings = List.filled(14, Happening.finish)
   for _ in 0..2 { happenings.extend([:finish_unstored, :visit, :lose_gpu]) }
@@ -425,7 +418,6 @@ test "whatever happens to the page, the album has just the photographs that a pl
 test "a later visit has the last eleven photographs, and those that were dropped aren't stored" {
   set_time_limit(12m)
   tab = open_world(size: small_window)
-  tab.set_gpu_drawing(false)
   wind_on_to(tab, 15)
   wait(3s)
   expect numbers_stored(tab) == [4, 5, 6, 7, 8, 9, 10, 11, 12, 13, 14]
@@ -448,7 +440,6 @@ test "a later visit has the last eleven photographs, and those that were dropped
 test "when storage is full, the album says which photograph isn't stored, and it can still be saved" {
   set_time_limit(12m)
   tab = open_world(size: small_window)
-  tab.set_gpu_drawing(false)
   finish_photograph(tab)
   wait(3s)
   tab.set_storage_full(true)
@@ -468,7 +459,6 @@ test "when storage is full, the album says which photograph isn't stored, and it
 test "a stored photograph that's overwritten with rubbish is left out" {
   set_time_limit(12m)
   tab = open_world(size: small_window)
-  tab.set_gpu_drawing(false)
   wind_on_to(tab, 4)
   expect numbers_stored(tab) == [1, 2, 3]
   tab.store_file("photograph/2", "rubbish".bytes)
@@ -486,7 +476,6 @@ fn with_bit_flipped(take bytes: List<u8>, at: Int) -> List<u8> {
 test "however a stored photograph is damaged, it's left out and cleared away" {
   set_time_limit(12m)
   tab = open_world(size: small_window)
-  tab.set_gpu_drawing(false)
   wind_on_to(tab, 11)
   files = List.filled_by(10, k => stored_bytes(tab, k + 1))
   (size, row) = (files[0].size, 160 * 4)
@@ -512,7 +501,6 @@ test "however a stored photograph is damaged, it's left out and cleared away" {
 test "with two tabs at work, each photograph that comes back is one of theirs, under its own caption" {
   set_time_limit(24m)
   tabs = [open_world(seed: 1, size: small_window), open_world(seed: 3, size: small_window)]
-  for tab in tabs { tab.set_gpu_drawing(false) }
   wait_for_flash(tabs[0])
 
   // They finish each number at about the same moment, and take turns to go first.
@@ -538,7 +526,7 @@ test "with two tabs at work, each photograph that comes back is one of theirs, u
 
 test "the eruption starts afresh when a lost GPU comes back" {
   set_time_limit(12m)
-  tab = open_world()
+  tab = open_world(draws: :all_frames)
   tab.click("Open the album")
   tab.lose_gpu(missing_for: 1s)
   expect not tab.is_visible("Open the album")
@@ -550,7 +538,6 @@ test "the eruption starts afresh when a lost GPU comes back" {
 test "while the GPU is away, the page doesn't blame the browser" {
   set_time_limit(12m)
   tab = open_world(seed: 3, size: small_window)
-  tab.set_gpu_drawing(false)
   tab.lose_gpu(missing_for: 10s)
   wait(5s)
   expect tab.texts(role(:alert)) == [interrupted]
@@ -559,7 +546,6 @@ test "while the GPU is away, the page doesn't blame the browser" {
 test "however long and however often the GPU is away, the page says so until it's back" {
   set_time_limit(12m)
   tab = open_world(size: small_window)
-  tab.set_gpu_drawing(false)
   for seconds in [0, 1, 4, 13] {
     expect tab.is_visible("Blast") and tab.texts(role(:alert)) == []
     tab.lose_gpu(missing_for: 1s * seconds)
@@ -576,7 +562,7 @@ test "however long and however often the GPU is away, the page says so until it'
 
 test "holding the pointer bends the plume toward it" {
   set_time_limit(12m)
-  tab = open_world()
+  tab = open_world(draws: :all_frames)
   (near_hand, far_side) = (vec2(55, 48), vec2(-55, 55))
   expect is_open_sky(color_at(tab, near_hand))
 
@@ -592,7 +578,7 @@ test "holding the pointer bends the plume toward it" {
 
 test "holding an arrow key bends the plume that way" {
   set_time_limit(12m)
-  tab = open_world()
+  tab = open_world(draws: :all_frames)
   (near_hand, far_side) = (vec2(80, 26), vec2(-80, 26))
   expect is_open_sky(color_at(tab, near_hand))
 
@@ -618,7 +604,6 @@ fn is_a_second_ahead_of(tab: BrowserTab, take twin: Storm) -> Bool {
 test "a second finger that brushes the screen doesn't take the updraft from the first" {
   set_time_limit(12m)
   tab = open_world()
-  tab.set_gpu_drawing(false)
   tab.finger_down(css("#world"), 330, 150)
   if each(false, true) {
     tab.finger_down(css("#world"), 100, 150, finger: 2)
@@ -632,7 +617,6 @@ test "a second finger that brushes the screen doesn't take the updraft from the 
 test "whatever the mouse and other fingers do, the storm follows the finger that holds it" {
   set_time_limit(12m)
   tab = open_world()
-  tab.set_gpu_drawing(false)
   tab.finger_down(css("#world"), 330, 150)
   var rng = random.new(1), down = Set<Int>()
   for _ in 0..20 {
@@ -660,7 +644,6 @@ test "each arrow key does just what dragging the pointer would, until it or the 
   (key, stride) =
     each(("left", vec2(-3, 0)), ("right", vec2(3, 0)), ("up", vec2(0, -3)), ("down", vec2(0, 3)))
   tab = open_world()
-  tab.set_gpu_drawing(false)
   var twin = twin_of_open_world()
   tab.key_down(key)
   twin.point(Hand { at: vec2(0, 24), is_pressed: true }, 0.05)
@@ -685,7 +668,6 @@ test "each arrow key does just what dragging the pointer would, until it or the 
 test "the instruments show the storm's own charges, and keep up with them" {
   set_time_limit(12m)
   tab = open_world()
-  tab.set_gpu_drawing(false)
   wait(1s)
   expect tab.texts(css(".instruments dt"))
     == ["Small grains", "Large grains", "Ground", "Total charge"]
@@ -708,7 +690,7 @@ test "the instruments show the storm's own charges, and keep up with them" {
 
 test "the map of charges is blue where the cloud is negative, and marks positive grains in amber" {
   set_time_limit(12m)
-  tab = open_world()
+  tab = open_world(draws: :all_frames)
   (from, to) = (vec2(-30, 22), vec2(30, 22))
   plain = colors_along(tab, from, to, 20).sum(color => color.b - color.r)
   tab.press("c")
@@ -724,7 +706,7 @@ test "the map of charges is blue where the cloud is negative, and marks positive
 
 test "lava bombs glow where they fly" {
   set_time_limit(12m)
-  tab = open_world()
+  tab = open_world(draws: :all_frames)
   bombs =
     specks_after(0ms).map(speck => speck.grain).filter(grain => grain.size > 0.93 and grain.age < 3)
   farthest = bombs.max_by(bomb => (bomb.at.x.abs() * 10).to_int_clamped())
@@ -735,7 +717,7 @@ test "lava bombs glow where they fly" {
 
 test "a blast lights up the sky round the crater" {
   set_time_limit(12m)
-  tab = open_world()
+  tab = open_world(draws: :all_frames)
   before = color_at(tab, vec2(-16, 68))
   tab.click("Blast")
   wait(frame_time * 2)
@@ -745,7 +727,6 @@ test "a blast lights up the sky round the crater" {
 test "nothing overlaps or leaves the window, whatever its shape and the photograph's" {
   set_time_limit(12m)
   tab = open_world(size: each((width, height), (150, 400)))
-  tab.set_gpu_drawing(false)
   for (across, down) in [(360, 720), (568, 320), (720, 360), (844, 300), (768, 1024), (1280, 600)] {
     tab.resize(across, down)
     boxes = tab.bounding_boxes(css("main > header, .controls, .instruments, .print"))
@@ -759,14 +740,13 @@ test "nothing overlaps or leaves the window, whatever its shape and the photogra
 test "an upright photograph keeps clear of the buttons once the phone is turned" {
   set_time_limit(12m)
   tab = open_world(size: (360, 720))
-  tab.set_gpu_drawing(false)
   tab.resize(720, 360)
   expect not tab.bounding_box(css(".print")).overlaps(tab.bounding_box("Thunder"))
 }
 
 test "thunder is off until it's asked for, and the storm goes on as it's switched on and off" {
   set_time_limit(12m)
-  tab = open_world()
+  tab = open_world(draws: :all_frames)
   expect tab.attribute("Thunder", "aria-pressed") == "false"
   tab.click("Thunder")
   skip_to_peak_of_flash(tab, "No. 1 · 1 flash")
@@ -782,7 +762,6 @@ test "thunder is off until it's asked for, and the storm goes on as it's switche
 test "a key that's held down flips its switch just once" {
   set_time_limit(12m)
   tab = open_world()
-  tab.set_gpu_drawing(false)
   for (key, button) in [("c", "Charges"), ("t", "Thunder")] {
     tab.key_down(key)
     for _ in 0..3 {
@@ -798,7 +777,7 @@ test "a key that's held down flips its switch just once" {
 
 test "a sweep of the pointer pulls a streamer of ash out of the plume" {
   set_time_limit(12m)
-  tab = open_world()
+  tab = open_world(draws: :all_frames)
 
   // A falling grain may twinkle at any one place, so this looks at several.
   (from, to) = (vec2(24, 54), vec2(32, 54))
@@ -819,7 +798,7 @@ test "for someone who prefers less motion, a bolt still shows but hardly lights 
   var twin = twin_storm()
   trunk = trunk_of(next_strike(edit twin))
   beside = trunk[0] + vec2(6, -6)
-  tab = open_world()
+  tab = open_world(draws: :all_frames)
   tab.set_reduced_motion(true)
   unlit = color_at(tab, beside)
   skip_to_peak_of_flash(tab, "No. 1 · 1 flash")

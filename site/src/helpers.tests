@@ -17,25 +17,32 @@ pub const small_window = (160, 100)
 pub const interrupted =
   "The graphics were interrupted. The eruption will start again when they're back."
 
-pub fn open_world(seed: u32 = 1, size: (Int, Int) = (width, height)) -> BrowserTab {
+// Drawing in software is slow, so most tests draw only the first three frames, which give No. 1
+// some light, and then any that they ask for.
+pub type Drawing = all_frames | first_frames | no_frames
+
+// The page, `at` this long after it opened, at 20 frames a second.
+pub fn open_world(
+  seed: u32 = 1,
+  size: (Int, Int) = (width, height),
+  at: Duration = frame_time * 3,
+  draws: Drawing = :first_frames,
+  has_touch_screen: Bool = false,
+) -> BrowserTab {
   tab = open_blank_tab()
   tab.add_gpu()
+  if has_touch_screen { tab.add_touch_screen() }
   tab.resize(size.0, size.1)
   tab.set_frame_rate(20)
+  tab.set_gpu_drawing(draws is not :no_frames)
   tab.visit("/?seed={seed}")
   wait(frame_time * 3)
+  tab.set_gpu_drawing(draws is :all_frames)
+  wait(at - frame_time * 3)
   tab
 }
 
-// The page at `/?seed=3`, this long after it opened. Nothing more is drawn until that's asked for.
-pub fn world_at(time: Duration, size: (Int, Int) = (width, height)) -> BrowserTab {
-  tab = open_world(seed: 3, size: size)
-  tab.set_gpu_drawing(false)
-  wait(time - frame_time * 3)
-  tab
-}
-
-// Drawing in software is slow, so this only draws the last frames, once `steps` are over.
+// This draws only the last frames, once `steps` are over.
 pub fn skip_through(tab: BrowserTab, steps: fn()) {
   tab.set_gpu_drawing(false)
   steps()
@@ -177,13 +184,6 @@ pub fn numbers_stored(tab: BrowserTab) -> List<Int> {
 
 pub fn number_in(text: Str) -> Int {
   text.replace("−", "-").replace(",", "").to_int() else panic("{text} isn't a number")
-}
-
-// No. 1 has its first frames of light, and nothing more is drawn until that's asked for.
-pub fn open_undrawn() -> BrowserTab {
-  tab = open_world(seed: 3, size: small_window)
-  tab.set_gpu_drawing(false)
-  tab
 }
 
 pub fn caption_of(tab: BrowserTab) -> Text { tab.texts(css(".album h2"))[0] }

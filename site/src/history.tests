@@ -3,7 +3,8 @@ import random
 import test_tabs { BrowserTab, wait }
 import ./helpers {
   Seen, contents_of, finish_lit, finish_photograph, frame_time, from_to, leaf_through,
-  look_at_shown, numbers_stored, open_undrawn, press_keep_on, stored_bytes, wait_for_eruption,
+  look_at_shown, numbers_stored, open_world, small_window, press_keep_on, stored_bytes,
+  wait_for_eruption,
 }
 
 with test_tabs
@@ -12,7 +13,7 @@ fn look_through(tab: BrowserTab) -> List<Seen> { leaf_through(tab, () => look_at
 
 test "Back and Forward are later visits, with every stored photograph and the choices made since" {
   set_time_limit(12m)
-  tab = open_undrawn()
+  tab = open_world(seed: 3, size: small_window)
   finish_photograph(tab)
   wait(3s)
   tab.visit("/?seed=7")
@@ -62,7 +63,7 @@ fn take_trip(tab: BrowserTab, trip: Trip, seed: Int) {
 
 test "however one tab leaves and comes back, a stored photograph only ever goes to make room" {
   set_time_limit(24m)
-  tab = open_undrawn()
+  tab = open_world(seed: 3, size: small_window)
   var rng = random.new(each(1, 2)), stored = List<(Int, List<u8>)>(), kept = Set<Int>()
 
   // Back and Forward always have a page to go to. The other trips come anywhere among them.

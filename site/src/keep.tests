@@ -5,8 +5,8 @@ import ./helpers {
   Seen, caption_of, color_on_print, contents_of, corner_of, finish_lit, finish_photograph,
   finish_until, frame_time, from_to, height, is_channel, is_shown_as_kept, is_white, leaf_through,
   look_at, look_at_shown, next_strike, not_stored, notes_of, number_of, numbers_stored, open_at,
-  open_undrawn, open_world, press_keep_on, reload_later, small_window, trunk_of, twin_storm,
-  wait_for_eruption, wait_for_flash, width, world_at,
+  open_world, press_keep_on, reload_later, small_window, trunk_of, twin_storm, wait_for_eruption,
+  wait_for_flash, width,
 }
 import ./picture/png
 
@@ -30,7 +30,7 @@ fn keep_second_of_fifteen(tab: BrowserTab) -> Seen {
 
 test "a kept photograph stays in its place, unchanged, through a reload and a lost GPU" {
   set_time_limit(12m)
-  tab = open_undrawn()
+  tab = open_world(seed: 3, size: small_window)
   before = keep_second_of_fifteen(tab)
   expect before.file.name == "lightning-in-the-ash-2.png"
   expect Set.of(png.pixels_of(before.file.body)).size > 50
@@ -46,7 +46,7 @@ test "a kept photograph stays in its place, unchanged, through a reload and a lo
 
 test "a photograph that's let go is unchanged, outlasts a reload, and then takes its turn by age" {
   set_time_limit(12m)
-  tab = open_undrawn()
+  tab = open_world(seed: 3, size: small_window)
   before = keep_second_of_fifteen(tab)
   press_keep_on(tab, 2)
   expect contents_of(tab) == ([2] + from_to(5, 15), []) and look_at(tab, 2) == before
@@ -60,7 +60,7 @@ test "a photograph that's let go is unchanged, outlasts a reload, and then takes
 
 test "with ten kept, an eleventh has to wait, and the film winds on past the one that's open" {
   set_time_limit(12m)
-  tab = open_undrawn()
+  tab = open_world(seed: 3, size: small_window)
   finish_until(tab, 12)
   tab.click("Open the album")
   tab.click("Earlier")
@@ -91,7 +91,7 @@ test "with ten kept, an eleventh has to wait, and the film winds on past the one
 
 test "Keep comes before Save for the keyboard, and Space flips it" {
   set_time_limit(12m)
-  tab = open_undrawn()
+  tab = open_world(seed: 3, size: small_window)
   finish_photograph(tab)
   open_at(tab, 1)
   tab.focus("Save")
@@ -105,7 +105,7 @@ test "Keep comes before Save for the keyboard, and Space flips it" {
 
 test "keeping the photograph that's exposing finishes it, and the next bolt is on the next alone" {
   set_time_limit(12m)
-  tab = world_at(7s, size: small_window)
+  tab = open_world(seed: 3, size: small_window, at: 7s)
   tab.click("Open the album")
   tab.click("Keep")
   wait(frame_time)
@@ -128,7 +128,7 @@ test "keeping the photograph that's exposing finishes it, and the next bolt is o
 
 test "a bolt that strikes in the very frame after Keep is on the next photograph" {
   set_time_limit(12m)
-  tab = world_at(9600ms, size: small_window)
+  tab = open_world(seed: 3, size: small_window, at: 9600ms)
   tab.click("Open the album")
   tab.click("Keep")
   wait(frame_time)
@@ -140,7 +140,6 @@ test "a bolt that was counted before Keep still reaches the kept photograph" {
   var twin = twin_storm(seed: 11)
   trunk = trunk_of(next_strike(edit twin))
   tab = open_world(seed: 11)
-  tab.set_gpu_drawing(false)
   tab.click("Open the album")
   wait_for_flash(tab)
   tab.set_gpu_drawing(true)
@@ -152,7 +151,7 @@ test "a bolt that was counted before Keep still reaches the kept photograph" {
 
 // The album is open, and has just counted the first bolt, which is still on its way to the plate.
 fn open_at_first_flash(frames_ago: Int = 0) -> BrowserTab {
-  tab = open_phone((width, height))
+  tab = open_world(seed: 3, draws: :no_frames, has_touch_screen: true)
   tab.click("Open the album")
   wait_for_flash(tab)
   wait(frame_time * frames_ago)
@@ -238,7 +237,7 @@ test "whatever stops the storm's frames, a photograph that's been finished by ha
 
 test "New exposure still waits for a replay to end, even in a hidden tab" {
   set_time_limit(12m)
-  tab = open_undrawn()
+  tab = open_world(seed: 3, size: small_window)
   tab.click("Open the album")
   wait_for_flash(tab)
   tab.click("New exposure")
@@ -253,7 +252,7 @@ test "New exposure still waits for a replay to end, even in a hidden tab" {
 
 test "pressing Keep twice on the photograph that's exposing finishes it once, and lets it go" {
   set_time_limit(12m)
-  tab = open_undrawn()
+  tab = open_world(seed: 3, size: small_window)
   if each(false, true) { wait_for_flash(tab) }
   tab.click("Open the album")
   tab.click("Keep")
@@ -266,7 +265,7 @@ test "pressing Keep twice on the photograph that's exposing finishes it once, an
 test "however soon after Keep the GPU is lost, a photograph that was shown as kept is still there" {
   set_time_limit(12m)
   (frames, outcome) = each((0, false), (2, false), (6, true))
-  tab = open_undrawn()
+  tab = open_world(seed: 3, size: small_window)
   tab.click("Open the album")
   wait_for_flash(tab)
   tab.click("Keep")
@@ -284,7 +283,7 @@ test "however soon after Keep the GPU is lost, a photograph that was shown as ke
 
 test "a choice that storage refuses holds for this visit, and the album says that it isn't stored" {
   set_time_limit(12m)
-  tab = open_undrawn()
+  tab = open_world(seed: 3, size: small_window)
   finish_photograph(tab)
   was_kept = each(false, true)
   if was_kept { press_keep_on(tab, 1) }
@@ -307,7 +306,7 @@ test "a choice that storage refuses holds for this visit, and the album says tha
 
 test "keeping a photograph that storage refused stores it after all, if there's room by then" {
   set_time_limit(12m)
-  tab = open_undrawn()
+  tab = open_world(seed: 3, size: small_window)
   tab.set_storage_full(true)
   finish_photograph(tab)
   before = look_at(tab, 1)
@@ -332,7 +331,7 @@ fn old_file(number: Int) -> List<u8> {
 
 test "photographs from before there was a Keep come back as ordinary ones, and can be kept" {
   set_time_limit(12m)
-  tab = open_undrawn()
+  tab = open_world(seed: 3, size: small_window)
   for number in 1..=3 { tab.store_file("photograph/{number}", old_file(number)) }
   tab.reload()
   wait_for_eruption(tab)
@@ -353,7 +352,7 @@ type Deed = finish | press_keep | visit | lose_gpu
 
 test "whatever is kept and let go, the album has just the photographs that a plain list would" {
   set_time_limit(24m)
-  tab = open_undrawn()
+  tab = open_world(seed: 3, size: small_window)
   var rng = random.new(each(1, 2)), finished = List<Int>(), kept = Set<Int>()
   var deeds = List.filled(14, Deed.finish) + List.filled(24, Deed.press_keep)
   deeds.extend([:visit, :lose_gpu])
@@ -401,8 +400,7 @@ test "whatever is kept and let go, the album has just the photographs that a pla
 
 test "another tab neither replaces nor drops a kept photograph, even at the same moment" {
   set_time_limit(24m)
-  tabs = [open_undrawn(), open_world(seed: 1, size: small_window)]
-  tabs[1].set_gpu_drawing(false)
+  tabs = [open_world(seed: 3, size: small_window), open_world(seed: 1, size: small_window)]
   finish_photograph(tabs[0])
   press_keep_on(tabs[0], 1)
   finish_photograph(tabs[1])
@@ -432,9 +430,9 @@ test "another tab neither replaces nor drops a kept photograph, even at the same
 
 test "two tabs that have the same photograph can both keep it, and either can let it go" {
   set_time_limit(12m)
-  first = open_undrawn()
+  first = open_world(seed: 3, size: small_window)
   finish_photograph(first)
-  second = open_undrawn()
+  second = open_world(seed: 3, size: small_window)
   for tab in [first, second] {
     press_keep_on(tab, 1)
     expect look_at(tab, 1).notes == []
@@ -447,7 +445,7 @@ test "two tabs that have the same photograph can both keep it, and either can le
 
 test "storage never has more kept than can come back, and drops one whose release it refused" {
   set_time_limit(12m)
-  tab = open_undrawn()
+  tab = open_world(seed: 3, size: small_window)
   for number in 1..=11 { tab.store_file("photograph/{number}", old_file(number)) }
   tab.reload()
   wait_for_eruption(tab)
@@ -484,21 +482,10 @@ fn expect_album_to_fit(tab: BrowserTab, window: (Int, Int)) {
 
 const phones = [(390, 800), (800, 390), (320, 568), (568, 320), (667, 375), (844, 300)]
 
-fn open_phone(size: (Int, Int)) -> BrowserTab {
-  tab = open_blank_tab()
-  tab.add_gpu()
-  tab.add_touch_screen()
-  tab.resize(size.0, size.1)
-  tab.set_frame_rate(20)
-  tab.set_gpu_drawing(false)
-  tab.visit("/?seed=3")
-  wait_for_eruption(tab)
-  tab
-}
-
 test "on a phone, either way up, a tap keeps a photograph or lets it go, and the album fits" {
   set_time_limit(12m)
-  tab = open_phone(each((390, 800), (800, 390), (320, 568)))
+  size = each((390, 800), (800, 390), (320, 568))
+  tab = open_world(seed: 3, size: size, draws: :no_frames, has_touch_screen: true)
   finish_photograph(tab)
   open_at(tab, 1)
   for window in phones {
@@ -514,7 +501,8 @@ test "on a phone, either way up, a tap keeps a photograph or lets it go, and the
 
 test "the album still fits a phone with a long number and both of its notes" {
   set_time_limit(12m)
-  tab = open_phone(each((195, 400), (400, 195)))
+  size = each((195, 400), (400, 195))
+  tab = open_world(seed: 3, size: size, draws: :no_frames, has_touch_screen: true)
   for number in 101..=110 { tab.store_file("photograph/{number}", old_file(number)) }
   tab.reload()
   wait_for_eruption(tab)

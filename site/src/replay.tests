@@ -6,7 +6,7 @@ import test_tabs {
 import ./helpers {
   color_at, color_on_print, corner_of, finish_photograph, frame_time, height, interrupted,
   is_channel, is_fiery, is_white, next_strike, number_in, numbers_stored, open_world, pixel_of,
-  places_only_on, trunk_of, twin_storm, wait_for_eruption, wait_for_flash, width, world_at,
+  places_only_on, trunk_of, twin_storm, wait_for_eruption, wait_for_flash, width,
 }
 import ./picture/png
 import ./picture/stage
@@ -37,7 +37,7 @@ fn expect_bolt_four(tab: BrowserTab) {
 
 test "Replay waits for the first flash, and then opens the latest bolt, with its own figures" {
   set_time_limit(12m)
-  tab = world_at(1s)
+  tab = open_world(seed: 3, at: 1s)
   tab.press("r")
   expect tab.is_disabled("Replay") and caption_of(tab) == []
   wait_for_flash(tab)
@@ -51,7 +51,7 @@ test "Replay waits for the first flash, and then opens the latest bolt, with its
 
 test "a replay says what it is, and puts away the hint and the photograph until it's left" {
   set_time_limit(12m)
-  tab = world_at(7s)
+  tab = open_world(seed: 3, at: 7s)
   for way_back in ["Replay", "Back to the storm"] {
     tab.click("Replay")
     expect tab.texts(css("header p")) == ["This is a replay. The storm is waiting."]
@@ -66,7 +66,7 @@ test "a replay says what it is, and puts away the hint and the photograph until 
 
 test "R does nothing while the album is open, even if nothing there has the focus" {
   set_time_limit(12m)
-  tab = world_at(7s)
+  tab = open_world(seed: 3, at: 7s)
   tab.click("Open the album")
   tab.press("r")
   tab.click("New exposure")
@@ -86,7 +86,7 @@ test "R does nothing while the album is open, even if nothing there has the focu
 
 test "the last eight bolts can be leafed through, and each opens at 0 and plays" {
   set_time_limit(12m)
-  tab = world_at(22s)
+  tab = open_world(seed: 3, at: 22s)
   tab.click("Replay")
   expect caption_of(tab) == ["Bolt 11 · to the ground · 1 of 397 grains"]
   expect tab.is_disabled("Later bolt")
@@ -108,7 +108,7 @@ test "the last eight bolts can be leafed through, and each opens at 0 and plays"
 
 test "a replay outlasts a change of window, but a lost GPU ends it and forgets the bolts" {
   set_time_limit(12m)
-  tab = world_at(7s)
+  tab = open_world(seed: 3, at: 7s)
   tab.press("r")
   for (across, down) in [(390, 800), (800, 390)] {
     tab.resize(across, down)
@@ -168,7 +168,7 @@ test "a replay marks the start and the grains reached, and at 100 the bolt blaze
   behind = early.filter(at => (at - strike.jumps[0].from).length() > 4)[..12]
   beside = vec2(-12, 25)
 
-  tab = world_at(7s)
+  tab = open_world(seed: 3, at: 7s)
   tab.press("r")
   show(tab, 50)
   halfway = colors_at(tab, trunk + ahead + behind + [beside])
@@ -221,7 +221,7 @@ test "a replay's map shows the charges that the bolt found, and at 100 those tha
   expect struck.any(speck => speck.charge > 0) and struck.any(speck => speck.charge < 0)
   expect struck.size >= 8 and spared.size >= 8
 
-  tab = world_at(7s)
+  tab = open_world(seed: 3, at: 7s)
   tab.press("r")
   tab.press("c")
   wait(300ms)
@@ -251,7 +251,7 @@ fn progress_of(tab: BrowserTab) -> Int { number_in(tab.value("Progress")) }
 
 test "a bolt plays in five seconds, and Space pauses it, resumes it and starts it again" {
   set_time_limit(12m)
-  tab = world_at(7s)
+  tab = open_world(seed: 3, at: 7s)
 
   // This leaves the focus on a button, which Space mustn't press.
   tab.click("Replay")
@@ -283,7 +283,7 @@ test "a bolt plays in five seconds, and Space pauses it, resumes it and starts i
 
 test "Left and Right move the slider by one and pause, wherever the focus is" {
   set_time_limit(12m)
-  tab = world_at(7s)
+  tab = open_world(seed: 3, at: 7s)
   tab.press("r")
   wait(1s)
   tab.press("right")
@@ -314,7 +314,7 @@ test "Left and Right move the slider by one and pause, wherever the focus is" {
 
 test "with reduced motion, each bolt waits at 0 for Play" {
   set_time_limit(12m)
-  tab = world_at(7s)
+  tab = open_world(seed: 3, at: 7s)
   tab.set_reduced_motion(true)
   tab.press("r")
   wait(10s)
@@ -344,7 +344,7 @@ fn sweep(tab: BrowserTab) {
 
 test "after a minute of meddling in a replay, the storm goes on as if it had never stopped" {
   set_time_limit(24m)
-  tab = world_at(7s)
+  tab = open_world(seed: 3, at: 7s)
   tab.press("r")
   for key in ["left", "right", "up", "down"] {
     tab.click("Earlier bolt")
@@ -378,7 +378,7 @@ test "after a minute of meddling in a replay, the storm goes on as if it had nev
 
 test "a pointer that has moved during a replay makes no gust, however short the replay" {
   set_time_limit(12m)
-  tab = world_at(7s)
+  tab = open_world(seed: 3, at: 7s)
   tab.point_at(css("#world"), 180, 140)
   for (x, length) in [(300.0, 500ms), (200.0, 0ms)] {
     wait(frame_time * 2)
@@ -394,7 +394,7 @@ test "a pointer that has moved during a replay makes no gust, however short the 
 test "a blast and a held arrow go on after a replay just as they would have, and so does Blast's rest" {
   set_time_limit(12m)
   bolts = [false, true].map(replays => {
-    tab = world_at(3s)
+    tab = open_world(seed: 3, at: 3s)
     tab.key_down("up")
     wait(frame_time * 2)
     tab.press("b")
@@ -424,7 +424,7 @@ test "a flash that's under way waits for a replay, and its photograph is just as
   trunk = trunk_of(twin_strokes(1)[0].strike)
   beside = trunk[0] + vec2(6, -6)
   photographs = [false, true].map(replays => {
-    tab = world_at(1s)
+    tab = open_world(seed: 3, at: 1s)
     wait_for_flash(tab)
     if replays {
       tab.press("r")
@@ -463,7 +463,7 @@ test "a flash that's under way waits for a replay, and its photograph is just as
 
 test "a photograph that was just finished is stored during a replay" {
   set_time_limit(12m)
-  tab = world_at(7s)
+  tab = open_world(seed: 3, at: 7s)
   finish_photograph(tab)
   tab.press("r")
   wait(3s)
@@ -484,7 +484,7 @@ test "Save picture gives the scene as it's shown, with no other bolt, and leaves
     List.filled_by(3, k => places_only_on(strikes, k)).flat_map(own => own).filter(at => at.y < 55)
   places = trunk_of(strikes[3])
     + List.filled_by(49, k => vec2(F32(k % 7) * 27.1 - 80, F32(k / 7) * 17.1 + 1))
-  tab = world_at(7s)
+  tab = open_world(seed: 3, at: 7s)
   tab.press("r")
   for earlier, progress in [100, 50] {
     show(tab, progress)
@@ -530,17 +530,6 @@ fn plume_in(across: Int, down: Int) -> BoundingBox {
   box_in(across, down, vec2(-35, 5), vec2(35, 70))
 }
 
-fn phone_at(time: Duration, has_touch_screen: Bool = true) -> BrowserTab {
-  tab = open_blank_tab()
-  tab.add_gpu()
-  if has_touch_screen { tab.add_touch_screen() }
-  tab.set_frame_rate(20)
-  tab.set_gpu_drawing(false)
-  tab.visit("/?seed=3")
-  wait(time)
-  tab
-}
-
 fn expect_replay_to_fit(tab: BrowserTab, across: Int, down: Int) {
   crater = box_in(across, down, land.vent - vec2(6, 8), land.vent + vec2(6, 4))
   for player in [".player", ".player > *"] {
@@ -564,7 +553,7 @@ fn drag_progress_to_end(tab: BrowserTab) {
 
 test "on a small phone on its side, a tap on Thunder or Replay reaches that button" {
   set_time_limit(12m)
-  tab = phone_at(6s)
+  tab = open_world(seed: 3, at: 6s, draws: :no_frames, has_touch_screen: true)
   for (across, down) in [(568, 240), (568, 260), (640, 256)] {
     tab.resize(across, down)
     tab.tap("Replay")
@@ -582,7 +571,7 @@ test "on a small phone on its side, a tap on Thunder or Replay reaches that butt
 
 test "on a small upright phone, a replay leaves the crater and the figures in view" {
   set_time_limit(12m)
-  tab = phone_at(6s)
+  tab = open_world(seed: 3, at: 6s, draws: :no_frames, has_touch_screen: true)
   for (across, down) in [(320, 454), (320, 480), (412, 430)] {
     tab.resize(across, down)
     tab.tap("Replay")
@@ -602,7 +591,7 @@ fn heights_of(tab: BrowserTab) -> List<F64> {
 
 test "a replay fits any window that's as large as one of the smallest three, with nothing shrunk" {
   set_time_limit(12m)
-  tab = phone_at(6s, has_touch_screen: each(true, false))
+  tab = open_world(seed: 3, at: 6s, draws: :no_frames, has_touch_screen: each(true, false))
   tab.press("r")
   tab.type("Progress", "100")
 
@@ -632,7 +621,7 @@ test "a replay fits any window that's as large as one of the smallest three, wit
 
 test "on a phone, either way up, a replay works by touch and covers neither itself nor the plume" {
   set_time_limit(12m)
-  tab = phone_at(7s)
+  tab = open_world(seed: 3, at: 7s, draws: :no_frames, has_touch_screen: true)
   upright = [(390, 800), (360, 640), (320, 568), (768, 1024)]
   for (across, down) in upright[..] + [(800, 390), (844, 300), (667, 375), (568, 320), (480, 300)] {
     tab.resize(across, down)
