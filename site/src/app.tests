@@ -2,11 +2,15 @@ import random
 import shading { Vec2, vec2 }
 import test_tabs { BrowserTab, TestColor, becomes_true, css, open_blank_tab, open_tab, role, wait }
 import ./helpers {
-  Seen, color_at, color_on_print, corner_of, finish_photograph, frame_time, height, interrupted,
-  is_channel, is_fiery, is_white, leaf_through, look_at_shown, next_strike, not_stored, number_in,
-  number_of, numbers_finished, numbers_stored, open_previous, open_world, pixel_of, places_only_on,
-  save_shown, size_shown, skip_through, small_window, stored_bytes, trunk_of, twin_storm,
-  wait_for_eruption, wait_for_flash, width,
+  Drawing, Seen, album_canvas, bolt_caption_of, caption_of, color_at, color_in_album,
+  color_in_corner, color_in_file, color_of_pixel, contents_of, corner_canvas, corner_of, draw_frame,
+  expect_to_fit, finish_lit, finish_photograph, finish_until, first_trunk, frame_time, from_to,
+  height, interrupted, is_channel, is_fiery, is_replaying, is_shown_as_kept, is_white, look_at,
+  look_at_shown, look_through, next_strike, not_stored, notes_of, number_in, number_of,
+  numbers_finished, numbers_stored, only_text_of, open_at, open_previous, open_world, pixel_of,
+  places_all_over, places_only_on, press_keep_on, reload_later, save_shown, size_of, skip_through,
+  small_window, stored_bytes, trunk_of, twin_storm, wait_for_eruption, wait_for_flash, width,
+  window_box,
 }
 import ./picture/png
 import ./picture/stage
@@ -31,7 +35,7 @@ fn specks_after(time: Duration) -> List<Speck> {
 
 fn skip_to_peak_of_flash(tab: BrowserTab, caption: Str) {
   skip_through(tab, () => {
-    while tab.texts(css(".print span")) != [caption] { wait(frame_time) }
+    while corner_of(tab) != caption { wait(frame_time) }
     wait(150ms)
   })
 }
@@ -73,13 +77,12 @@ test "the plume hides the sky, and glows from below" {
 
 test "a bolt shows where it struck, lights the plume, fades, and stays on the photograph" {
   set_time_limit(12m)
-  var twin = twin_storm()
-  trunk = trunk_of(next_strike(edit twin))
+  trunk = first_trunk()
   beside = trunk[0] + vec2(6, -6)
   tab = open_world(draws: :all_frames)
-  expect tab.texts(css(".print span")) == ["No. 1 · 0 flashes"]
+  expect corner_of(tab) == "No. 1 · 0 flashes"
   unlit = color_at(tab, beside)
-  unexposed = trunk.map(at => color_on_print(tab, at).b)
+  unexposed = trunk.map(at => color_in_corner(tab, at).b)
 
   skip_to_peak_of_flash(tab, "No. 1 · 1 flash")
 
@@ -91,22 +94,21 @@ test "a bolt shows where it struck, lights the plume, fades, and stays on the ph
   skip_through(tab, () => wait(1500ms))
   expect not trunk.any(at => is_white(color_at(tab, at)))
   expect color_at(tab, beside).b < unlit.b + 30
-  expect trunk.sum(at => color_on_print(tab, at).b) > unexposed.sum() + 60 * trunk.size
+  expect trunk.sum(at => color_in_corner(tab, at).b) > unexposed.sum() + 60 * trunk.size
 
   tab.click("Open the album")
   wait(frame_time * 2)
-  expect trunk.all(at => is_white(color_on_print(tab, at, print: ".album canvas")))
-  expect not is_white(color_on_print(tab, beside, print: ".album canvas"))
+  expect trunk.all(at => is_white(color_in_album(tab, at)))
+  expect not is_white(color_in_album(tab, beside))
 }
 
 test "a new exposure starts blank, and the old one can still be seen and saved" {
   set_time_limit(12m)
-  var twin = twin_storm()
-  trunk = trunk_of(next_strike(edit twin))
+  trunk = first_trunk()
   tab = open_world(draws: :all_frames)
   skip_to_peak_of_flash(tab, "No. 1 · 1 flash")
   skip_through(tab, () => wait(1400ms))
-  caption = tab.texts(css(".print span"))
+  caption = corner_of(tab)
   skip_through(tab, () => {
     tab.click("Open the album")
     tab.click("New exposure")
@@ -114,13 +116,13 @@ test "a new exposure starts blank, and the old one can still be seen and saved" 
     tab.click("Open the album")
   })
 
-  expect tab.texts(css(".album h2")) == ["No. 2 · 0 flashes"] and tab.is_disabled("Later")
-  expect not trunk.any(at => is_white(color_on_print(tab, at, print: ".album canvas")))
+  expect caption_of(tab) == "No. 2 · 0 flashes" and tab.is_disabled("Later")
+  expect not trunk.any(at => is_white(color_in_album(tab, at)))
 
   tab.click("Earlier")
   wait(frame_time * 2)
-  expect tab.texts(css(".album h2")) == caption and tab.is_disabled("Earlier")
-  expect trunk.all(at => is_white(color_on_print(tab, at, print: ".album canvas")))
+  expect caption_of(tab) == caption and tab.is_disabled("Earlier")
+  expect trunk.all(at => is_white(color_in_album(tab, at)))
 
   tab.click("Save")
   expect becomes_true(1s, () => tab.downloads().size == 1)
@@ -131,32 +133,28 @@ test "a new exposure starts blank, and the old one can still be seen and saved" 
   // The file has the very colors that the album shows, along the bolt and all over the picture.
   pixels = png.pixels_of(file.body)
   expect pixels.size == width * height * 4
-  for at in trunk + List.filled_by(49, k => vec2(F32(k % 7) * 27.1 - 80, F32(k / 7) * 17.1 + 1)) {
-    (x, y) = pixel_of(at)
-    start = (y.to_int_clamped(0, height) * width + x.to_int_clamped(0, width)) * 4
-    shown = color_on_print(tab, at, print: ".album canvas")
-    expect pixels[start..start + 4].map(byte => Int(byte)) == [shown.r, shown.g, shown.b, 255]
+  for at in trunk + places_all_over() {
+    expect color_in_file(pixels, at) == TestColor { ..color_in_album(tab, at), a: 255 }
   }
 }
 
 fn colors_in_album(tab: BrowserTab, places: [Vec2]) -> List<TestColor> {
-  places.map(at => color_on_print(tab, at, print: ".album canvas"))
+  places.map(at => color_in_album(tab, at))
 }
 
 test "a flash that's under way when a new exposure starts is on the old photograph alone" {
   set_time_limit(12m)
-  var twin = twin_storm(seed: 11)
-  trunk = trunk_of(next_strike(edit twin))
+  trunk = first_trunk(seed: 11)
   tab = open_world(seed: 11)
   tab.click("Open the album")
-  while tab.texts(css(".print span")) != ["No. 1 · 1 flash"] { wait(frame_time) }
+  while corner_of(tab) != "No. 1 · 1 flash" { wait(frame_time) }
   tab.set_gpu_drawing(true)
   tab.click("New exposure")
-  expect becomes_true(400ms, () => tab.texts(css(".print span")) == ["No. 2 · 0 flashes"])
+  expect becomes_true(400ms, () => corner_of(tab) == "No. 2 · 0 flashes")
 
   tab.click("Open the album")
   wait(frame_time * 2)
-  expect tab.texts(css(".album h2")) == ["No. 2 · 0 flashes"]
+  expect caption_of(tab) == "No. 2 · 0 flashes"
 
   // The bolt still glows in the sky, but the new picture has only the crater's light there.
   expect trunk.all(at => color_at(tab, at).b > 160)
@@ -164,7 +162,7 @@ test "a flash that's under way when a new exposure starts is on the old photogra
 
   tab.click("Earlier")
   wait(frame_time * 2)
-  expect tab.texts(css(".album h2")) == ["No. 1 · 1 flash"]
+  expect caption_of(tab) == "No. 1 · 1 flash"
   expect colors_in_album(tab, trunk).all(is_white)
 }
 
@@ -173,7 +171,7 @@ test "the film winds on at the ninth flash" {
   tab = open_world()
   var captions = Set<Text>()
   while captions.size < 10 {
-    captions.add(tab.texts(css(".print span"))[0])
+    captions.add(corner_of(tab))
     wait(500ms)
   }
 
@@ -199,17 +197,17 @@ test "eight flashes all stay on their photograph, and the ninth is alone on the 
   }
 
   skip_through(tab, () => wait(250ms))
-  expect becomes_true(200ms, () => tab.texts(css(".print span")) == ["No. 2 · 1 flash"])
+  expect becomes_true(200ms, () => corner_of(tab) == "No. 2 · 1 flash")
   wait(200ms)
   tab.click("Open the album")
   wait(frame_time * 2)
-  expect tab.texts(css(".album h2")) == ["No. 2 · 1 flash"]
+  expect caption_of(tab) == "No. 2 · 1 flash"
   expect colors_in_album(tab, ninth).all(is_channel)
   expect colors_in_album(tab, first_eight).all(is_clear_of_channels)
 
   tab.click("Earlier")
   wait(frame_time * 2)
-  expect tab.texts(css(".album h2")) == ["No. 1 · 8 flashes"]
+  expect caption_of(tab) == "No. 1 · 8 flashes"
   expect colors_in_album(tab, first_eight).all(is_channel)
   expect colors_in_album(tab, ninth).all(is_clear_of_channels)
 }
@@ -249,7 +247,7 @@ test "once a phone has been turned on its side, a bolt near the window's edge is
   tab.pointer_up()
   tab.click("Open the album")
   wait(frame_time * 2)
-  expect shape_of(tab, ".album canvas") == shape_of(tab, "#world")
+  expect shape_of(tab, album_canvas) == shape_of(tab, "#world")
   expect colors_in_album(tab, far_trunk).all(is_channel)
 }
 
@@ -264,50 +262,41 @@ test "however the window changes shape, each flash goes on a photograph of all t
   for (across, down) in [upright, wide, usual, wide, upright, usual] {
     tab.resize(across, down)
     wait_for_flash(tab)
-    expect shape_of(tab, ".print canvas") == F32(across) / F32(down)
+    expect shape_of(tab, corner_canvas) == F32(across) / F32(down)
   }
 
   // A larger window of the same shape shows no more, so the film stays where it is.
   tab.resize(width * 2, height * 2)
   wait_for_flash(tab)
-  expect tab.texts(css(".print span")) == ["No. 7 · 2 flashes"]
+  expect corner_of(tab) == "No. 7 · 2 flashes"
 }
 
 // A canvas's width over its height.
 fn shape_of(tab: BrowserTab, canvas: Str) -> F32 {
-  [across, down] = ["width", "height"].filter_map(side => tab.attribute(css(canvas), side))
-    else panic("a canvas has a size")
-  F32(number_in(across)) / F32(number_in(down))
-}
-
-fn wind_on_to(tab: BrowserTab, last: Int) {
-  for number in 2..=last {
-    tab.click("Open the album")
-    tab.click("New exposure")
-    expect becomes_true(1s, () => tab.has_text(css(".print"), "No. {number} "))
-  }
+  (across, down) = size_of(tab, canvas)
+  F32(across) / F32(down)
 }
 
 test "the album keeps the last twelve photographs" {
   set_time_limit(12m)
   tab = open_world()
-  wind_on_to(tab, 13)
+  finish_until(tab, 13)
   tab.click("Open the album")
   for _ in 0..11 { tab.click("Earlier") }
-  expect tab.has_text(css(".album h2"), "No. 2 ") and tab.is_disabled("Earlier")
+  expect number_of(caption_of(tab)) == 2 and tab.is_disabled("Earlier")
 }
 
 test "a full album doesn't throw away the photograph that someone is looking at" {
   set_time_limit(12m)
   tab = open_world()
-  wind_on_to(tab, 12)
+  finish_until(tab, 12)
   tab.click("Open the album")
   for _ in 0..11 { tab.click("Earlier") }
 
   // This makes the next flash wind the film on.
   tab.resize(width, height + 100)
   wait_for_flash(tab)
-  expect tab.has_text(css(".print"), "No. 13 ") and tab.has_text(css(".album h2"), "No. 1 ")
+  expect number_of(corner_of(tab)) == 13 and number_of(caption_of(tab)) == 1
   tab.click("Save")
   expect becomes_true(1s, () => tab.downloads().size == 1)
   expect tab.downloads()[0].name == "lightning-in-the-ash-1.png"
@@ -315,9 +304,9 @@ test "a full album doesn't throw away the photograph that someone is looking at"
   // The next oldest went in its place.
   expect numbers_stored(tab) == [1, 3, 4, 5, 6, 7, 8, 9, 10, 11, 12]
   tab.click("Later")
-  expect tab.has_text(css(".album h2"), "No. 3 ")
+  expect number_of(caption_of(tab)) == 3
   tab.click("Earlier")
-  expect tab.has_text(css(".album h2"), "No. 1 ")
+  expect number_of(caption_of(tab)) == 1
 }
 
 test "a finished photograph is the same after a reload, and gathers no more light" {
@@ -336,7 +325,7 @@ test "a finished photograph is the same after a reload, and gathers no more ligh
   wait_for_eruption(tab)
   expect corner_of(tab) == "No. 2 · 0 flashes"
   open_previous(tab)
-  expect tab.texts(css(".album h2")) == ["No. 1 · 8 flashes"]
+  expect caption_of(tab) == "No. 1 · 8 flashes"
   file = save_shown(tab)
   expect file.name == "lightning-in-the-ash-1.png" and png.pixels_of(file.body) == pixels
 
@@ -345,16 +334,16 @@ test "a finished photograph is the same after a reload, and gathers no more ligh
 
   // The album shows those very colors, too.
   tab.resize(width, height)
-  box = tab.bounding_box(css(".album canvas"))
+  box = tab.bounding_box(css(album_canvas))
   for k in 0..20 {
     (x, y) = (k * 8 + 3, k * 37 % 100)
     scale = box.width / 160
-    shown = tab.color_at(css(".album canvas"), (F64(x) + 0.5) * scale, (F64(y) + 0.5) * scale)
-    expect pixels[(y * 160 + x) * 4..][..3].map(byte => Int(byte)) == [shown.r, shown.g, shown.b]
+    shown = tab.color_at(css(album_canvas), (F64(x) + 0.5) * scale, (F64(y) + 0.5) * scale)
+    expect color_of_pixel(pixels, 160, x, y) == shown
   }
 
   tab.click("Zoom in")
-  expect becomes_true(1s, () => tab.bounding_box(css(".album canvas")).width > box.width * 1.2)
+  expect becomes_true(1s, () => tab.bounding_box(css(album_canvas)).width > box.width * 1.2)
 }
 
 test "a finished photograph outlasts a lost GPU, and keeps its size" {
@@ -370,9 +359,9 @@ test "a finished photograph outlasts a lost GPU, and keeps its size" {
   expect tab.texts(role(:alert)) == []
 
   tab.click("Open the album")
-  expect tab.texts(css(".album h2")) == ["No. 2 · 0 flashes"] and size_shown(tab) == ["200", "400"]
+  expect caption_of(tab) == "No. 2 · 0 flashes" and size_of(tab, album_canvas) == (200, 400)
   tab.click("Earlier")
-  expect tab.texts(css(".album h2")) == ["No. 1 · 0 flashes"] and size_shown(tab) == ["480", "300"]
+  expect caption_of(tab) == "No. 1 · 0 flashes" and size_of(tab, album_canvas) == (480, 300)
 }
 
 type Happening = finish | finish_unstored | visit | lose_gpu
@@ -411,14 +400,14 @@ test "whatever happens to the page, the album has just the photographs that a pl
     wait_for_eruption(tab)
     highest = finished.map(seen => number_of(seen.caption)).max() else 0
     expect corner_of(tab) == "No. {highest + 1} · 0 flashes"
-    expect leaf_through(tab, () => look_at_shown(tab)) == finished
+    expect look_through(tab) == finished
   }
 }
 
 test "a later visit has the last eleven photographs, and those that were dropped aren't stored" {
   set_time_limit(12m)
   tab = open_world(size: small_window)
-  wind_on_to(tab, 15)
+  finish_until(tab, 15)
   wait(3s)
   expect numbers_stored(tab) == [4, 5, 6, 7, 8, 9, 10, 11, 12, 13, 14]
 
@@ -446,20 +435,20 @@ test "when storage is full, the album says which photograph isn't stored, and it
   finish_photograph(tab)
   wait(3s)
   expect number_of(corner_of(tab)) == 3
-  [first, second] = leaf_through(tab, () => look_at_shown(tab)) else panic("two are finished")
+  [first, second] = look_through(tab) else panic("two are finished")
   expect first.notes == [] and second.notes == [not_stored]
   expect second.file.name == "lightning-in-the-ash-2.png"
 
   tab.reload()
   wait_for_eruption(tab)
   expect corner_of(tab) == "No. 2 · 0 flashes"
-  expect leaf_through(tab, () => look_at_shown(tab)) == [first]
+  expect look_through(tab) == [first]
 }
 
 test "a stored photograph that's overwritten with rubbish is left out" {
   set_time_limit(12m)
   tab = open_world(size: small_window)
-  wind_on_to(tab, 4)
+  finish_until(tab, 4)
   expect numbers_stored(tab) == [1, 2, 3]
   tab.store_file("photograph/2", "rubbish".bytes)
   tab.reload()
@@ -476,7 +465,7 @@ fn with_bit_flipped(take bytes: List<u8>, at: Int) -> List<u8> {
 test "however a stored photograph is damaged, it's left out and cleared away" {
   set_time_limit(12m)
   tab = open_world(size: small_window)
-  wind_on_to(tab, 11)
+  finish_until(tab, 11)
   files = List.filled_by(10, k => stored_bytes(tab, k + 1))
   (size, row) = (files[0].size, 160 * 4)
   flashes_at = (files[2].find_bytes(`"flashes":0`) else panic("the label is in the file")) + 10
@@ -513,13 +502,13 @@ test "with two tabs at work, each photograph that comes back is one of theirs, u
     expect becomes_true(1s, () => tabs.all(tab => number_of(corner_of(tab)) == number + 1))
   }
 
-  theirs = tabs.flat_map(tab => leaf_through(tab, () => look_at_shown(tab)))
+  theirs = tabs.flat_map(tab => look_through(tab))
   expect theirs.size == 6 and theirs[0].caption != theirs[3].caption
   expect theirs[0].file != theirs[3].file
   tabs[1].close()
   tabs[0].reload()
   wait_for_eruption(tabs[0])
-  back = leaf_through(tabs[0], () => look_at_shown(tabs[0]))
+  back = look_through(tabs[0])
   expect back.map(seen => number_of(seen.caption)) == [1, 2, 3]
   expect back.all(seen => theirs.has(seen))
 }
@@ -730,10 +719,7 @@ test "nothing overlaps or leaves the window, whatever its shape and the photogra
   for (across, down) in [(360, 720), (568, 320), (720, 360), (844, 300), (768, 1024), (1280, 600)] {
     tab.resize(across, down)
     boxes = tab.bounding_boxes(css("main > header, .controls, .instruments, .print"))
-    for k, box in boxes {
-      expect box.x + box.width <= F64(across) and box.y >= 0
-      expect not boxes[..k].any(other => other.overlaps(box))
-    }
+    expect_to_fit(boxes, window_box(across, down))
   }
 }
 
@@ -795,8 +781,7 @@ test "a sweep of the pointer pulls a streamer of ash out of the plume" {
 
 test "for someone who prefers less motion, a bolt still shows but hardly lights the plume" {
   set_time_limit(12m)
-  var twin = twin_storm()
-  trunk = trunk_of(next_strike(edit twin))
+  trunk = first_trunk()
   beside = trunk[0] + vec2(6, -6)
   tab = open_world(draws: :all_frames)
   tab.set_reduced_motion(true)

@@ -1,6 +1,8 @@
 // What the page's tests share.
-import shading { Vec2 }
-import test_tabs { BrowserTab, TestColor, TestFile, becomes_true, css, open_blank_tab, wait }
+import shading { Vec2, vec2 }
+import test_tabs {
+  BoundingBox, BrowserTab, TestColor, TestFile, becomes_true, css, open_blank_tab, wait,
+}
 import ./picture/patterns { distance_to_line }
 import ./picture/stage
 import ./session
@@ -42,6 +44,12 @@ pub fn open_world(
   tab
 }
 
+pub fn draw_frame(tab: BrowserTab) {
+  tab.set_gpu_drawing(true)
+  wait(frame_time)
+  tab.set_gpu_drawing(false)
+}
+
 // This draws only the last frames, once `steps` are over.
 pub fn skip_through(tab: BrowserTab, steps: fn()) {
   tab.set_gpu_drawing(false)
@@ -69,6 +77,11 @@ pub fn trunk_of(strike: Strike) -> List<Vec2> {
   List.filled_by(10, k => trunk[k * trunk.size / 10].from)
 }
 
+pub fn first_trunk(seed: u32 = 1) -> List<Vec2> {
+  var twin = twin_storm(seed: seed)
+  trunk_of(next_strike(edit twin))
+}
+
 // Where a place in the world is in the window.
 pub fn pixel_of(at: Vec2) -> (F64, F64) {
   camera = stage.camera_for(F32(width) / F32(height))
@@ -81,9 +94,32 @@ pub fn color_at(tab: BrowserTab, at: Vec2) -> TestColor {
   tab.color_at(css("#world"), x, y)
 }
 
-pub fn color_on_print(tab: BrowserTab, at: Vec2, print: Str = ".print canvas") -> TestColor {
-  ((x, y), box) = (pixel_of(at), tab.bounding_box(css(print)))
-  tab.color_at(css(print), x * box.width / F64(width), y * box.height / F64(height))
+fn color_on_photograph(tab: BrowserTab, canvas: Str, at: Vec2) -> TestColor {
+  ((x, y), box) = (pixel_of(at), tab.bounding_box(css(canvas)))
+  tab.color_at(css(canvas), x * box.width / F64(width), y * box.height / F64(height))
+}
+
+pub fn color_in_corner(tab: BrowserTab, at: Vec2) -> TestColor {
+  color_on_photograph(tab, corner_canvas, at)
+}
+
+pub fn color_in_album(tab: BrowserTab, at: Vec2) -> TestColor {
+  color_on_photograph(tab, album_canvas, at)
+}
+
+// `pixels` are those of a saved file that's `across` pixels wide.
+pub fn color_of_pixel(pixels: [u8], across: Int, x: Int, y: Int) -> TestColor {
+  start = (y * across + x) * 4
+  TestColor { r: pixels[start], g: pixels[start + 1], b: pixels[start + 2], a: pixels[start + 3] }
+}
+
+pub fn color_in_file(pixels: [u8], at: Vec2) -> TestColor {
+  (x, y) = pixel_of(at)
+  color_of_pixel(pixels, width, x.to_int_clamped(0, width), y.to_int_clamped(0, height))
+}
+
+pub fn places_all_over() -> List<Vec2> {
+  List.filled_by(49, k => vec2(F32(k % 7) * 27.1 - 80, F32(k / 7) * 17.1 + 1))
 }
 
 pub fn is_fiery(color: TestColor) -> Bool { color.r > 150 and color.r > color.b + 60 }
@@ -104,15 +140,25 @@ pub fn places_only_on(strikes: [Strike], which: Int) -> List<Vec2> {
 pub fn is_channel(color: TestColor) -> Bool { color.g > 190 and color.b > 230 }
 
 pub fn wait_for_flash(tab: BrowserTab) {
-  caption = tab.texts(css(".print span"))
-  while tab.texts(css(".print span")) == caption { wait(frame_time) }
+  caption = corner_of(tab)
+  while corner_of(tab) == caption { wait(frame_time) }
 }
 
 pub fn wait_for_eruption(tab: BrowserTab) {
   expect becomes_true(20s, () => tab.is_visible("Open the album"))
 }
 
-pub fn corner_of(tab: BrowserTab) -> Text { tab.texts(css(".print span"))[0] }
+pub const corner_canvas = ".print canvas"
+pub const album_canvas = ".album canvas"
+
+pub fn only_text_of(tab: BrowserTab, selector: Str) -> Text {
+  texts = tab.texts(css(selector))
+  expect texts.size == 1
+  texts[0]
+}
+
+// The caption of the photograph that's exposing.
+pub fn corner_of(tab: BrowserTab) -> Text { only_text_of(tab, ".print span") }
 
 // Presses New exposure, and waits for the film to wind on.
 pub fn finish_photograph(tab: BrowserTab) {
@@ -135,27 +181,29 @@ pub fn open_previous(tab: BrowserTab) {
   tab.click("Earlier")
 }
 
-// The size in pixels of the photograph that's open.
-pub fn size_shown(tab: BrowserTab) -> List<Text> {
-  ["width", "height"].filter_map(side => tab.attribute(css(".album canvas"), side))
+// A canvas's width and height, in pixels.
+pub fn size_of(tab: BrowserTab, canvas: Str) -> (Int, Int) {
+  [across, down] = ["width", "height"].filter_map(side => tab.attribute(css(canvas), side))
+    else panic("a canvas has a size")
+  (number_in(across), number_in(down))
 }
 
 // All that can be seen of a finished photograph. `notes` are what the album says under it.
-pub data Seen { caption: Text, size: List<Text>, file: TestFile, notes: List<Text> }
+pub data Seen { caption: Text, size: (Int, Int), file: TestFile, notes: List<Text> }
 
 pub fn look_at_shown(tab: BrowserTab) -> Seen {
   Seen {
-    caption: tab.texts(css(".album h2"))[0],
-    size: size_shown(tab),
+    caption: caption_of(tab),
+    size: size_of(tab, album_canvas),
     file: save_shown(tab),
-    notes: tab.texts(css(".album p")),
+    notes: notes_of(tab),
   }
 }
 
 // Looks at each finished photograph, from the oldest on, and closes the album again.
-pub fn leaf_through<T>(tab: BrowserTab, look: fn() -> T) -> List<T> {
+fn leaf_through<T>(tab: BrowserTab, look: fn() -> T) -> List<T> {
   tab.click("Open the album")
-  expect tab.texts(css(".album p")) == []
+  expect notes_of(tab) == []
   var seen = List<T>()
   while tab.is_enabled("Earlier") {
     tab.click("Earlier")
@@ -166,12 +214,14 @@ pub fn leaf_through<T>(tab: BrowserTab, look: fn() -> T) -> List<T> {
   seen
 }
 
+pub fn look_through(tab: BrowserTab) -> List<Seen> { leaf_through(tab, () => look_at_shown(tab)) }
+
 pub fn number_of(caption: Str) -> Int { number_in(caption.words().list()[1]) }
 
 pub const not_stored = "Not stored. Save it before you leave."
 
 pub fn numbers_finished(tab: BrowserTab) -> List<Int> {
-  leaf_through(tab, () => number_of(tab.texts(css(".album h2"))[0]))
+  leaf_through(tab, () => number_of(caption_of(tab)))
 }
 
 pub fn stored_bytes(tab: BrowserTab, number: Int) -> List<u8> {
@@ -186,7 +236,8 @@ pub fn number_in(text: Str) -> Int {
   text.replace("−", "-").replace(",", "").to_int() else panic("{text} isn't a number")
 }
 
-pub fn caption_of(tab: BrowserTab) -> Text { tab.texts(css(".album h2"))[0] }
+// The caption of the photograph that's open.
+pub fn caption_of(tab: BrowserTab) -> Text { only_text_of(tab, ".album h2") }
 
 pub fn notes_of(tab: BrowserTab) -> List<Text> { tab.texts(css(".album p")) }
 
@@ -199,6 +250,7 @@ pub fn is_shown_as_kept(tab: BrowserTab) -> Bool {
 
 pub fn finish_until(tab: BrowserTab, exposing: Int) {
   while number_of(corner_of(tab)) < exposing { finish_photograph(tab) }
+  expect number_of(corner_of(tab)) == exposing
 }
 
 pub fn open_at(tab: BrowserTab, number: Int) {
@@ -246,8 +298,24 @@ pub fn look_at(tab: BrowserTab, number: Int) -> Seen {
 
 // Gives the photograph a frame of light first, so that no two are alike.
 pub fn finish_lit(tab: BrowserTab) {
-  tab.set_gpu_drawing(true)
-  wait(frame_time)
-  tab.set_gpu_drawing(false)
+  draw_frame(tab)
   finish_photograph(tab)
+}
+
+pub fn is_replaying(tab: BrowserTab) -> Bool { tab.count(css(".player h2")) > 0 }
+
+// The caption of the bolt that's being replayed.
+pub fn bolt_caption_of(tab: BrowserTab) -> Text { only_text_of(tab, ".player h2") }
+
+pub fn window_box(across: Int, down: Int) -> BoundingBox {
+  BoundingBox { x: 0, y: 0, width: F64(across), height: F64(down) }
+}
+
+// Each box is inside `room`, and overlaps none of the others.
+pub fn expect_to_fit(boxes: [BoundingBox], room: BoundingBox) {
+  for k, box in boxes {
+    expect box.x >= room.x and box.x + box.width <= room.x + room.width
+    expect box.y >= room.y and box.y + box.height <= room.y + room.height
+    expect not boxes[..k].any(other => other.overlaps(box))
+  }
 }

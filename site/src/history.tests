@@ -2,14 +2,18 @@
 import random
 import test_tabs { BrowserTab, wait }
 import ./helpers {
-  Seen, contents_of, finish_lit, finish_photograph, frame_time, from_to, leaf_through,
-  look_at_shown, numbers_stored, open_world, small_window, press_keep_on, stored_bytes,
-  wait_for_eruption,
+  Drawing, Seen, album_canvas, bolt_caption_of, caption_of, color_at, color_in_album,
+  color_in_corner, color_in_file, color_of_pixel, contents_of, corner_canvas, corner_of, draw_frame,
+  expect_to_fit, finish_lit, finish_photograph, finish_until, first_trunk, frame_time, from_to,
+  height, interrupted, is_channel, is_fiery, is_replaying, is_shown_as_kept, is_white, look_at,
+  look_at_shown, look_through, next_strike, not_stored, notes_of, number_in, number_of,
+  numbers_finished, numbers_stored, only_text_of, open_at, open_previous, open_world, pixel_of,
+  places_all_over, places_only_on, press_keep_on, reload_later, save_shown, size_of, skip_through,
+  small_window, stored_bytes, trunk_of, twin_storm, wait_for_eruption, wait_for_flash, width,
+  window_box,
 }
 
 with test_tabs
-
-fn look_through(tab: BrowserTab) -> List<Seen> { leaf_through(tab, () => look_at_shown(tab)) }
 
 test "Back and Forward are later visits, with every stored photograph and the choices made since" {
   set_time_limit(12m)

@@ -2,11 +2,15 @@ import random
 import sha256
 import test_tabs { BrowserTab, becomes_true, css, open_blank_tab, wait }
 import ./helpers {
-  Seen, caption_of, color_on_print, contents_of, corner_of, finish_lit, finish_photograph,
-  finish_until, frame_time, from_to, height, is_channel, is_shown_as_kept, is_white, leaf_through,
-  look_at, look_at_shown, next_strike, not_stored, notes_of, number_of, numbers_stored, open_at,
-  open_world, press_keep_on, reload_later, small_window, trunk_of, twin_storm, wait_for_eruption,
-  wait_for_flash, width,
+  Drawing, Seen, album_canvas, bolt_caption_of, caption_of, color_at, color_in_album,
+  color_in_corner, color_in_file, color_of_pixel, contents_of, corner_canvas, corner_of, draw_frame,
+  expect_to_fit, finish_lit, finish_photograph, finish_until, first_trunk, frame_time, from_to,
+  height, interrupted, is_channel, is_fiery, is_replaying, is_shown_as_kept, is_white, look_at,
+  look_at_shown, look_through, next_strike, not_stored, notes_of, number_in, number_of,
+  numbers_finished, numbers_stored, only_text_of, open_at, open_previous, open_world, pixel_of,
+  places_all_over, places_only_on, press_keep_on, reload_later, save_shown, size_of, skip_through,
+  small_window, stored_bytes, trunk_of, twin_storm, wait_for_eruption, wait_for_flash, width,
+  window_box,
 }
 import ./picture/png
 
@@ -122,8 +126,7 @@ test "keeping the photograph that's exposing finishes it, and the next bolt is o
   expect caption_of(tab) == "No. 1 · 4 flashes · kept"
   tab.click("Close")
   tab.click("Replay")
-  expect tab.has_text(css(".player h2"), "Bolt 5 ")
-    and tab.has_text(css(".player h2"), " of 974 grains")
+  expect bolt_caption_of(tab) == "Bolt 5 · to the ground · 1 of 974 grains"
 }
 
 test "a bolt that strikes in the very frame after Keep is on the next photograph" {
@@ -137,8 +140,7 @@ test "a bolt that strikes in the very frame after Keep is on the next photograph
 
 test "a bolt that was counted before Keep still reaches the kept photograph" {
   set_time_limit(12m)
-  var twin = twin_storm(seed: 11)
-  trunk = trunk_of(next_strike(edit twin))
+  trunk = first_trunk(seed: 11)
   tab = open_world(seed: 11)
   tab.click("Open the album")
   wait_for_flash(tab)
@@ -146,7 +148,7 @@ test "a bolt that was counted before Keep still reaches the kept photograph" {
   tab.click("Keep")
   expect becomes_true(400ms, () => is_shown_as_kept(tab))
   expect caption_of(tab) == "No. 1 · 1 flash · kept" and corner_of(tab) == "No. 2 · 0 flashes"
-  expect trunk.all(at => is_white(color_on_print(tab, at, print: ".album canvas")))
+  expect trunk.all(at => is_white(color_in_album(tab, at)))
 }
 
 // The album is open, and has just counted the first bolt, which is still on its way to the plate.
@@ -161,9 +163,8 @@ fn open_at_first_flash(frames_ago: Int = 0) -> BrowserTab {
 
 // How many of ten places on that bolt's main channels are lit on the photograph that's open.
 fn places_with_first_bolt(tab: BrowserTab) -> Int {
-  var twin = twin_storm(seed: 3)
-  trunk = trunk_of(next_strike(edit twin))
-  trunk.count(at => is_channel(color_on_print(tab, at, print: ".album canvas")))
+  trunk = first_trunk(seed: 3)
+  trunk.count(at => is_channel(color_in_album(tab, at)))
 }
 
 test "a photograph that's kept just after a bolt is stored with it, though the tab is then hidden" {
@@ -195,7 +196,7 @@ test "a photograph that's kept just after a bolt is stored with it, though the t
     () => corner_of(tab) == if reloads { "No. 2 · 4 flashes" } else { "No. 2 · 3 flashes" },
   )
   tab.click("Replay")
-  expect tab.texts(css(".player h2")) == ["Bolt 4 · to the ground · 1 of 580 grains"]
+  expect bolt_caption_of(tab) == "Bolt 4 · to the ground · 1 of 580 grains"
 }
 
 type Holdup = hidden | replaying | one_frame_a_second
@@ -292,7 +293,7 @@ test "a choice that storage refuses holds for this visit, and the album says tha
   tab.set_storage_full(true)
   open_at(tab, 1)
   tab.click("Keep")
-  expect becomes_true(3s, () => notes_of(tab) == ["Not stored. Save it before you leave."])
+  expect becomes_true(3s, () => notes_of(tab) == [not_stored])
   expect is_shown_as_kept(tab) == not was_kept
 
   tab.lose_gpu(missing_for: 1s)
@@ -336,7 +337,7 @@ test "photographs from before there was a Keep come back as ordinary ones, and c
   tab.reload()
   wait_for_eruption(tab)
   expect contents_of(tab) == ([1, 2, 3, 4], [])
-  back = leaf_through(tab, () => look_at_shown(tab))
+  back = look_through(tab)
   for k, seen in back {
     expect seen.caption == "No. {k + 1} · {k + 5} flashes"
     expect png.pixels_of(seen.file.body) == made_up_pixels(k + 1)
@@ -345,7 +346,7 @@ test "photographs from before there was a Keep come back as ordinary ones, and c
   press_keep_on(tab, 2)
   reload_later(tab)
   expect contents_of(tab) == ([1, 2, 3, 4], [2])
-  expect leaf_through(tab, () => look_at_shown(tab)) == [back[0], as_kept(back[1]), back[2]]
+  expect look_through(tab) == [back[0], as_kept(back[1]), back[2]]
 }
 
 type Deed = finish | press_keep | visit | lose_gpu
@@ -466,17 +467,11 @@ test "storage never has more kept than can come back, and drops one whose releas
 
 fn expect_album_to_fit(tab: BrowserTab, window: (Int, Int)) {
   dialog = tab.bounding_box(css(".album"))
-  expect dialog.x >= 0 and dialog.x + dialog.width <= F64(window.0)
-  expect dialog.y >= 0 and dialog.y + dialog.height <= F64(window.1)
+  expect_to_fit([dialog], window_box(window.0, window.1))
 
   // The buttons that zoom lie on the picture.
   boxes = tab.bounding_boxes(css(".album :is(figure, p, h2, label, .row > button)"))
-  for k, box in boxes {
-    expect box.x >= dialog.x and box.x + box.width <= dialog.x + dialog.width
-    expect box.y >= dialog.y and box.y + box.height <= dialog.y + dialog.height
-    expect not boxes[..k].any(other => other.overlaps(box))
-  }
-
+  expect_to_fit(boxes, dialog)
   expect tab.bounding_box("Zoom in").x >= boxes[0].x
 }
 

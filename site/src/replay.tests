@@ -4,9 +4,15 @@ import test_tabs {
   BoundingBox, BrowserTab, TestColor, becomes_true, css, open_blank_tab, role, wait,
 }
 import ./helpers {
-  color_at, color_on_print, corner_of, finish_photograph, frame_time, height, interrupted,
-  is_channel, is_fiery, is_white, next_strike, number_in, numbers_stored, open_world, pixel_of,
-  places_only_on, trunk_of, twin_storm, wait_for_eruption, wait_for_flash, width,
+  Drawing, Seen, album_canvas, bolt_caption_of, caption_of, color_at, color_in_album,
+  color_in_corner, color_in_file, color_of_pixel, contents_of, corner_canvas, corner_of, draw_frame,
+  expect_to_fit, finish_lit, finish_photograph, finish_until, first_trunk, frame_time, from_to,
+  height, interrupted, is_channel, is_fiery, is_replaying, is_shown_as_kept, is_white, look_at,
+  look_at_shown, look_through, next_strike, not_stored, notes_of, number_in, number_of,
+  numbers_finished, numbers_stored, only_text_of, open_at, open_previous, open_world, pixel_of,
+  places_all_over, places_only_on, press_keep_on, reload_later, save_shown, size_of, skip_through,
+  small_window, stored_bytes, trunk_of, twin_storm, wait_for_eruption, wait_for_flash, width,
+  window_box,
 }
 import ./picture/png
 import ./picture/stage
@@ -18,14 +24,12 @@ with test_tabs
 const hint =
   "Sweep through the plume to stir it. Press and hold, or use the arrow keys, to steer its updraft."
 
-fn caption_of(tab: BrowserTab) -> List<Text> { tab.texts(css(".player h2")) }
-
 fn figures_of(tab: BrowserTab) -> List<Text> { tab.texts(css(".instruments :is(dd, span)")) }
 
 fn expect_bolt_four(tab: BrowserTab) {
   for (progress, reached) in [(25, 101), (0, 1), (75, 463), (99, 579), (100, 580), (50, 227)] {
     tab.type("Progress", "{progress}")
-    expect caption_of(tab) == ["Bolt 4 · to the ground · {reached} of 580 grains"]
+    expect bolt_caption_of(tab) == "Bolt 4 · to the ground · {reached} of 580 grains"
     expect figures_of(tab)
       == if progress < 100 {
         ["−155,700", "+93,770", "+61,930", "0", "Field at 100% of breakdown"]
@@ -39,13 +43,13 @@ test "Replay waits for the first flash, and then opens the latest bolt, with its
   set_time_limit(12m)
   tab = open_world(seed: 3, at: 1s)
   tab.press("r")
-  expect tab.is_disabled("Replay") and caption_of(tab) == []
+  expect tab.is_disabled("Replay") and not is_replaying(tab)
   wait_for_flash(tab)
   expect tab.is_enabled("Replay")
 
   expect becomes_true(6s, () => corner_of(tab) == "No. 1 · 4 flashes")
   tab.press("r")
-  expect caption_of(tab) == ["Bolt 4 · to the ground · 1 of 580 grains"]
+  expect bolt_caption_of(tab) == "Bolt 4 · to the ground · 1 of 580 grains"
   expect_bolt_four(tab)
 }
 
@@ -59,7 +63,7 @@ test "a replay says what it is, and puts away the hint and the photograph until 
       and not tab.is_visible("Open the album")
 
     tab.click(way_back)
-    expect tab.texts(css("header p")) == [hint] and caption_of(tab) == []
+    expect tab.texts(css("header p")) == [hint] and not is_replaying(tab)
     expect tab.attribute("Replay", "aria-pressed") == "false" and tab.is_visible("Open the album")
   }
 }
@@ -77,22 +81,22 @@ test "R does nothing while the album is open, even if nothing there has the focu
   tab.click("Earlier")
   wait(frame_time)
   tab.press("r")
-  expect caption_of(tab) == [] and tab.is_visible(role(:dialog))
+  expect not is_replaying(tab) and tab.is_visible(role(:dialog))
 
   tab.click("Close")
   tab.press("r")
-  expect caption_of(tab) == ["Bolt 4 · to the ground · 1 of 580 grains"]
+  expect bolt_caption_of(tab) == "Bolt 4 · to the ground · 1 of 580 grains"
 }
 
 test "the last eight bolts can be leafed through, and each opens at 0 and plays" {
   set_time_limit(12m)
   tab = open_world(seed: 3, at: 22s)
   tab.click("Replay")
-  expect caption_of(tab) == ["Bolt 11 · to the ground · 1 of 397 grains"]
+  expect bolt_caption_of(tab) == "Bolt 11 · to the ground · 1 of 397 grains"
   expect tab.is_disabled("Later bolt")
 
   for _ in 0..5 { tab.click("Earlier bolt") }
-  expect caption_of(tab) == ["Bolt 6 · in the cloud · 1 of 716 grains"]
+  expect bolt_caption_of(tab) == "Bolt 6 · in the cloud · 1 of 716 grains"
   expect figures_of(tab)[..4] == ["−216,730", "+123,585", "+93,145", "0"]
   tab.type("Progress", "100")
   expect figures_of(tab)[..4] == ["−183,819", "+90,674", "+93,145", "0"]
@@ -103,7 +107,7 @@ test "the last eight bolts can be leafed through, and each opens at 0 and plays"
     and tab.is_visible("Pause")
   expect_bolt_four(tab)
   tab.click("Later bolt")
-  expect tab.has_text(css(".player h2"), "Bolt 5 ")
+  expect bolt_caption_of(tab).starts_with("Bolt 5 ")
 }
 
 test "a replay outlasts a change of window, but a lost GPU ends it and forgets the bolts" {
@@ -119,13 +123,13 @@ test "a replay outlasts a change of window, but a lost GPU ends it and forgets t
   tab.lose_gpu(missing_for: 10s)
   wait(5s)
   tab.press("r")
-  expect tab.texts(role(:alert)) == [interrupted] and caption_of(tab) == []
+  expect tab.texts(role(:alert)) == [interrupted] and not is_replaying(tab)
   wait_for_eruption(tab)
   expect tab.is_disabled("Replay") and tab.is_visible(hint)
 
   wait_for_flash(tab)
   tab.click("Replay")
-  expect tab.has_text(css(".player h2"), "Bolt 1 ")
+  expect bolt_caption_of(tab).starts_with("Bolt 1 ")
   expect tab.is_disabled("Earlier bolt") and tab.is_disabled("Later bolt")
 }
 
@@ -136,12 +140,6 @@ fn twin_strokes(count: Size) -> List<Stroke> {
     strike = next_strike(edit twin)
     twin.stroke(strike)
   })
-}
-
-fn draw_frame(tab: BrowserTab) {
-  tab.set_gpu_drawing(true)
-  wait(frame_time)
-  tab.set_gpu_drawing(false)
 }
 
 fn show(tab: BrowserTab, progress: Int) {
@@ -278,7 +276,7 @@ test "a bolt plays in five seconds, and Space pauses it, resumes it and starts i
 
   // The pointer has rested long enough for a tooltip, and one Escape is still enough.
   tab.press("escape")
-  expect caption_of(tab) == []
+  expect not is_replaying(tab)
 }
 
 test "Left and Right move the slider by one and pause, wherever the focus is" {
@@ -309,7 +307,7 @@ test "Left and Right move the slider by one and pause, wherever the focus is" {
   wait(1s)
   expect progress_of(tab) == 0
   tab.press("escape")
-  expect caption_of(tab) == []
+  expect not is_replaying(tab)
 }
 
 test "with reduced motion, each bolt waits at 0 for Play" {
@@ -332,7 +330,7 @@ fn next_bolt_of(tab: BrowserTab) -> List<Text> {
   wait_for_flash(tab)
   tab.press("r")
   tab.type("Progress", "100")
-  caption_of(tab) + figures_of(tab)
+  [bolt_caption_of(tab)] + figures_of(tab)
 }
 
 fn sweep(tab: BrowserTab) {
@@ -372,7 +370,7 @@ test "after a minute of meddling in a replay, the storm goes on as if it had nev
 
   tab.press("r")
   tab.type("Progress", "100")
-  expect caption_of(tab) == ["Bolt 5 · to the ground · 974 of 974 grains"]
+  expect bolt_caption_of(tab) == "Bolt 5 · to the ground · 974 of 974 grains"
   expect figures_of(tab)[..4] == ["−169,440", "+85,970", "+83,470", "0"]
 }
 
@@ -421,7 +419,7 @@ test "a blast and a held arrow go on after a replay just as they would have, and
 
 test "a flash that's under way waits for a replay, and its photograph is just as it would have been" {
   set_time_limit(24m)
-  trunk = trunk_of(twin_strokes(1)[0].strike)
+  trunk = first_trunk(seed: 3)
   beside = trunk[0] + vec2(6, -6)
   photographs = [false, true].map(replays => {
     tab = open_world(seed: 3, at: 1s)
@@ -448,7 +446,7 @@ test "a flash that's under way waits for a replay, and its photograph is just as
 
     tab.click("Open the album")
     draw_frame(tab)
-    expect trunk.all(at => is_channel(color_on_print(tab, at, print: ".album canvas")))
+    expect trunk.all(at => is_channel(color_in_album(tab, at)))
 
     // A whole number of frames lets the next tab open at the same point between two.
     tab.click("Save")
@@ -470,20 +468,12 @@ test "a photograph that was just finished is stored during a replay" {
   expect numbers_stored(tab) == [1] and progress_of(tab) == 60
 }
 
-// A saved file's color at a place in the world.
-fn color_in(pixels: [u8], at: Vec2) -> TestColor {
-  (x, y) = pixel_of(at)
-  start = (y.to_int_clamped(0, height) * width + x.to_int_clamped(0, width)) * 4
-  TestColor { r: pixels[start], g: pixels[start + 1], b: pixels[start + 2], a: pixels[start + 3] }
-}
-
 test "Save picture gives the scene as it's shown, with no other bolt, and leaves the album alone" {
   set_time_limit(12m)
   strikes = twin_strokes(4).map(stroke => stroke.strike)
   others =
     List.filled_by(3, k => places_only_on(strikes, k)).flat_map(own => own).filter(at => at.y < 55)
-  places = trunk_of(strikes[3])
-    + List.filled_by(49, k => vec2(F32(k % 7) * 27.1 - 80, F32(k / 7) * 17.1 + 1))
+  places = trunk_of(strikes[3]) + places_all_over()
   tab = open_world(seed: 3, at: 7s)
   tab.press("r")
   for earlier, progress in [100, 50] {
@@ -501,10 +491,10 @@ test "Save picture gives the scene as it's shown, with no other bolt, and leaves
     expect (file.body.be32(16), file.body.be32(20)) == (some(u32(480)), some(u32(300)))
 
     pixels = png.pixels_of(file.body)
-    expect places.map(at => color_in(pixels, at)) == shown
+    expect places.map(at => color_in_file(pixels, at)) == shown
     if progress == 100 {
       expect shown.count(is_white) >= 7
-      expect others.size > 10 and not others.any(at => is_white(color_in(pixels, at)))
+      expect others.size > 10 and not others.any(at => is_white(color_in_file(pixels, at)))
 
       // The second picture has the map as well as the marks.
       tab.press("c")
@@ -513,7 +503,7 @@ test "Save picture gives the scene as it's shown, with no other bolt, and leaves
   }
 
   tab.click("Open the album")
-  expect tab.texts(css(".album h2")) == ["No. 1 · 4 flashes"]
+  expect caption_of(tab) == "No. 1 · 4 flashes"
   expect tab.is_disabled("Earlier") and tab.is_disabled("Later") and numbers_stored(tab) == []
 }
 
@@ -535,12 +525,8 @@ fn expect_replay_to_fit(tab: BrowserTab, across: Int, down: Int) {
   for player in [".player", ".player > *"] {
     parts = "main > header, .controls button, .instruments, {player}, .actions button"
     boxes = tab.bounding_boxes(css(parts))
-    for k, box in boxes {
-      expect box.x >= 0 and box.x + box.width <= F64(across)
-      expect box.y >= 0 and box.y + box.height <= F64(down)
-      expect not boxes[..k].any(other => other.overlaps(box))
-      expect not box.overlaps(crater)
-    }
+    expect_to_fit(boxes, window_box(across, down))
+    expect not boxes.any(box => box.overlaps(crater))
   }
 }
 
@@ -565,7 +551,7 @@ test "on a small phone on its side, a tap on Thunder or Replay reaches that butt
 
     tab.tap("Replay")
     wait(frame_time * 2)
-    expect caption_of(tab) == [] and tab.downloads() == []
+    expect not is_replaying(tab) and tab.downloads() == []
   }
 }
 
@@ -576,7 +562,7 @@ test "on a small upright phone, a replay leaves the crater and the figures in vi
     tab.resize(across, down)
     tab.tap("Replay")
     drag_progress_to_end(tab)
-    expect caption_of(tab) == ["Bolt 4 · to the ground · 580 of 580 grains"]
+    expect bolt_caption_of(tab) == "Bolt 4 · to the ground · 580 of 580 grains"
     expect figures_of(tab) == ["−124,135", "+53,760", "+70,375", "0", "Field at 67% of breakdown"]
     expect_replay_to_fit(tab, across, down)
     tab.tap("Back to the storm")
@@ -631,10 +617,10 @@ test "on a phone, either way up, a replay works by touch and covers neither itse
     expect not covers.any(box => box.overlaps(plume_in(across, down)))
 
     tab.tap("Earlier bolt")
-    expect tab.has_text(css(".player h2"), "Bolt 3 ")
+    expect bolt_caption_of(tab).starts_with("Bolt 3 ")
     tab.tap("Later bolt")
     drag_progress_to_end(tab)
-    expect caption_of(tab) == ["Bolt 4 · to the ground · 580 of 580 grains"]
+    expect bolt_caption_of(tab) == "Bolt 4 · to the ground · 580 of 580 grains"
 
     tab.tap("Play")
     tab.tap("Pause")
@@ -644,6 +630,6 @@ test "on a phone, either way up, a replay works by touch and covers neither itse
     file = tab.downloads()[earlier].body
     expect file.be32(16) == u32(across) and file.be32(20) == u32(down)
     tab.tap("Back to the storm")
-    expect caption_of(tab) == []
+    expect not is_replaying(tab)
   }
 }
