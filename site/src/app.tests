@@ -1,47 +1,35 @@
 import random
 import shading { Vec2, vec2 }
-import test_tabs { BrowserTab, TestColor, becomes_true, css, open_blank_tab, open_tab, role, wait }
-import ./helpers {
-  Drawing, Seen, album_canvas, bolt_caption_of, caption_of, color_at, color_in_album,
-  color_in_corner, color_in_file, color_of_pixel, contents_of, corner_canvas, corner_of, draw_frame,
-  expect_to_fit, finish_lit, finish_photograph, finish_until, first_trunk, frame_time, from_to,
-  height, interrupted, is_channel, is_fiery, is_replaying, is_shown_as_kept, is_white, look_at,
-  look_at_shown, look_through, next_strike, not_stored, notes_of, number_in, number_of,
-  numbers_finished, numbers_stored, only_text_of, open_at, open_previous, open_world, pixel_of,
-  places_all_over, places_only_on, press_keep_on, reload_later, save_shown, size_of, skip_through,
-  small_window, stored_bytes, trunk_of, twin_storm, wait_for_eruption, wait_for_flash, width,
-  window_box,
-}
-import ./picture/png
-import ./picture/stage
-import ./storm/storm { Speck, Storm, step_seconds }
+import test_tabs { BrowserTab, TestColor, becomes_true, css, open_tab, role, wait }
+import ./storm/storm { Speck, Storm }
 import ./storm/updraft { Hand }
+import ./tests/helpers/boxes { expect_to_fit, window_box }
+import ./tests/helpers/colors {
+  album_canvas, color_at, color_in_album, color_in_corner, color_in_file, color_of_pixel,
+  colors_along, colors_in_album, corner_canvas, is_channel, is_fiery, is_white, pixel_of,
+  places_all_over,
+}
+import ./tests/helpers/in_album {
+  Seen, caption_of, finish_photograph, finish_until, look_at_shown, look_through, not_stored,
+  number_of, numbers_finished, open_previous, save_shown,
+}
+import ./tests/helpers/in_storage { numbers_stored, stored_bytes }
+import ./tests/helpers/png
+import ./tests/helpers/twins {
+  first_trunk, next_strike, places_only_on, twin_held_at, twin_of_open_world, twin_storm,
+}
+import ./tests/helpers/world {
+  corner_of, frame_time, height, interrupted, number_in, open_world, size_of, skip_through,
+  skip_to_peak_of_flash, small_window, wait_for_eruption, wait_for_flash, width,
+}
 
 with test_tabs
-
-// `open_world` itself takes nine steps.
-fn twin_of_open_world() -> Storm {
-  var twin = twin_storm()
-  for _ in 0..9 { _ = twin.step() }
-  twin
-}
 
 // The grains that the page shows, this long after `open_world`.
 fn specks_after(time: Duration) -> List<Speck> {
   var twin = twin_of_open_world()
   for _ in 0..time.ms() * 60 / 1000 { _ = twin.step() }
   twin.snapshot().specks
-}
-
-fn skip_to_peak_of_flash(tab: BrowserTab, caption: Str) {
-  skip_through(tab, () => {
-    while corner_of(tab) != caption { wait(frame_time) }
-    wait(150ms)
-  })
-}
-
-fn colors_along(tab: BrowserTab, from: Vec2, to: Vec2, count: Size) -> List<TestColor> {
-  List.filled_by(count, k => color_at(tab, from.mix(to, F32(k) / F32(count))))
 }
 
 fn is_open_sky(color: TestColor) -> Bool { color.b > color.r + 25 and color.r < 70 }
@@ -138,10 +126,6 @@ test "a new exposure starts blank, and the old one can still be seen and saved" 
   }
 }
 
-fn colors_in_album(tab: BrowserTab, places: [Vec2]) -> List<TestColor> {
-  places.map(at => color_in_album(tab, at))
-}
-
 test "a flash that's under way when a new exposure starts is on the old photograph alone" {
   set_time_limit(12m)
   trunk = first_trunk(seed: 11)
@@ -210,15 +194,6 @@ test "eight flashes all stay on their photograph, and the ninth is alone on the 
   expect caption_of(tab) == "No. 1 · 8 flashes"
   expect colors_in_album(tab, first_eight).all(is_channel)
   expect colors_in_album(tab, ninth).all(is_clear_of_channels)
-}
-
-// The page's storm, if the pointer is pressed at this pixel straight after `open_world`.
-fn twin_held_at(x: F32, y: F32) -> Storm {
-  var twin = twin_of_open_world()
-  camera = stage.camera_for(F32(width) / F32(height))
-  at = camera.top_left + camera.size * vec2(x, y) / vec2(width, height)
-  twin.point(Hand { at, is_pressed: true }, step_seconds)
-  twin
 }
 
 test "once a phone has been turned on its side, a bolt near the window's edge is photographed" {

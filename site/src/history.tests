@@ -1,17 +1,11 @@
 // The tab's Back and Forward bring a page back as it was left, as most browsers' do.
 import random
 import test_tabs { BrowserTab, wait }
-import ./helpers {
-  Drawing, Seen, album_canvas, bolt_caption_of, caption_of, color_at, color_in_album,
-  color_in_corner, color_in_file, color_of_pixel, contents_of, corner_canvas, corner_of, draw_frame,
-  expect_to_fit, finish_lit, finish_photograph, finish_until, first_trunk, frame_time, from_to,
-  height, interrupted, is_channel, is_fiery, is_replaying, is_shown_as_kept, is_white, look_at,
-  look_at_shown, look_through, next_strike, not_stored, notes_of, number_in, number_of,
-  numbers_finished, numbers_stored, only_text_of, open_at, open_previous, open_world, pixel_of,
-  places_all_over, places_only_on, press_keep_on, reload_later, save_shown, size_of, skip_through,
-  small_window, stored_bytes, trunk_of, twin_storm, wait_for_eruption, wait_for_flash, width,
-  window_box,
+import ./tests/helpers/in_album {
+  contents_of, finish_lit, finish_photograph, from_to, look_through, press_keep_on,
 }
+import ./tests/helpers/in_storage { numbers_stored, stored_bytes }
+import ./tests/helpers/world { frame_time, open_world, small_window, wait_for_eruption }
 
 with test_tabs
 

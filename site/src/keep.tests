@@ -1,24 +1,21 @@
 import random
-import sha256
-import test_tabs { BrowserTab, becomes_true, css, open_blank_tab, wait }
-import ./helpers {
-  Drawing, Seen, album_canvas, bolt_caption_of, caption_of, color_at, color_in_album,
-  color_in_corner, color_in_file, color_of_pixel, contents_of, corner_canvas, corner_of, draw_frame,
-  expect_to_fit, finish_lit, finish_photograph, finish_until, first_trunk, frame_time, from_to,
-  height, interrupted, is_channel, is_fiery, is_replaying, is_shown_as_kept, is_white, look_at,
-  look_at_shown, look_through, next_strike, not_stored, notes_of, number_in, number_of,
-  numbers_finished, numbers_stored, only_text_of, open_at, open_previous, open_world, pixel_of,
-  places_all_over, places_only_on, press_keep_on, reload_later, save_shown, size_of, skip_through,
-  small_window, stored_bytes, trunk_of, twin_storm, wait_for_eruption, wait_for_flash, width,
-  window_box,
+import test_tabs { BrowserTab, becomes_true, css, wait }
+import ./tests/helpers/boxes { expect_to_fit, window_box }
+import ./tests/helpers/colors { color_in_album, is_channel, is_white }
+import ./tests/helpers/in_album {
+  Seen, as_kept, caption_of, contents_of, finish_lit, finish_photograph, finish_until, from_to,
+  is_shown_as_kept, look_at, look_through, no_room, not_stored, notes_of, number_of, open_at,
+  press_keep_on,
 }
-import ./picture/png
+import ./tests/helpers/in_replay { bolt_caption_of }
+import ./tests/helpers/in_storage { made_up_file, made_up_pixels, numbers_stored }
+import ./tests/helpers/png
+import ./tests/helpers/twins { first_trunk }
+import ./tests/helpers/world {
+  corner_of, frame_time, open_world, reload_later, small_window, wait_for_eruption, wait_for_flash,
+}
 
 with test_tabs
-
-const no_room = "10 are kept. Let one go to keep this one."
-
-fn as_kept(seen: Seen) -> Seen { Seen { ..seen, caption: "{seen.caption} · kept" } }
 
 // The ticket's second case. It returns No. 2 as it was before it was kept.
 fn keep_second_of_fifteen(tab: BrowserTab) -> Seen {
@@ -319,21 +316,10 @@ test "keeping a photograph that storage refused stores it after all, if there's 
   expect look_at(tab, 1) == Seen { ..as_kept(before), notes: [] }
 }
 
-fn made_up_pixels(number: Int) -> List<u8> {
-  List.filled_by(16 * 10 * 4, k => if k % 4 == 3 { u8(255) } else { u8.wrap(k * number) })
-}
-
-// A file as the page stored it before there was a Keep.
-fn old_file(number: Int) -> List<u8> {
-  label = "\{\"number\":{number},\"flashes\":{number + 4},\"width\":16}\n"
-  sealed = concat([label, made_up_pixels(number)])
-  concat([sha256.sha256(sealed), sealed])
-}
-
 test "photographs from before there was a Keep come back as ordinary ones, and can be kept" {
   set_time_limit(12m)
   tab = open_world(seed: 3, size: small_window)
-  for number in 1..=3 { tab.store_file("photograph/{number}", old_file(number)) }
+  for number in 1..=3 { tab.store_file("photograph/{number}", made_up_file(number)) }
   tab.reload()
   wait_for_eruption(tab)
   expect contents_of(tab) == ([1, 2, 3, 4], [])
@@ -447,7 +433,7 @@ test "two tabs that have the same photograph can both keep it, and either can le
 test "storage never has more kept than can come back, and drops one whose release it refused" {
   set_time_limit(12m)
   tab = open_world(seed: 3, size: small_window)
-  for number in 1..=11 { tab.store_file("photograph/{number}", old_file(number)) }
+  for number in 1..=11 { tab.store_file("photograph/{number}", made_up_file(number)) }
   tab.reload()
   wait_for_eruption(tab)
   for number in 1..=10 { press_keep_on(tab, number) }
@@ -498,7 +484,7 @@ test "the album still fits a phone with a long number and both of its notes" {
   set_time_limit(12m)
   size = each((195, 400), (400, 195))
   tab = open_world(seed: 3, size: size, draws: :no_frames, has_touch_screen: true)
-  for number in 101..=110 { tab.store_file("photograph/{number}", old_file(number)) }
+  for number in 101..=110 { tab.store_file("photograph/{number}", made_up_file(number)) }
   tab.reload()
   wait_for_eruption(tab)
   tab.resize(800, 600)

@@ -1,30 +1,28 @@
 import random
 import shading { Vec2, direction, vec2 }
-import test_tabs {
-  BoundingBox, BrowserTab, TestColor, becomes_true, css, open_blank_tab, role, wait,
-}
-import ./helpers {
-  Drawing, Seen, album_canvas, bolt_caption_of, caption_of, color_at, color_in_album,
-  color_in_corner, color_in_file, color_of_pixel, contents_of, corner_canvas, corner_of, draw_frame,
-  expect_to_fit, finish_lit, finish_photograph, finish_until, first_trunk, frame_time, from_to,
-  height, interrupted, is_channel, is_fiery, is_replaying, is_shown_as_kept, is_white, look_at,
-  look_at_shown, look_through, next_strike, not_stored, notes_of, number_in, number_of,
-  numbers_finished, numbers_stored, only_text_of, open_at, open_previous, open_world, pixel_of,
-  places_all_over, places_only_on, press_keep_on, reload_later, save_shown, size_of, skip_through,
-  small_window, stored_bytes, trunk_of, twin_storm, wait_for_eruption, wait_for_flash, width,
-  window_box,
-}
-import ./picture/png
+import test_tabs { BoundingBox, BrowserTab, TestColor, becomes_true, css, role, wait }
 import ./picture/stage
 import ./storm/land
 import ./storm/storm { Speck, Stroke }
+import ./tests/helpers/boxes { expect_to_fit, window_box }
+import ./tests/helpers/colors {
+  color_at, color_in_album, color_in_file, colors_at, is_channel, is_fiery, is_white,
+  places_all_over,
+}
+import ./tests/helpers/in_album { caption_of, finish_photograph }
+import ./tests/helpers/in_replay { bolt_caption_of, is_replaying, progress_of }
+import ./tests/helpers/in_storage { numbers_stored }
+import ./tests/helpers/png
+import ./tests/helpers/twins { first_trunk, places_only_on, trunk_of, twin_strokes }
+import ./tests/helpers/world {
+  corner_of, draw_frame, figures_of, frame_time, interrupted, open_world, wait_for_eruption,
+  wait_for_flash,
+}
 
 with test_tabs
 
 const hint =
   "Sweep through the plume to stir it. Press and hold, or use the arrow keys, to steer its updraft."
-
-fn figures_of(tab: BrowserTab) -> List<Text> { tab.texts(css(".instruments :is(dd, span)")) }
 
 fn expect_bolt_four(tab: BrowserTab) {
   for (progress, reached) in [(25, 101), (0, 1), (75, 463), (99, 579), (100, 580), (50, 227)] {
@@ -133,22 +131,9 @@ test "a replay outlasts a change of window, but a lost GPU ends it and forgets t
   expect tab.is_disabled("Earlier bolt") and tab.is_disabled("Later bolt")
 }
 
-// The first bolts of `/?seed=3`.
-fn twin_strokes(count: Size) -> List<Stroke> {
-  var twin = twin_storm(seed: 3)
-  List.filled_by(count, _ => {
-    strike = next_strike(edit twin)
-    twin.stroke(strike)
-  })
-}
-
 fn show(tab: BrowserTab, progress: Int) {
   tab.type("Progress", "{progress}")
   draw_frame(tab)
-}
-
-fn colors_at(tab: BrowserTab, places: [Vec2]) -> List<TestColor> {
-  places.map(at => color_at(tab, at))
 }
 
 fn has_ring(tab: BrowserTab) -> Bool {
@@ -244,8 +229,6 @@ fn shows_charge(tab: BrowserTab, speck: Speck) -> Bool {
   color = color_at(tab, speck.grain.at)
   if speck.charge > 0 { is_fiery(color) } else { is_blue(color) }
 }
-
-fn progress_of(tab: BrowserTab) -> Int { number_in(tab.value("Progress")) }
 
 test "a bolt plays in five seconds, and Space pauses it, resumes it and starts it again" {
   set_time_limit(12m)
