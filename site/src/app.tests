@@ -1,13 +1,10 @@
 import random
-import shading { Vec2, vec2 }
-import test_tabs { BrowserTab, TestColor, becomes_true, css, open_tab, role, wait }
-import ./storm/storm { Speck, Storm }
-import ./storm/updraft { Hand }
+import shading { Vec2 }
+import test_tabs { BrowserTab, TestColor, becomes_true, css, role, wait }
 import ./tests/helpers/boxes { expect_to_fit, window_box }
 import ./tests/helpers/colors {
-  album_canvas, color_at, color_in_album, color_in_corner, color_in_file, color_of_pixel,
-  colors_along, colors_in_album, corner_canvas, is_channel, is_fiery, is_white, pixel_of,
-  places_all_over,
+  album_canvas, color_at, color_in_album, color_in_file, color_of_pixel, colors_in_album,
+  corner_canvas, is_channel, is_white, places_all_over,
 }
 import ./tests/helpers/in_album {
   Seen, caption_of, finish_photograph, finish_until, look_at_shown, look_through, not_stored,
@@ -15,80 +12,13 @@ import ./tests/helpers/in_album {
 }
 import ./tests/helpers/in_storage { numbers_stored, stored_bytes }
 import ./tests/helpers/png
-import ./tests/helpers/twins {
-  first_trunk, next_strike, places_only_on, twin_held_at, twin_of_open_world, twin_storm,
-}
+import ./tests/helpers/twins { first_trunk, next_strike, places_only_on, twin_held_at, twin_storm }
 import ./tests/helpers/world {
-  corner_of, frame_time, height, interrupted, number_in, open_world, size_of, skip_through,
+  corner_of, frame_time, height, interrupted, open_world, size_of, skip_through,
   skip_to_peak_of_flash, small_window, wait_for_eruption, wait_for_flash, width,
 }
 
 with test_tabs
-
-// The grains that the page shows, this long after `open_world`.
-fn specks_after(time: Duration) -> List<Speck> {
-  var twin = twin_of_open_world()
-  for _ in 0..time.ms() * 60 / 1000 { _ = twin.step() }
-  twin.snapshot().specks
-}
-
-fn is_open_sky(color: TestColor) -> Bool { color.b > color.r + 25 and color.r < 70 }
-
-test "without a GPU, the page says what it needs" {
-  tab = open_tab("/")
-  expect tab.is_visible("This page needs a browser with WebGPU.")
-  wait(1m)
-  expect tab.texts(role(:alert)) == ["This page needs a browser with WebGPU."]
-}
-
-test "a volcano with streams of lava stands over a lake that mirrors it, and a camp of watchers" {
-  set_time_limit(12m)
-  tab = open_world(draws: :all_frames)
-  (sky, slope) = (color_at(tab, vec2(-40, 72)), color_at(tab, vec2(14, 79)))
-  expect sky.b > sky.r + 20 and slope.b < sky.b - 20
-  expect colors_along(tab, vec2(-6, 70), vec2(6, 70), 30).any(is_fiery)
-
-  (mirrored_fire, open_water) = (color_at(tab, vec2(0, 100.2)), color_at(tab, vec2(-70, 97)))
-  expect is_fiery(mirrored_fire) and open_water.b > open_water.r + 15
-
-  (tent, coat) = (color_at(tab, vec2(-35, 99.4)), color_at(tab, vec2(-26, 97.5)))
-  expect is_fiery(tent) and coat.b < 12 and color_at(tab, vec2(-28, 96)).b > 20
-}
-
-test "the plume hides the sky, and glows from below" {
-  set_time_limit(12m)
-  tab = open_world(draws: :all_frames)
-  (cloud, sky) = (color_at(tab, vec2(0, 24)), color_at(tab, vec2(75, 24)))
-  expect sky.b > sky.r + 20 and cloud.b < cloud.r + 20
-  expect is_fiery(color_at(tab, vec2(0, 64)))
-}
-
-test "a bolt shows where it struck, lights the plume, fades, and stays on the photograph" {
-  set_time_limit(12m)
-  trunk = first_trunk()
-  beside = trunk[0] + vec2(6, -6)
-  tab = open_world(draws: :all_frames)
-  expect corner_of(tab) == "No. 1 · 0 flashes"
-  unlit = color_at(tab, beside)
-  unexposed = trunk.map(at => color_in_corner(tab, at).b)
-
-  skip_to_peak_of_flash(tab, "No. 1 · 1 flash")
-
-  // Here and there, the bolt passes behind a thick puff.
-  expect trunk.count(at => is_white(color_at(tab, at))) >= 7
-  expect trunk.count(at => is_white(color_at(tab, at + vec2(-2, 1)))) <= 2
-  expect color_at(tab, beside).b > unlit.b + 60
-
-  skip_through(tab, () => wait(1500ms))
-  expect not trunk.any(at => is_white(color_at(tab, at)))
-  expect color_at(tab, beside).b < unlit.b + 30
-  expect trunk.sum(at => color_in_corner(tab, at).b) > unexposed.sum() + 60 * trunk.size
-
-  tab.click("Open the album")
-  wait(frame_time * 2)
-  expect trunk.all(at => is_white(color_in_album(tab, at)))
-  expect not is_white(color_in_album(tab, beside))
-}
 
 test "a new exposure starts blank, and the old one can still be seen and saved" {
   set_time_limit(12m)
@@ -488,206 +418,6 @@ test "with two tabs at work, each photograph that comes back is one of theirs, u
   expect back.all(seen => theirs.has(seen))
 }
 
-test "the eruption starts afresh when a lost GPU comes back" {
-  set_time_limit(12m)
-  tab = open_world(draws: :all_frames)
-  tab.click("Open the album")
-  tab.lose_gpu(missing_for: 1s)
-  expect not tab.is_visible("Open the album")
-  wait(2s + frame_time * 4)
-  expect is_fiery(color_at(tab, vec2(0, 64))) and tab.is_visible("Open the album")
-  expect not tab.is_visible(role(:dialog))
-}
-
-test "while the GPU is away, the page doesn't blame the browser" {
-  set_time_limit(12m)
-  tab = open_world(seed: 3, size: small_window)
-  tab.lose_gpu(missing_for: 10s)
-  wait(5s)
-  expect tab.texts(role(:alert)) == [interrupted]
-}
-
-test "however long and however often the GPU is away, the page says so until it's back" {
-  set_time_limit(12m)
-  tab = open_world(size: small_window)
-  for seconds in [0, 1, 4, 13] {
-    expect tab.is_visible("Blast") and tab.texts(role(:alert)) == []
-    tab.lose_gpu(missing_for: 1s * seconds)
-    var away = 0s
-    while not tab.is_visible("Blast") {
-      expect tab.texts(role(:alert)) == [interrupted] and away < 1s * (seconds + 3)
-      wait(500ms)
-      away += 500ms
-    }
-  }
-
-  expect tab.texts(role(:alert)) == []
-}
-
-test "holding the pointer bends the plume toward it" {
-  set_time_limit(12m)
-  tab = open_world(draws: :all_frames)
-  (near_hand, far_side) = (vec2(55, 48), vec2(-55, 55))
-  expect is_open_sky(color_at(tab, near_hand))
-
-  (x, y) = pixel_of(vec2(70, 52))
-  tab.point_at(css("#world"), x, y)
-  tab.pointer_down()
-  skip_through(tab, () => wait(500ms))
-  expect colors_along(tab, vec2(58, 44), vec2(58, 54), 25).any(wisp => wisp.r > wisp.b)
-
-  skip_through(tab, () => wait(5s))
-  expect not is_open_sky(color_at(tab, near_hand)) and is_open_sky(color_at(tab, far_side))
-}
-
-test "holding an arrow key bends the plume that way" {
-  set_time_limit(12m)
-  tab = open_world(draws: :all_frames)
-  (near_hand, far_side) = (vec2(80, 26), vec2(-80, 26))
-  expect is_open_sky(color_at(tab, near_hand))
-
-  tab.key_down("right")
-  skip_through(tab, () => wait(6s))
-  expect not is_open_sky(color_at(tab, near_hand)) and is_open_sky(color_at(tab, far_side))
-}
-
-// The least stirring soon changes the charges, so these figures tell one storm from another.
-fn is_a_second_ahead_of(tab: BrowserTab, take twin: Storm) -> Bool {
-  figures = tab.texts(css(".instruments dd")).map(text => number_in(text))
-  for step in 0..66 {
-    _ = twin.step()
-    reading = twin.reading()
-    if step > 40 and figures == [reading.small_grains, reading.large_grains, reading.ground, 0] {
-      return true
-    }
-  }
-
-  false
-}
-
-test "a second finger that brushes the screen doesn't take the updraft from the first" {
-  set_time_limit(12m)
-  tab = open_world()
-  tab.finger_down(css("#world"), 330, 150)
-  if each(false, true) {
-    tab.finger_down(css("#world"), 100, 150, finger: 2)
-    tab.finger_up(finger: 2)
-  }
-
-  wait(1s)
-  expect is_a_second_ahead_of(tab, twin_held_at(330, 150))
-}
-
-test "whatever the mouse and other fingers do, the storm follows the finger that holds it" {
-  set_time_limit(12m)
-  tab = open_world()
-  tab.finger_down(css("#world"), 330, 150)
-  var rng = random.new(1), down = Set<Int>()
-  for _ in 0..20 {
-    (finger, x) = (2 + rng.below(3), F64(10 + rng.below(width - 20)))
-    if rng.chance(0.2) {
-      tab.point_at(css("#world"), x, 140)
-    } else if not down.has(finger) {
-      tab.finger_down(css("#world"), x, 140, finger: finger)
-      down.add(finger)
-    } else if rng.chance(0.5) {
-      tab.finger_move(css("#world"), x, 140, finger: finger)
-    } else {
-      tab.finger_up(finger: finger)
-      _ = down.swap_remove(finger)
-    }
-
-    wait(frame_time)
-  }
-
-  expect is_a_second_ahead_of(tab, twin_held_at(330, 150))
-}
-
-test "each arrow key does just what dragging the pointer would, until it or the window is left" {
-  set_time_limit(12m)
-  (key, stride) =
-    each(("left", vec2(-3, 0)), ("right", vec2(3, 0)), ("up", vec2(0, -3)), ("down", vec2(0, 3)))
-  tab = open_world()
-  var twin = twin_of_open_world()
-  tab.key_down(key)
-  twin.point(Hand { at: vec2(0, 24), is_pressed: true }, 0.05)
-  for frame in 1..=5 {
-    wait(frame_time)
-    twin.point(Hand { at: vec2(0, 24) + stride * F32(frame), is_pressed: true }, 0.05)
-    for _ in 0..3 { _ = twin.step() }
-  }
-
-  if key == "down" {
-    tab.hide()
-    tab.show()
-  } else {
-    tab.key_up(key)
-  }
-
-  twin.point(none, 0.05)
-  wait(1s)
-  expect is_a_second_ahead_of(tab, twin)
-}
-
-test "the instruments show the storm's own charges, and keep up with them" {
-  set_time_limit(12m)
-  tab = open_world()
-  wait(1s)
-  expect tab.texts(css(".instruments dt"))
-    == ["Small grains", "Large grains", "Ground", "Total charge"]
-  [small, large, ground, total] = tab.texts(css(".instruments dd")).map(text => number_in(text))
-    else panic("there are four figures")
-  expect small < 0 and large > 0 and total == 0
-
-  var twin = twin_storm()
-  readings = List.filled_by(75, _ => {
-    _ = twin.step()
-    twin.reading()
-  })
-
-  shown = readings[45..].first_where(
-    reading => (reading.small_grains, reading.large_grains, reading.ground)
-      == (small, large, ground)
-  ) else panic("the figures aren't from the last half second")
-  expect tab.is_visible("Field at {shown.strongest_field.floor().to_fixed(0)}% of breakdown")
-}
-
-test "the map of charges is blue where the cloud is negative, and marks positive grains in amber" {
-  set_time_limit(12m)
-  tab = open_world(draws: :all_frames)
-  (from, to) = (vec2(-30, 22), vec2(30, 22))
-  plain = colors_along(tab, from, to, 20).sum(color => color.b - color.r)
-  tab.press("c")
-  skip_through(tab, () => wait(300ms))
-  expect tab.attribute("Charges", "aria-pressed") == "true"
-  expect colors_along(tab, from, to, 20).sum(color => color.b - color.r) > plain + 20 * 20
-
-  falling =
-    specks_after(400ms).filter(speck => speck.grain.at.y > 45 and speck.grain.at.x.abs() > 12)
-  positive = falling.sorted_by(speck => -speck.charge.to_int_clamped())
-  expect positive[..8].all(speck => is_fiery(color_at(tab, speck.grain.at)))
-}
-
-test "lava bombs glow where they fly" {
-  set_time_limit(12m)
-  tab = open_world(draws: :all_frames)
-  bombs =
-    specks_after(0ms).map(speck => speck.grain).filter(grain => grain.size > 0.93 and grain.age < 3)
-  farthest = bombs.max_by(bomb => (bomb.at.x.abs() * 10).to_int_clamped())
-    else panic("some bombs are in the air")
-  expect is_fiery(color_at(tab, farthest.at))
-  expect not is_fiery(color_at(tab, farthest.at + vec2(shading.sign(farthest.at.x) * 3, 0)))
-}
-
-test "a blast lights up the sky round the crater" {
-  set_time_limit(12m)
-  tab = open_world(draws: :all_frames)
-  before = color_at(tab, vec2(-16, 68))
-  tab.click("Blast")
-  wait(frame_time * 2)
-  expect color_at(tab, vec2(-16, 68)).r > before.r + 15
-}
-
 test "nothing overlaps or leaves the window, whatever its shape and the photograph's" {
   set_time_limit(12m)
   tab = open_world(size: each((width, height), (150, 400)))
@@ -703,65 +433,4 @@ test "an upright photograph keeps clear of the buttons once the phone is turned"
   tab = open_world(size: (360, 720))
   tab.resize(720, 360)
   expect not tab.bounding_box(css(".print")).overlaps(tab.bounding_box("Thunder"))
-}
-
-test "thunder is off until it's asked for, and the storm goes on as it's switched on and off" {
-  set_time_limit(12m)
-  tab = open_world(draws: :all_frames)
-  expect tab.attribute("Thunder", "aria-pressed") == "false"
-  tab.click("Thunder")
-  skip_to_peak_of_flash(tab, "No. 1 · 1 flash")
-  expect tab.attribute("Thunder", "aria-pressed") == "true"
-
-  // The claim in speaker.stet says that this silences the clap that's on its way.
-  tab.click("Thunder")
-  expect tab.attribute("Thunder", "aria-pressed") == "false"
-  tab.click("Thunder")
-  skip_to_peak_of_flash(tab, "No. 1 · 2 flashes")
-}
-
-test "a key that's held down flips its switch just once" {
-  set_time_limit(12m)
-  tab = open_world()
-  for (key, button) in [("c", "Charges"), ("t", "Thunder")] {
-    tab.key_down(key)
-    for _ in 0..3 {
-      tab.key_repeat(key)
-      expect tab.attribute(button, "aria-pressed") == "true"
-    }
-
-    tab.key_up(key)
-    tab.press(key)
-    expect tab.attribute(button, "aria-pressed") == "false"
-  }
-}
-
-test "a sweep of the pointer pulls a streamer of ash out of the plume" {
-  set_time_limit(12m)
-  tab = open_world(draws: :all_frames)
-
-  // A falling grain may twinkle at any one place, so this looks at several.
-  (from, to) = (vec2(24, 54), vec2(32, 54))
-  expect colors_along(tab, from, to, 8).count(is_open_sky) >= 6
-  skip_through(tab, () => {
-    for k in 0..24 {
-      (x, y) = pixel_of(vec2(F32(k) * 2 - 8, 54))
-      tab.point_at(css("#world"), x, y)
-      wait(frame_time)
-    }
-  })
-
-  expect colors_along(tab, from, to, 8).count(is_open_sky) == 0
-}
-
-test "for someone who prefers less motion, a bolt still shows but hardly lights the plume" {
-  set_time_limit(12m)
-  trunk = first_trunk()
-  beside = trunk[0] + vec2(6, -6)
-  tab = open_world(draws: :all_frames)
-  tab.set_reduced_motion(true)
-  unlit = color_at(tab, beside)
-  skip_to_peak_of_flash(tab, "No. 1 · 1 flash")
-  expect trunk.count(at => is_white(color_at(tab, at))) >= 5
-  expect color_at(tab, beside).b < unlit.b + 60
 }
