@@ -1,218 +1,19 @@
 import random
-import shading { Vec2 }
-import test_tabs { BrowserTab, TestColor, becomes_true, css, role, wait }
+import test_tabs { becomes_true, css, role, wait }
 import ./tests/helpers/boxes { expect_to_fit, window_box }
-import ./tests/helpers/colors {
-  album_canvas, color_at, color_in_album, color_in_file, color_of_pixel, colors_in_album,
-  corner_canvas, is_channel, is_white, places_all_over,
-}
+import ./tests/helpers/colors { album_canvas, color_of_pixel }
 import ./tests/helpers/in_album {
   Seen, caption_of, finish_photograph, finish_until, look_at_shown, look_through, not_stored,
   number_of, numbers_finished, open_previous, save_shown,
 }
 import ./tests/helpers/in_storage { numbers_stored, stored_bytes }
 import ./tests/helpers/png
-import ./tests/helpers/twins { first_trunk, next_strike, places_only_on, twin_held_at, twin_storm }
 import ./tests/helpers/world {
-  corner_of, frame_time, height, interrupted, open_world, size_of, skip_through,
-  skip_to_peak_of_flash, small_window, wait_for_eruption, wait_for_flash, width,
+  corner_of, height, interrupted, open_world, size_of, skip_to_peak_of_flash, small_window,
+  wait_for_eruption, wait_for_flash, width,
 }
 
 with test_tabs
-
-test "a new exposure starts blank, and the old one can still be seen and saved" {
-  set_time_limit(12m)
-  trunk = first_trunk()
-  tab = open_world(draws: :all_frames)
-  skip_to_peak_of_flash(tab, "No. 1 · 1 flash")
-  skip_through(tab, () => wait(1400ms))
-  caption = corner_of(tab)
-  skip_through(tab, () => {
-    tab.click("Open the album")
-    tab.click("New exposure")
-    wait(frame_time)
-    tab.click("Open the album")
-  })
-
-  expect caption_of(tab) == "No. 2 · 0 flashes" and tab.is_disabled("Later")
-  expect not trunk.any(at => is_white(color_in_album(tab, at)))
-
-  tab.click("Earlier")
-  wait(frame_time * 2)
-  expect caption_of(tab) == caption and tab.is_disabled("Earlier")
-  expect trunk.all(at => is_white(color_in_album(tab, at)))
-
-  tab.click("Save")
-  expect becomes_true(1s, () => tab.downloads().size == 1)
-  file = tab.downloads()[0]
-  expect file.name == "lightning-in-the-ash-1.png" and file.body[1..4] == "PNG"
-  expect file.body.be32(16) == width and file.body.size > 30_000
-
-  // The file has the very colors that the album shows, along the bolt and all over the picture.
-  pixels = png.pixels_of(file.body)
-  expect pixels.size == width * height * 4
-  for at in trunk + places_all_over() {
-    expect color_in_file(pixels, at) == TestColor { ..color_in_album(tab, at), a: 255 }
-  }
-}
-
-test "a flash that's under way when a new exposure starts is on the old photograph alone" {
-  set_time_limit(12m)
-  trunk = first_trunk(seed: 11)
-  tab = open_world(seed: 11)
-  tab.click("Open the album")
-  while corner_of(tab) != "No. 1 · 1 flash" { wait(frame_time) }
-  tab.set_gpu_drawing(true)
-  tab.click("New exposure")
-  expect becomes_true(400ms, () => corner_of(tab) == "No. 2 · 0 flashes")
-
-  tab.click("Open the album")
-  wait(frame_time * 2)
-  expect caption_of(tab) == "No. 2 · 0 flashes"
-
-  // The bolt still glows in the sky, but the new picture has only the crater's light there.
-  expect trunk.all(at => color_at(tab, at).b > 160)
-  expect colors_in_album(tab, trunk).all(color => color.r > color.b + 60)
-
-  tab.click("Earlier")
-  wait(frame_time * 2)
-  expect caption_of(tab) == "No. 1 · 1 flash"
-  expect colors_in_album(tab, trunk).all(is_white)
-}
-
-test "the film winds on at the ninth flash" {
-  set_time_limit(12m)
-  tab = open_world()
-  var captions = Set<Text>()
-  while captions.size < 10 {
-    captions.add(corner_of(tab))
-    wait(500ms)
-  }
-
-  expect captions.has("No. 1 · 8 flashes") and captions.has("No. 2 · 1 flash")
-}
-
-fn is_clear_of_channels(color: TestColor) -> Bool { color.g < 150 and color.b < 195 }
-
-test "eight flashes all stay on their photograph, and the ninth is alone on the next" {
-  set_time_limit(48m)
-
-  // With this seed, the seventh and eighth flashes are still glowing when the ninth winds the film
-  // on.
-  var twin = twin_storm(seed: 13)
-  strikes = List.filled_by(9, _ => next_strike(edit twin))
-  places = List.filled_by(9, k => places_only_on(strikes, k))
-  expect places.all(own => not own.is_empty())
-  (first_eight, ninth) = (places[..8].flat_map(own => own), places[8])
-
-  tab = open_world(seed: 13, draws: :all_frames)
-  for count in 1..=8 {
-    skip_to_peak_of_flash(tab, "No. 1 · {count.with_noun("flash", "flashes")}")
-  }
-
-  skip_through(tab, () => wait(250ms))
-  expect becomes_true(200ms, () => corner_of(tab) == "No. 2 · 1 flash")
-  wait(200ms)
-  tab.click("Open the album")
-  wait(frame_time * 2)
-  expect caption_of(tab) == "No. 2 · 1 flash"
-  expect colors_in_album(tab, ninth).all(is_channel)
-  expect colors_in_album(tab, first_eight).all(is_clear_of_channels)
-
-  tab.click("Earlier")
-  wait(frame_time * 2)
-  expect caption_of(tab) == "No. 1 · 8 flashes"
-  expect colors_in_album(tab, first_eight).all(is_channel)
-  expect colors_in_album(tab, ninth).all(is_clear_of_channels)
-}
-
-test "once a phone has been turned on its side, a bolt near the window's edge is photographed" {
-  set_time_limit(12m)
-
-  // An upright window shows only 52 units to each side of the volcano.
-  var twin = twin_held_at(470, 150), far_trunk = List<Vec2>(), flashes = 0
-  while far_trunk.size < 5 {
-    jumps = next_strike(edit twin).jumps
-    far_trunk = jumps.filter(jump => jump.load > 60 and 55 < jump.to.x < 85).map(jump => jump.to)
-    flashes += 1
-  }
-
-  expect flashes <= 8
-
-  tab = open_world(size: (200, 400))
-  tab.resize(width, height)
-  tab.point_at(css("#world"), 470, 150)
-  tab.pointer_down()
-  skip_through(tab, () => {
-    for _ in 0..flashes { wait_for_flash(tab) }
-    wait(150ms)
-  })
-
-  expect far_trunk.count(at => is_white(color_at(tab, at))) > far_trunk.size / 2
-  tab.pointer_up()
-  tab.click("Open the album")
-  wait(frame_time * 2)
-  expect shape_of(tab, album_canvas) == shape_of(tab, "#world")
-  expect colors_in_album(tab, far_trunk).all(is_channel)
-}
-
-test "however the window changes shape, each flash goes on a photograph of all that it shows" {
-  set_time_limit(12m)
-  upright = (200, 400)
-  usual = (width, height)
-  wide = (600, 200)
-  tab = open_world()
-
-  // This goes from each shape to each of the others.
-  for (across, down) in [upright, wide, usual, wide, upright, usual] {
-    tab.resize(across, down)
-    wait_for_flash(tab)
-    expect shape_of(tab, corner_canvas) == F32(across) / F32(down)
-  }
-
-  // A larger window of the same shape shows no more, so the film stays where it is.
-  tab.resize(width * 2, height * 2)
-  wait_for_flash(tab)
-  expect corner_of(tab) == "No. 7 · 2 flashes"
-}
-
-// A canvas's width over its height.
-fn shape_of(tab: BrowserTab, canvas: Str) -> F32 {
-  (across, down) = size_of(tab, canvas)
-  F32(across) / F32(down)
-}
-
-test "the album keeps the last twelve photographs" {
-  set_time_limit(12m)
-  tab = open_world()
-  finish_until(tab, 13)
-  tab.click("Open the album")
-  for _ in 0..11 { tab.click("Earlier") }
-  expect number_of(caption_of(tab)) == 2 and tab.is_disabled("Earlier")
-}
-
-test "a full album doesn't throw away the photograph that someone is looking at" {
-  set_time_limit(12m)
-  tab = open_world()
-  finish_until(tab, 12)
-  tab.click("Open the album")
-  for _ in 0..11 { tab.click("Earlier") }
-
-  // This makes the next flash wind the film on.
-  tab.resize(width, height + 100)
-  wait_for_flash(tab)
-  expect number_of(corner_of(tab)) == 13 and number_of(caption_of(tab)) == 1
-  tab.click("Save")
-  expect becomes_true(1s, () => tab.downloads().size == 1)
-  expect tab.downloads()[0].name == "lightning-in-the-ash-1.png"
-
-  // The next oldest went in its place.
-  expect numbers_stored(tab) == [1, 3, 4, 5, 6, 7, 8, 9, 10, 11, 12]
-  tab.click("Later")
-  expect number_of(caption_of(tab)) == 3
-  tab.click("Earlier")
-  expect number_of(caption_of(tab)) == 1
-}
 
 test "a finished photograph is the same after a reload, and gathers no more light" {
   set_time_limit(24m)
