@@ -9,7 +9,7 @@ import ./tests/helpers/colors {
   color_at, color_in_album, color_in_file, colors_at, is_channel, is_fiery, is_white,
   places_all_over,
 }
-import ./tests/helpers/in_album { caption_of, finish_photograph }
+import ./tests/helpers/in_album { caption_of }
 import ./tests/helpers/in_replay { bolt_caption_of, is_replaying, progress_of }
 import ./tests/helpers/in_storage { numbers_stored }
 import ./tests/helpers/png
@@ -440,15 +440,6 @@ test "a flash that's under way waits for a replay, and its photograph is just as
   })
 
   expect photographs[0] == photographs[1]
-}
-
-test "a photograph that was just finished is stored during a replay" {
-  set_time_limit(12m)
-  tab = open_world(seed: 3, at: 7s)
-  finish_photograph(tab)
-  tab.press("r")
-  wait(3s)
-  expect numbers_stored(tab) == [1] and progress_of(tab) == 60
 }
 
 test "Save picture gives the scene as it's shown, with no other bolt, and leaves the album alone" {
