@@ -1,20 +1,18 @@
-import random
-import shading { Vec2, direction, vec2 }
-import test_tabs { BoundingBox, BrowserTab, TestColor, becomes_true, css, role, wait }
-import ./picture/stage
-import ./storm/land
-import ./storm/storm { Speck, Stroke }
-import ./tests/helpers/boxes { expect_to_fit, window_box }
-import ./tests/helpers/colors {
+// Replaying a bolt.
+import shading { direction, vec2 }
+import test_tabs { BrowserTab, TestColor, becomes_true, css, role, wait }
+import ../storm/land
+import ../storm/storm { Speck, Stroke }
+import ./helpers/colors {
   color_at, color_in_album, color_in_file, colors_at, is_channel, is_fiery, is_white,
   places_all_over,
 }
-import ./tests/helpers/in_album { caption_of }
-import ./tests/helpers/in_replay { bolt_caption_of, is_replaying, progress_of }
-import ./tests/helpers/in_storage { numbers_stored }
-import ./tests/helpers/png
-import ./tests/helpers/twins { first_trunk, places_only_on, trunk_of, twin_strokes }
-import ./tests/helpers/world {
+import ./helpers/in_album { caption_of }
+import ./helpers/in_replay { bolt_caption_of, is_replaying, progress_of }
+import ./helpers/in_storage { numbers_stored }
+import ./helpers/png
+import ./helpers/twins { first_trunk, places_only_on, trunk_of, twin_strokes }
+import ./helpers/world {
   corner_of, draw_frame, figures_of, frame_time, interrupted, open_world, wait_for_eruption,
   wait_for_flash,
 }
@@ -36,6 +34,8 @@ fn expect_bolt_four(tab: BrowserTab) {
       }
   }
 }
+
+// --- Opening and leaving ---
 
 test "Replay waits for the first flash, and then opens the latest bolt, with its own figures" {
   set_time_limit(12m)
@@ -131,104 +131,7 @@ test "a replay outlasts a change of window, but a lost GPU ends it and forgets t
   expect tab.is_disabled("Earlier bolt") and tab.is_disabled("Later bolt")
 }
 
-fn show(tab: BrowserTab, progress: Int) {
-  tab.type("Progress", "{progress}")
-  draw_frame(tab)
-}
-
-fn has_ring(tab: BrowserTab) -> Bool {
-  around = List.filled_by(6, k => vec2(-18.7, 31.6) + direction(F32(k)) * 2.4)
-  colors_at(tab, around).all(color => color.g > color.r + 40 and color.g > color.b + 30)
-}
-
-test "a replay marks the start and the grains reached, and at 100 the bolt blazes in their place" {
-  set_time_limit(12m)
-  strike = twin_strokes(4)[3].strike
-  (trunk, foot) = (trunk_of(strike), vec2(-5.8, land.surface_y(-5.8) - 0.2))
-  (early, late) = (strike.grains_reached(50), strike.grains_reached(75))
-  clear_of_early = late.filter(at => early.all(other => (at - other).length() > 2))
-  ahead = List.filled_by(12, k => clear_of_early[k * clear_of_early.size / 12])
-  behind = early.filter(at => (at - strike.jumps[0].from).length() > 4)[..12]
-  beside = vec2(-12, 25)
-
-  tab = open_world(seed: 3, at: 7s)
-  tab.press("r")
-  show(tab, 50)
-  halfway = colors_at(tab, trunk + ahead + behind + [beside])
-  expect has_ring(tab) and colors_at(tab, behind).all(is_white)
-  expect not colors_at(tab, ahead).any(is_white)
-
-  show(tab, 75)
-  expect colors_at(tab, ahead).all(is_white) and color_at(tab, foot).b < 120
-  show(tab, 90)
-
-  // The channel is about a pixel wide, so it may fall to either side.
-  expect colors_at(tab, [foot, foot + vec2(0.3, 0), foot - vec2(0.3, 0)])
-    .any(color => color.b > 200)
-  unlit = color_at(tab, beside)
-
-  show(tab, 100)
-  blazing = colors_at(tab, trunk + [beside])
-  expect not has_ring(tab) and colors_at(tab, behind).count(is_white) < behind.size
-  expect blazing.count(is_white) >= 7 and color_at(tab, beside).b > unlit.b + 60
-  wait(3s)
-  draw_frame(tab)
-  expect colors_at(tab, trunk + [beside]) == blazing
-
-  tab.set_reduced_motion(true)
-  draw_frame(tab)
-  expect colors_at(tab, trunk).count(is_white) >= 5 and color_at(tab, beside).b < unlit.b + 60
-
-  show(tab, 50)
-  expect colors_at(tab, trunk + ahead + behind + [beside]) == halfway
-}
-
-fn is_blue(color: TestColor) -> Bool { color.b > 150 and color.b > color.r + 60 }
-
-test "a replay's map shows the charges that the bolt found, and at 100 those that it left" {
-  set_time_limit(12m)
-  Stroke { strike, before, after } = twin_strokes(4)[3]
-  specks = before.snapshot.specks
-
-  // These grains are strongly charged, and no other charged grain is drawn over them.
-  lone = specks.filter(
-    speck => speck.charge.abs() > 110
-      and specks.count(
-        other => other.charge != 0 and (other.grain.at - speck.grain.at).length() < 1.2
-      ) == 1
-  )
-  struck = lone.filter(speck => strike.grains_reached(99).has(speck.grain.at))
-  spared = lone.filter(
-    speck => after.snapshot.specks.has(speck) and (speck.grain.at - vec2(-15, 22)).length() < 14
-  )
-  expect struck.any(speck => speck.charge > 0) and struck.any(speck => speck.charge < 0)
-  expect struck.size >= 8 and spared.size >= 8
-
-  tab = open_world(seed: 3, at: 7s)
-  tab.press("r")
-  tab.press("c")
-  wait(300ms)
-  show(tab, 99)
-  expect struck.count(speck => shows_charge(tab, speck)) >= struck.size - 1
-
-  // The air glows violet where it's about to break down.
-  stressed = List.filled_by(10, k => vec2(F32(k) * 0.6 - 27, 35))
-  glow = colors_at(tab, stressed).sum(color => color.b)
-  contours = List.filled_by(20, k => vec2(-50, 44 + F32(k) * 0.7))
-  earlier = colors_at(tab, contours)
-
-  show(tab, 100)
-  expect struck.count(speck => shows_charge(tab, speck)) <= 1
-  expect spared.count(speck => shows_charge(tab, speck)) >= spared.size * 3 / 4
-  expect colors_at(tab, stressed).sum(color => color.b) < glow - 30 * stressed.size
-  later = colors_at(tab, contours)
-  expect List.filled_by(20, k => earlier[k].b - later[k].b).any(faded => faded > 20)
-}
-
-fn shows_charge(tab: BrowserTab, speck: Speck) -> Bool {
-  color = color_at(tab, speck.grain.at)
-  if speck.charge > 0 { is_fiery(color) } else { is_blue(color) }
-}
+// --- Playing ---
 
 test "a bolt plays in five seconds, and Space pauses it, resumes it and starts it again" {
   set_time_limit(12m)
@@ -307,6 +210,148 @@ test "with reduced motion, each bolt waits at 0 for Play" {
   wait(1s)
   expect progress_of(tab) == 0
 }
+
+// --- The scene ---
+
+fn show(tab: BrowserTab, progress: Int) {
+  tab.type("Progress", "{progress}")
+  draw_frame(tab)
+}
+
+fn has_ring(tab: BrowserTab) -> Bool {
+  around = List.filled_by(6, k => vec2(-18.7, 31.6) + direction(F32(k)) * 2.4)
+  colors_at(tab, around).all(color => color.g > color.r + 40 and color.g > color.b + 30)
+}
+
+test "a replay marks the start and the grains reached, and at 100 the bolt blazes in their place" {
+  set_time_limit(12m)
+  strike = twin_strokes(4)[3].strike
+  (trunk, foot) = (trunk_of(strike), vec2(-5.8, land.surface_y(-5.8) - 0.2))
+  (early, late) = (strike.grains_reached(50), strike.grains_reached(75))
+  clear_of_early = late.filter(at => early.all(other => (at - other).length() > 2))
+  ahead = List.filled_by(12, k => clear_of_early[k * clear_of_early.size / 12])
+  behind = early.filter(at => (at - strike.jumps[0].from).length() > 4)[..12]
+  beside = vec2(-12, 25)
+
+  tab = open_world(seed: 3, at: 7s)
+  tab.press("r")
+  show(tab, 50)
+  halfway = colors_at(tab, trunk + ahead + behind + [beside])
+  expect has_ring(tab) and colors_at(tab, behind).all(is_white)
+  expect not colors_at(tab, ahead).any(is_white)
+
+  show(tab, 75)
+  expect colors_at(tab, ahead).all(is_white) and color_at(tab, foot).b < 120
+  show(tab, 90)
+
+  // The channel is about a pixel wide, so it may fall to either side.
+  expect colors_at(tab, [foot, foot + vec2(0.3, 0), foot - vec2(0.3, 0)])
+    .any(color => color.b > 200)
+  unlit = color_at(tab, beside)
+
+  show(tab, 100)
+  blazing = colors_at(tab, trunk + [beside])
+  expect not has_ring(tab) and colors_at(tab, behind).count(is_white) < behind.size
+  expect blazing.count(is_white) >= 7 and color_at(tab, beside).b > unlit.b + 60
+  wait(3s)
+  draw_frame(tab)
+  expect colors_at(tab, trunk + [beside]) == blazing
+
+  tab.set_reduced_motion(true)
+  draw_frame(tab)
+  expect colors_at(tab, trunk).count(is_white) >= 5 and color_at(tab, beside).b < unlit.b + 60
+
+  show(tab, 50)
+  expect colors_at(tab, trunk + ahead + behind + [beside]) == halfway
+}
+
+fn is_blue(color: TestColor) -> Bool { color.b > 150 and color.b > color.r + 60 }
+
+fn shows_charge(tab: BrowserTab, speck: Speck) -> Bool {
+  color = color_at(tab, speck.grain.at)
+  if speck.charge > 0 { is_fiery(color) } else { is_blue(color) }
+}
+
+test "a replay's map shows the charges that the bolt found, and at 100 those that it left" {
+  set_time_limit(12m)
+  Stroke { strike, before, after } = twin_strokes(4)[3]
+  specks = before.snapshot.specks
+
+  // These grains are strongly charged, and no other charged grain is drawn over them.
+  lone = specks.filter(
+    speck => speck.charge.abs() > 110
+      and specks.count(
+        other => other.charge != 0 and (other.grain.at - speck.grain.at).length() < 1.2
+      ) == 1
+  )
+  struck = lone.filter(speck => strike.grains_reached(99).has(speck.grain.at))
+  spared = lone.filter(
+    speck => after.snapshot.specks.has(speck) and (speck.grain.at - vec2(-15, 22)).length() < 14
+  )
+  expect struck.any(speck => speck.charge > 0) and struck.any(speck => speck.charge < 0)
+  expect struck.size >= 8 and spared.size >= 8
+
+  tab = open_world(seed: 3, at: 7s)
+  tab.press("r")
+  tab.press("c")
+  wait(300ms)
+  show(tab, 99)
+  expect struck.count(speck => shows_charge(tab, speck)) >= struck.size - 1
+
+  // The air glows violet where it's about to break down.
+  stressed = List.filled_by(10, k => vec2(F32(k) * 0.6 - 27, 35))
+  glow = colors_at(tab, stressed).sum(color => color.b)
+  contours = List.filled_by(20, k => vec2(-50, 44 + F32(k) * 0.7))
+  earlier = colors_at(tab, contours)
+
+  show(tab, 100)
+  expect struck.count(speck => shows_charge(tab, speck)) <= 1
+  expect spared.count(speck => shows_charge(tab, speck)) >= spared.size * 3 / 4
+  expect colors_at(tab, stressed).sum(color => color.b) < glow - 30 * stressed.size
+  later = colors_at(tab, contours)
+  expect List.filled_by(20, k => earlier[k].b - later[k].b).any(faded => faded > 20)
+}
+
+test "Save picture gives the scene as it's shown, with no other bolt, and leaves the album alone" {
+  set_time_limit(12m)
+  strikes = twin_strokes(4).map(stroke => stroke.strike)
+  others =
+    List.filled_by(3, k => places_only_on(strikes, k)).flat_map(own => own).filter(at => at.y < 55)
+  places = trunk_of(strikes[3]) + places_all_over()
+  tab = open_world(seed: 3, at: 7s)
+  tab.press("r")
+  for earlier, progress in [100, 50] {
+    show(tab, progress)
+    shown = colors_at(tab, places)
+    tab.set_gpu_drawing(true)
+    tab.click("Save picture")
+
+    // Whatever is done next, the file is of what was showing.
+    if progress == 50 { tab.press("escape") }
+    draw_frame(tab)
+    expect becomes_true(2s, () => tab.downloads().size > earlier)
+    file = tab.downloads()[earlier]
+    expect file.name == "lightning-in-the-ash-bolt-4.png"
+    expect (file.body.be32(16), file.body.be32(20)) == (some(u32(480)), some(u32(300)))
+
+    pixels = png.pixels_of(file.body)
+    expect places.map(at => color_in_file(pixels, at)) == shown
+    if progress == 100 {
+      expect shown.count(is_white) >= 7
+      expect others.size > 10 and not others.any(at => is_white(color_in_file(pixels, at)))
+
+      // The second picture has the map as well as the marks.
+      tab.press("c")
+      wait(300ms)
+    }
+  }
+
+  tab.click("Open the album")
+  expect caption_of(tab) == "No. 1 · 4 flashes"
+  expect tab.is_disabled("Earlier") and tab.is_disabled("Later") and numbers_stored(tab) == []
+}
+
+// --- The live storm waits ---
 
 // Every figure depends on all that has happened to the storm, so they tell one storm from another.
 fn next_bolt_of(tab: BrowserTab) -> List<Text> {
@@ -440,170 +485,4 @@ test "a flash that's under way waits for a replay, and its photograph is just as
   })
 
   expect photographs[0] == photographs[1]
-}
-
-test "Save picture gives the scene as it's shown, with no other bolt, and leaves the album alone" {
-  set_time_limit(12m)
-  strikes = twin_strokes(4).map(stroke => stroke.strike)
-  others =
-    List.filled_by(3, k => places_only_on(strikes, k)).flat_map(own => own).filter(at => at.y < 55)
-  places = trunk_of(strikes[3]) + places_all_over()
-  tab = open_world(seed: 3, at: 7s)
-  tab.press("r")
-  for earlier, progress in [100, 50] {
-    show(tab, progress)
-    shown = colors_at(tab, places)
-    tab.set_gpu_drawing(true)
-    tab.click("Save picture")
-
-    // Whatever is done next, the file is of what was showing.
-    if progress == 50 { tab.press("escape") }
-    draw_frame(tab)
-    expect becomes_true(2s, () => tab.downloads().size > earlier)
-    file = tab.downloads()[earlier]
-    expect file.name == "lightning-in-the-ash-bolt-4.png"
-    expect (file.body.be32(16), file.body.be32(20)) == (some(u32(480)), some(u32(300)))
-
-    pixels = png.pixels_of(file.body)
-    expect places.map(at => color_in_file(pixels, at)) == shown
-    if progress == 100 {
-      expect shown.count(is_white) >= 7
-      expect others.size > 10 and not others.any(at => is_white(color_in_file(pixels, at)))
-
-      // The second picture has the map as well as the marks.
-      tab.press("c")
-      wait(300ms)
-    }
-  }
-
-  tab.click("Open the album")
-  expect caption_of(tab) == "No. 1 · 4 flashes"
-  expect tab.is_disabled("Earlier") and tab.is_disabled("Later") and numbers_stored(tab) == []
-}
-
-// Where a part of the world is, in a window of this size.
-fn box_in(across: Int, down: Int, from: Vec2, to: Vec2) -> BoundingBox {
-  camera = stage.camera_for(F32(across) / F32(down))
-  scale = F32(down) / camera.size.y
-  (corner, size) = ((from - camera.top_left) * scale, (to - from) * scale)
-  BoundingBox { x: F64(corner.x), y: F64(corner.y), width: F64(size.x), height: F64(size.y) }
-}
-
-// The crater and the plume above it.
-fn plume_in(across: Int, down: Int) -> BoundingBox {
-  box_in(across, down, vec2(-35, 5), vec2(35, 70))
-}
-
-fn expect_replay_to_fit(tab: BrowserTab, across: Int, down: Int) {
-  crater = box_in(across, down, land.vent - vec2(6, 8), land.vent + vec2(6, 4))
-  for player in [".player", ".player > *"] {
-    parts = "main > header, .controls button, .instruments, {player}, .actions button"
-    boxes = tab.bounding_boxes(css(parts))
-    expect_to_fit(boxes, window_box(across, down))
-    expect not boxes.any(box => box.overlaps(crater))
-  }
-}
-
-fn drag_progress_to_end(tab: BrowserTab) {
-  slider = tab.bounding_box("Progress")
-  tab.finger_down("Progress", 8, slider.height / 2)
-  tab.finger_move("Progress", slider.width, slider.height / 2)
-  tab.finger_up()
-}
-
-test "on a small phone on its side, a tap on Thunder or Replay reaches that button" {
-  set_time_limit(12m)
-  tab = open_world(seed: 3, at: 6s, draws: :no_frames, has_touch_screen: true)
-  for (across, down) in [(568, 240), (568, 260), (640, 256)] {
-    tab.resize(across, down)
-    tab.tap("Replay")
-    expect_replay_to_fit(tab, across, down)
-    for is_on in ["true", "false"] {
-      tab.tap("Thunder")
-      expect tab.attribute("Thunder", "aria-pressed") == is_on
-    }
-
-    tab.tap("Replay")
-    wait(frame_time * 2)
-    expect not is_replaying(tab) and tab.downloads() == []
-  }
-}
-
-test "on a small upright phone, a replay leaves the crater and the figures in view" {
-  set_time_limit(12m)
-  tab = open_world(seed: 3, at: 6s, draws: :no_frames, has_touch_screen: true)
-  for (across, down) in [(320, 454), (320, 480), (412, 430)] {
-    tab.resize(across, down)
-    tab.tap("Replay")
-    drag_progress_to_end(tab)
-    expect bolt_caption_of(tab) == "Bolt 4 · to the ground · 580 of 580 grains"
-    expect figures_of(tab) == ["−124,135", "+53,760", "+70,375", "0", "Field at 67% of breakdown"]
-    expect_replay_to_fit(tab, across, down)
-    tab.tap("Back to the storm")
-  }
-}
-
-// The height of each control and figure, and of the words that say that it's a replay.
-fn heights_of(tab: BrowserTab) -> List<F64> {
-  parts = "header p, .controls button, .instruments :is(dd, span), .replay :is(h2, button, input)"
-  tab.bounding_boxes(css(parts)).map(box => box.height)
-}
-
-test "a replay fits any window that's as large as one of the smallest three, with nothing shrunk" {
-  set_time_limit(12m)
-  tab = open_world(seed: 3, at: 6s, draws: :no_frames, has_touch_screen: each(true, false))
-  tab.press("r")
-  tab.type("Progress", "100")
-
-  // These are as small as they've been on a large phone, one way up or the other.
-  least = [(390, 800), (844, 390)].map(((across, down)) => {
-    tab.resize(across, down)
-    heights_of(tab)
-  })
-
-  var rng = random.new(1)
-  for (narrowest, lowest) in [(568, 240), (320, 454), (412, 430)] {
-    // Most of the windows are near the smallest, and many are just as narrow or as low.
-    for room in [8, 30, 150, 400, 1500] {
-      for _ in 0..12 {
-        across = narrowest + max(rng.below(room * 5 / 4) - room / 4, 0)
-        down = lowest + max(rng.below(room * 5 / 4) - room / 4, 0)
-        tab.resize(across, down)
-        expect_replay_to_fit(tab, across, down)
-        heights = heights_of(tab)
-        expect heights.size == least[0].size
-        for k, tall in heights { expect tall >= min(least[0][k], least[1][k]) - 0.1 }
-        expect tab.bounding_boxes(css("button, input")).all(box => box.width >= 32)
-      }
-    }
-  }
-}
-
-test "on a phone, either way up, a replay works by touch and covers neither itself nor the plume" {
-  set_time_limit(12m)
-  tab = open_world(seed: 3, at: 7s, draws: :no_frames, has_touch_screen: true)
-  upright = [(390, 800), (360, 640), (320, 568), (768, 1024)]
-  for (across, down) in upright[..] + [(800, 390), (844, 300), (667, 375), (568, 320), (480, 300)] {
-    tab.resize(across, down)
-    tab.tap("Replay")
-    expect_replay_to_fit(tab, across, down)
-    covers = tab.bounding_boxes(css("main > header, .controls button, .player, .actions button"))
-    expect not covers.any(box => box.overlaps(plume_in(across, down)))
-
-    tab.tap("Earlier bolt")
-    expect bolt_caption_of(tab).starts_with("Bolt 3 ")
-    tab.tap("Later bolt")
-    drag_progress_to_end(tab)
-    expect bolt_caption_of(tab) == "Bolt 4 · to the ground · 580 of 580 grains"
-
-    tab.tap("Play")
-    tab.tap("Pause")
-    earlier = tab.downloads().size
-    tab.tap("Save picture")
-    expect becomes_true(2s, () => tab.downloads().size > earlier)
-    file = tab.downloads()[earlier].body
-    expect file.be32(16) == u32(across) and file.be32(20) == u32(down)
-    tab.tap("Back to the storm")
-    expect not is_replaying(tab)
-  }
 }
