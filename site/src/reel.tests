@@ -14,7 +14,7 @@ fn reel_after(seconds: Int) -> Reel {
 
 fn scene_of(reel: Reel) -> Scene { reel.scene() else panic("a bolt is open") }
 
-test "a bolt's caption counts the grains reached, and its charges move only at 100" {
+test "a bolt's caption counts the grains reached, and its charges move only at 100 (seed 3)" {
   set_time_limit(2m)
   var reel = reel_after(7)
   expect reel.scene() is none
@@ -27,7 +27,7 @@ test "a bolt's caption counts the grains reached, and its charges move only at 1
   }
 }
 
-test "the last eight bolts are kept, under their own numbers" {
+test "the last eight bolts are kept, under their own numbers (seed 3)" {
   set_time_limit(2m)
   var reel = reel_after(22)
   captions = List.filled_by(reel.strokes.size, index => {

@@ -348,11 +348,11 @@ fn twin_of(storm: Storm) -> Storm {
   }
 }
 
-test "a blast throws extra ash after the plume has been held for 20 seconds" {
+test "a blast throws extra ash after the plume has been held for 20 seconds (seeds 3 and 11)" {
   set_time_limit(5m)
 
-  // `column` is what the next ten seconds threw when there were only 6,000 grains. Any change to
-  // a storm moves that by a few tenths of a percent, either way.
+  // `column` is what the next ten seconds throw in a storm that has no reserve. Any change to a
+  // storm moves that by a few tenths of a percent, either way.
   (seed, column) = each((u32(3), 2883), (u32(11), 2898))
   var storm = after_seconds(head_start, seed: seed)
   storm.point(Hand { at: vec2(0, 20), is_pressed: true }, step_seconds)
@@ -401,8 +401,8 @@ test "however a storm has been stirred and blasted, a blast that stands alone th
   }
 }
 
-// The figures in these two tests are from the storm as it was with only 6,000 grains.
-test "a storm that's left alone makes the same bolts as it always has" {
+// The figures in these two tests are those of a storm that has no reserve.
+test "a storm that's left alone makes the same bolts as it would with no reserve (seeds 3 and 11)" {
   set_time_limit(10m)
   (seed, bolts, earthed) = each((u32(3), 85, 76), (u32(11), 89, 77))
   var storm = Storm(seed), strikes = List<Strike>()
@@ -413,7 +413,7 @@ test "a storm that's left alone makes the same bolts as it always has" {
   expect (strikes.size, strikes.count(strike => strike.is_earthed)) == (bolts, earthed)
 }
 
-test "a blast with ash to spare goes exactly as it always has" {
+test "a blast with ash to spare goes exactly as it would with no reserve (seed 3)" {
   set_time_limit(5m)
   var storm = after_seconds(head_start + 20, seed: 3), unblasted = twin_of(storm)
   storm.blast()

@@ -50,7 +50,7 @@ test "a full album doesn't throw away the photograph that someone is looking at"
 
 // --- Keep ---
 
-// The ticket's second case. It returns No. 2 as it was before it was kept.
+// Keeps No. 2, and winds on to No. 15. It returns No. 2 as it was before it was kept.
 fn keep_second_of_fifteen(tab: BrowserTab) -> Seen {
   finish_photograph(tab)
   finish_lit(tab)

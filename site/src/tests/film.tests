@@ -33,7 +33,7 @@ test "the film winds on at the ninth flash" {
 
 fn is_clear_of_channels(color: TestColor) -> Bool { color.g < 150 and color.b < 195 }
 
-test "eight flashes all stay on their photograph, and the ninth is alone on the next" {
+test "eight flashes all stay on their photograph, and the ninth is alone on the next (seed 13)" {
   set_time_limit(48m)
 
   // With this seed, the seventh and eighth flashes are still glowing when the ninth winds the film
@@ -71,7 +71,7 @@ fn shape_of(tab: BrowserTab, canvas: Str) -> F32 {
   F32(across) / F32(down)
 }
 
-test "once a phone has been turned on its side, a bolt near the window's edge is photographed" {
+test "once a phone has been turned on its side, a bolt near the window's edge is photographed (seed 1)" {
   set_time_limit(12m)
 
   // An upright window shows only 52 units to each side of the volcano.
@@ -123,7 +123,7 @@ test "however the window changes shape, each flash goes on a photograph of all t
 
 // --- At New exposure ---
 
-test "a new exposure starts blank, and the old one can still be seen and saved" {
+test "a new exposure starts blank, and the old one can still be seen and saved (seed 1)" {
   set_time_limit(12m)
   trunk = first_trunk()
   tab = open_world(draws: :all_frames)
@@ -159,7 +159,7 @@ test "a new exposure starts blank, and the old one can still be seen and saved" 
   }
 }
 
-test "a flash that's under way when a new exposure starts is on the old photograph alone" {
+test "a flash that's under way when a new exposure starts is on the old photograph alone (seed 11)" {
   set_time_limit(12m)
   trunk = first_trunk(seed: 11)
   tab = open_world(seed: 11)
@@ -183,7 +183,7 @@ test "a flash that's under way when a new exposure starts is on the old photogra
   expect colors_in_album(tab, trunk).all(is_white)
 }
 
-test "New exposure still waits for a replay to end, even in a hidden tab" {
+test "New exposure waits for a replay to end, even in a hidden tab" {
   set_time_limit(12m)
   tab = open_world(seed: 3, size: small_window)
   tab.click("Open the album")
@@ -200,7 +200,7 @@ test "New exposure still waits for a replay to end, even in a hidden tab" {
 
 // --- At Keep ---
 
-test "keeping the photograph that's exposing finishes it, and the next bolt is on the next alone" {
+test "keeping the photograph that's exposing finishes it, and the next bolt is on the next alone (seed 3)" {
   set_time_limit(12m)
   tab = open_world(seed: 3, size: small_window, at: 7s)
   tab.click("Open the album")
@@ -222,7 +222,7 @@ test "keeping the photograph that's exposing finishes it, and the next bolt is o
   expect bolt_caption_of(tab) == "Bolt 5 · to the ground · 1 of 974 grains"
 }
 
-test "a bolt that strikes in the very frame after Keep is on the next photograph" {
+test "a bolt that strikes in the very frame after Keep is on the next photograph (seed 3)" {
   set_time_limit(12m)
   tab = open_world(seed: 3, size: small_window, at: 9600ms)
   tab.click("Open the album")
@@ -231,7 +231,7 @@ test "a bolt that strikes in the very frame after Keep is on the next photograph
   expect caption_of(tab) == "No. 1 · 4 flashes · kept" and corner_of(tab) == "No. 2 · 1 flash"
 }
 
-test "a bolt that was counted before Keep still reaches the kept photograph" {
+test "a bolt that was counted before Keep still reaches the kept photograph (seed 11)" {
   set_time_limit(12m)
   trunk = first_trunk(seed: 11)
   tab = open_world(seed: 11)
@@ -274,7 +274,7 @@ fn places_with_first_bolt(tab: BrowserTab) -> Int {
   trunk.count(at => is_channel(color_in_album(tab, at)))
 }
 
-test "a photograph that's kept just after a bolt is stored with it, though the tab is then hidden" {
+test "a photograph that's kept just after a bolt is stored with it, though the tab is then hidden (seed 3)" {
   set_time_limit(12m)
   tab = open_at_first_flash()
   tab.click("Keep")
@@ -308,7 +308,7 @@ test "a photograph that's kept just after a bolt is stored with it, though the t
 
 type Holdup = hidden | replaying | one_frame_a_second
 
-test "whatever stops the storm's frames, a photograph that's been finished by hand is stored" {
+test "whatever stops the storm's frames, a photograph that's been finished by hand is stored (seed 3)" {
   set_time_limit(24m)
   (presses, frames, holdup) = each(
     ("Keep", 0, Holdup.hidden),

@@ -77,7 +77,7 @@ fn drag_progress_to_end(tab: BrowserTab) {
   tab.finger_up()
 }
 
-test "on a phone, either way up, a replay works by touch and covers neither itself nor the plume" {
+test "on a phone, either way up, a replay works by touch and covers neither itself nor the plume (seed 3)" {
   set_time_limit(12m)
   tab = open_world(seed: 3, at: 7s, draws: :no_frames, has_touch_screen: true)
   upright = [(390, 800), (360, 640), (320, 568), (768, 1024)]
@@ -124,7 +124,7 @@ test "on a small phone on its side, a tap on Thunder or Replay reaches that butt
   }
 }
 
-test "on a small upright phone, a replay leaves the crater and the figures in view" {
+test "on a small upright phone, a replay leaves the crater and the figures in view (seed 3)" {
   set_time_limit(12m)
   tab = open_world(seed: 3, at: 6s, draws: :no_frames, has_touch_screen: true)
   for (across, down) in [(320, 454), (320, 480), (412, 430)] {
@@ -150,7 +150,7 @@ test "a replay fits any window that's as large as one of the smallest three, wit
   tab.press("r")
   tab.type("Progress", "100")
 
-  // These are as small as they've been on a large phone, one way up or the other.
+  // Nothing may be smaller than it is on a large phone, one way up or the other.
   least = [(390, 800), (844, 390)].map(((across, down)) => {
     tab.resize(across, down)
     heights_of(tab)
@@ -205,7 +205,7 @@ test "on a phone, either way up, a tap keeps a photograph or lets it go, and the
   }
 }
 
-test "the album still fits a phone with a long number and both of its notes" {
+test "the album fits a phone with a long number and both of its notes" {
   set_time_limit(12m)
   size = each((195, 400), (400, 195))
   tab = open_world(seed: 3, size: size, draws: :no_frames, has_touch_screen: true)

@@ -37,7 +37,7 @@ fn expect_bolt_four(tab: BrowserTab) {
 
 // --- Opening and leaving ---
 
-test "Replay waits for the first flash, and then opens the latest bolt, with its own figures" {
+test "Replay waits for the first flash, and then opens the latest bolt, with its own figures (seed 3)" {
   set_time_limit(12m)
   tab = open_world(seed: 3, at: 1s)
   tab.press("r")
@@ -66,7 +66,7 @@ test "a replay says what it is, and puts away the hint and the photograph until 
   }
 }
 
-test "R does nothing while the album is open, even if nothing there has the focus" {
+test "R does nothing while the album is open, even if nothing there has the focus (seed 3)" {
   set_time_limit(12m)
   tab = open_world(seed: 3, at: 7s)
   tab.click("Open the album")
@@ -86,7 +86,7 @@ test "R does nothing while the album is open, even if nothing there has the focu
   expect bolt_caption_of(tab) == "Bolt 4 · to the ground · 1 of 580 grains"
 }
 
-test "the last eight bolts can be leafed through, and each opens at 0 and plays" {
+test "the last eight bolts can be leafed through, and each opens at 0 and plays (seed 3)" {
   set_time_limit(12m)
   tab = open_world(seed: 3, at: 22s)
   tab.click("Replay")
@@ -108,7 +108,7 @@ test "the last eight bolts can be leafed through, and each opens at 0 and plays"
   expect bolt_caption_of(tab).starts_with("Bolt 5 ")
 }
 
-test "a replay outlasts a change of window, but a lost GPU ends it and forgets the bolts" {
+test "a replay outlasts a change of window, but a lost GPU ends it and forgets the bolts (seed 3)" {
   set_time_limit(12m)
   tab = open_world(seed: 3, at: 7s)
   tab.press("r")
@@ -165,7 +165,7 @@ test "a bolt plays in five seconds, and Space pauses it, resumes it and starts i
   expect not is_replaying(tab)
 }
 
-test "Left and Right move the slider by one and pause, wherever the focus is" {
+test "Left and Right move the slider by one and pause, wherever the focus is (seed 3)" {
   set_time_limit(12m)
   tab = open_world(seed: 3, at: 7s)
   tab.press("r")
@@ -223,7 +223,7 @@ fn has_ring(tab: BrowserTab) -> Bool {
   colors_at(tab, around).all(color => color.g > color.r + 40 and color.g > color.b + 30)
 }
 
-test "a replay marks the start and the grains reached, and at 100 the bolt blazes in their place" {
+test "a replay marks the start and the grains reached, and at 100 the bolt blazes in their place (seed 3)" {
   set_time_limit(12m)
   strike = twin_strokes(4)[3].strike
   (trunk, foot) = (trunk_of(strike), vec2(-5.8, land.surface_y(-5.8) - 0.2))
@@ -272,7 +272,7 @@ fn shows_charge(tab: BrowserTab, speck: Speck) -> Bool {
   if speck.charge > 0 { is_fiery(color) } else { is_blue(color) }
 }
 
-test "a replay's map shows the charges that the bolt found, and at 100 those that it left" {
+test "a replay's map shows the charges that the bolt found, and at 100 those that it left (seed 3)" {
   set_time_limit(12m)
   Stroke { strike, before, after } = twin_strokes(4)[3]
   specks = before.snapshot.specks
@@ -312,7 +312,7 @@ test "a replay's map shows the charges that the bolt found, and at 100 those tha
   expect List.filled_by(20, k => earlier[k].b - later[k].b).any(faded => faded > 20)
 }
 
-test "Save picture gives the scene as it's shown, with no other bolt, and leaves the album alone" {
+test "Save picture gives the scene as it's shown, with no other bolt, and leaves the album alone (seed 3)" {
   set_time_limit(12m)
   strikes = twin_strokes(4).map(stroke => stroke.strike)
   others =
@@ -368,7 +368,7 @@ fn sweep(tab: BrowserTab) {
   }
 }
 
-test "after a minute of meddling in a replay, the storm goes on as if it had never stopped" {
+test "after a minute of meddling in a replay, the storm goes on as if it had never stopped (seed 3)" {
   set_time_limit(24m)
   tab = open_world(seed: 3, at: 7s)
   tab.press("r")
@@ -402,7 +402,7 @@ test "after a minute of meddling in a replay, the storm goes on as if it had nev
   expect figures_of(tab)[..4] == ["−169,440", "+85,970", "+83,470", "0"]
 }
 
-test "a pointer that has moved during a replay makes no gust, however short the replay" {
+test "a pointer that has moved during a replay makes no gust, however short the replay (seed 3)" {
   set_time_limit(12m)
   tab = open_world(seed: 3, at: 7s)
   tab.point_at(css("#world"), 180, 140)
@@ -445,7 +445,7 @@ test "a blast and a held arrow go on after a replay just as they would have, and
   expect bolts[0] == bolts[1]
 }
 
-test "a flash that's under way waits for a replay, and its photograph is just as it would have been" {
+test "a flash that's under way waits for a replay, and its photograph is just as it would have been (seed 3)" {
   set_time_limit(24m)
   trunk = first_trunk(seed: 3)
   beside = trunk[0] + vec2(6, -6)

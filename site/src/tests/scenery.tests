@@ -59,7 +59,7 @@ test "a blast lights up the sky round the crater" {
   expect color_at(tab, vec2(-16, 68)).r > before.r + 15
 }
 
-test "a bolt shows where it struck, lights the plume, fades, and stays on the photograph" {
+test "a bolt shows where it struck, lights the plume, fades, and stays on the photograph (seed 1)" {
   set_time_limit(12m)
   trunk = first_trunk()
   beside = trunk[0] + vec2(6, -6)

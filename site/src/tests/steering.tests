@@ -26,7 +26,7 @@ fn is_a_second_ahead_of(tab: BrowserTab, take twin: Storm) -> Bool {
   false
 }
 
-test "a sweep of the pointer pulls a streamer of ash out of the plume" {
+test "a sweep of the pointer pulls a streamer of ash out of the plume (seed 1)" {
   set_time_limit(12m)
   tab = open_world(draws: :all_frames)
 
@@ -44,7 +44,7 @@ test "a sweep of the pointer pulls a streamer of ash out of the plume" {
   expect colors_along(tab, from, to, 8).count(is_open_sky) == 0
 }
 
-test "holding the pointer bends the plume toward it" {
+test "holding the pointer bends the plume toward it (seed 1)" {
   set_time_limit(12m)
   tab = open_world(draws: :all_frames)
   (near_hand, far_side) = (vec2(55, 48), vec2(-55, 55))
@@ -98,7 +98,7 @@ test "whatever the mouse and other fingers do, the storm follows the finger that
   expect is_a_second_ahead_of(tab, twin_held_at(330, 150))
 }
 
-test "holding an arrow key bends the plume that way" {
+test "holding an arrow key bends the plume that way (seed 1)" {
   set_time_limit(12m)
   tab = open_world(draws: :all_frames)
   (near_hand, far_side) = (vec2(80, 26), vec2(-80, 26))

@@ -233,7 +233,7 @@ test "however one tab leaves and comes back, a stored photograph only ever goes 
 
 // --- The stored files ---
 
-test "photographs from before there was a Keep come back as ordinary ones, and can be kept" {
+test "files that aren't marked as kept come back as ordinary photographs, and can be kept" {
   set_time_limit(12m)
   tab = open_world(seed: 3, size: small_window)
   for number in 1..=3 { tab.store_file("photograph/{number}", made_up_file(number)) }
@@ -375,7 +375,7 @@ test "storage never has more kept than can come back, and drops one whose releas
 
 // --- Two tabs ---
 
-test "with two tabs at work, each photograph that comes back is one of theirs, under its own caption" {
+test "with two tabs at work, each photograph that comes back is one of theirs, under its own caption (seeds 1 and 3)" {
   set_time_limit(24m)
   tabs = [open_world(seed: 1, size: small_window), open_world(seed: 3, size: small_window)]
   wait_for_flash(tabs[0])

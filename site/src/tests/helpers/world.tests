@@ -1,4 +1,7 @@
 // Opening the page, letting time pass on it, and reading what it says.
+//
+// A test whose title ends in a seed, as in "(seed 3)", counts on when that seed's bolts come, or on
+// their figures. Left alone, seed 3 has its first five at 1.43, 2.13, 3.18, 5.47 and 9.63 seconds.
 import test_tabs { BrowserTab, becomes_true, css, open_blank_tab, wait }
 
 pub const width = 480
@@ -15,8 +18,7 @@ pub const interrupted =
 // some light, and then any that they ask for.
 pub type Drawing = all_frames | first_frames | no_frames
 
-// The page, `at` this long after it opened, at 20 frames a second. Left alone, seed 3 has its first
-// five bolts at 1.43, 2.13, 3.18, 5.47 and 9.63 seconds.
+// The page, `at` this long after it opened, at 20 frames a second.
 pub fn open_world(
   seed: u32 = 1,
   size: (Int, Int) = (width, height),
