@@ -1,9 +1,10 @@
 // Which photographs the album has, and how Keep changes that.
 import random
-import test_tabs { BrowserTab, becomes_true, wait }
+import test_tabs { BrowserTab, becomes_true, css, role, wait }
+import ./helpers/colors { album_canvas }
 import ./helpers/in_album {
   Seen, as_kept, caption_of, contents_of, finish_lit, finish_photograph, finish_until, from_to,
-  is_shown_as_kept, look_at, no_room, notes_of, number_of, open_at, press_keep_on,
+  is_shown_as_kept, look_at, no_room, notes_of, number_of, numbers_finished, open_at, press_keep_on,
 }
 import ./helpers/in_storage { numbers_stored }
 import ./helpers/png
@@ -13,6 +14,37 @@ import ./helpers/world {
 }
 
 with test_tabs
+
+// --- Leafing through ---
+
+// Drags a finger across the picture, between these shares of its width.
+fn swipe(tab: BrowserTab, from: F64, to: F64) {
+  box = tab.bounding_box(css(album_canvas))
+  tab.finger_down(css(album_canvas), box.width * from, box.height / 3)
+  tab.finger_move(css(album_canvas), box.width * to, box.height / 3)
+  tab.finger_up()
+  wait(frame_time)
+}
+
+test "a swipe leafs by one, and New exposure finishes the newest whichever is open" {
+  set_time_limit(12m)
+  tab = open_world(seed: 3, draws: :no_frames, has_touch_screen: true)
+  finish_until(tab, 3)
+  tab.click("Open the album")
+  for number in [2, 1, 1] {
+    swipe(tab, 0.1, 0.9)
+    expect number_of(caption_of(tab)) == number
+  }
+
+  swipe(tab, 0.9, 0.1)
+  expect number_of(caption_of(tab)) == 2
+
+  tab.click("Earlier")
+  tab.click("New exposure")
+  expect not tab.is_visible(role(:dialog))
+  expect becomes_true(1s, () => number_of(corner_of(tab)) == 4)
+  expect numbers_finished(tab) == [1, 2, 3]
+}
 
 // --- Making room ---
 

@@ -1,5 +1,6 @@
 // The instruments, and the buttons along the top.
 import test_tabs { css, wait }
+import ./helpers/in_replay { latest_bolt_of }
 import ./helpers/twins { twin_storm }
 import ./helpers/world { number_in, open_world, skip_to_peak_of_flash }
 
@@ -26,6 +27,17 @@ test "the instruments show the storm's own charges, and keep up with them" {
       == (small, large, ground)
   ) else panic("the figures aren't from the last half second")
   expect tab.is_visible("Field at {shown.strongest_field.floor().to_fixed(0)}% of breakdown")
+}
+
+test "B sets off a blast, and does nothing while Blast rests (seed 3)" {
+  set_time_limit(12m)
+  tab = open_world(seed: 3, at: 3s, draws: :no_frames)
+  tab.press("b")
+  wait(2s)
+  if each(false, true) { tab.press("b") }
+  wait(5s)
+  expect latest_bolt_of(tab)[..4]
+    == ["Bolt 6 · to the ground · 564 of 564 grains", "−168,615", "+81,360", "+87,255"]
 }
 
 test "thunder is off until it's asked for, and the storm goes on as it's switched on and off" {

@@ -1,4 +1,4 @@
-// When the film winds on, and which photograph each bolt is on.
+// What goes on a photograph, and when the film winds on.
 import shading { Vec2 }
 import test_tabs { BrowserTab, TestColor, becomes_true, css, wait }
 import ./helpers/colors {
@@ -16,6 +16,27 @@ import ./helpers/world {
 }
 
 with test_tabs
+
+test "the map of charges is on no photograph (seed 3)" {
+  set_time_limit(24m)
+  files = [false, true].map(shows_charges => {
+    tab = open_world(seed: 3, size: small_window, at: 200ms)
+    if shows_charges { tab.click("Charges") }
+    skip_through(tab, () => wait(1450ms))
+    tab.set_gpu_drawing(false)
+    tab.click("Open the album")
+    expect caption_of(tab) == "No. 1 · 1 flash"
+
+    // A whole number of frames lets the next tab open at the same point between two.
+    tab.click("Save")
+    wait(frame_time * 10)
+    file = tab.downloads()[0]
+    tab.close()
+    file
+  })
+
+  expect files[0] == files[1] and Set.of(png.pixels_of(files[0].body)).size > 100
+}
 
 // --- At a flash ---
 

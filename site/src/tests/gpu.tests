@@ -2,7 +2,11 @@
 import shading { vec2 }
 import test_tabs { open_tab, role, wait }
 import ./helpers/colors { color_at, is_fiery }
-import ./helpers/world { frame_time, interrupted, open_world, small_window }
+import ./helpers/in_album { caption_of }
+import ./helpers/in_storage { numbers_stored }
+import ./helpers/world {
+  corner_of, frame_time, interrupted, open_world, small_window, wait_for_eruption, wait_for_flash,
+}
 
 with test_tabs
 
@@ -47,4 +51,23 @@ test "however long and however often the GPU is away, the page says so until it'
   }
 
   expect tab.texts(role(:alert)) == []
+}
+
+test "a lost GPU forgets New exposure, and only a reload resets the switches (seed 3)" {
+  set_time_limit(12m)
+  tab = open_world(seed: 3, size: small_window)
+  switches = ["Charges", "Thunder"]
+  for switch in switches { tab.click(switch) }
+  tab.click("Open the album")
+  wait_for_flash(tab)
+  expect caption_of(tab) == "No. 1 · 1 flash"
+  tab.click("New exposure")
+  tab.lose_gpu(missing_for: 1s)
+  wait(3s)
+  expect corner_of(tab) == "No. 1 · 0 flashes" and numbers_stored(tab) == []
+  expect switches.all(switch => tab.attribute(switch, "aria-pressed") == "true")
+
+  tab.reload()
+  wait_for_eruption(tab)
+  expect switches.all(switch => tab.attribute(switch, "aria-pressed") == "false")
 }

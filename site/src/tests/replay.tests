@@ -8,7 +8,7 @@ import ./helpers/colors {
   places_all_over,
 }
 import ./helpers/in_album { caption_of }
-import ./helpers/in_replay { bolt_caption_of, is_replaying, progress_of }
+import ./helpers/in_replay { bolt_caption_of, is_replaying, latest_bolt_of, progress_of }
 import ./helpers/in_storage { numbers_stored }
 import ./helpers/png
 import ./helpers/twins { first_trunk, places_only_on, trunk_of, twin_strokes }
@@ -353,12 +353,9 @@ test "Save picture gives the scene as it's shown, with no other bolt, and leaves
 
 // --- The live storm waits ---
 
-// Every figure depends on all that has happened to the storm, so they tell one storm from another.
 fn next_bolt_of(tab: BrowserTab) -> List<Text> {
   wait_for_flash(tab)
-  tab.press("r")
-  tab.type("Progress", "100")
-  [bolt_caption_of(tab)] + figures_of(tab)
+  latest_bolt_of(tab)
 }
 
 fn sweep(tab: BrowserTab) {

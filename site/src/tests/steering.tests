@@ -5,6 +5,7 @@ import test_tabs { BrowserTab, TestColor, css, wait }
 import ../storm/storm { Storm }
 import ../storm/updraft { Hand }
 import ./helpers/colors { color_at, colors_along, pixel_of }
+import ./helpers/in_replay { latest_bolt_of, usual_bolt_four }
 import ./helpers/twins { twin_held_at, twin_of_open_world }
 import ./helpers/world { frame_time, number_in, open_world, skip_through, width }
 
@@ -133,4 +134,18 @@ test "each arrow key does just what dragging the pointer would, until it or the 
   twin.point(none, 0.05)
   wait(1s)
   expect is_a_second_ahead_of(tab, twin)
+}
+
+test "an arrow key steers under Shift, but not under Control or Alt (seed 3)" {
+  set_time_limit(12m)
+  modifier = each("ctrl", "alt", "shift")
+  tab = open_world(seed: 3, at: 1s, draws: :no_frames)
+  for key in [modifier, "right"] { tab.key_down(key) }
+  wait(5s)
+  for key in ["right", modifier] { tab.key_up(key) }
+  if modifier == "shift" {
+    expect latest_bolt_of(tab)[0] == "Bolt 4 · in the cloud · 257 of 257 grains"
+  } else {
+    expect latest_bolt_of(tab) == usual_bolt_four
+  }
 }

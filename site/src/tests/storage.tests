@@ -1,4 +1,5 @@
 // What's stored, and what comes back. The scripts in test/, at the top, try storage that's slow.
+import codec
 import random
 import test_tabs { BrowserTab, becomes_true, css, role, wait }
 import ./helpers/colors { album_canvas, color_of_pixel }
@@ -232,6 +233,16 @@ test "however one tab leaves and comes back, a stored photograph only ever goes 
 }
 
 // --- The stored files ---
+
+test "a stored file's name says whether it's kept, and a kept one's has its seal" {
+  set_time_limit(12m)
+  tab = open_world(seed: 3, size: small_window)
+  finish_until(tab, 4)
+  press_keep_on(tab, 3)
+  wait(3s)
+  expect tab.stored_file("photograph/1")?.name == "photograph"
+  expect tab.stored_file("photograph/3")?.name == "kept {codec.hex(stored_bytes(tab, 3)[..32])}"
+}
 
 test "files that aren't marked as kept come back as ordinary photographs, and can be kept" {
   set_time_limit(12m)

@@ -18,19 +18,20 @@ pub const interrupted =
 // some light, and then any that they ask for.
 pub type Drawing = all_frames | first_frames | no_frames
 
-// The page, `at` this long after it opened, at 20 frames a second.
+// The page, `at` this long after it opened.
 pub fn open_world(
-  seed: u32 = 1,
+  seed: Int = 1,
   size: (Int, Int) = (width, height),
   at: Duration = frame_time * 3,
   draws: Drawing = :first_frames,
   has_touch_screen: Bool = false,
+  frame_rate: Int = 20,
 ) -> BrowserTab {
   tab = open_blank_tab()
   tab.add_gpu()
   if has_touch_screen { tab.add_touch_screen() }
   tab.resize(size.0, size.1)
-  tab.set_frame_rate(20)
+  tab.set_frame_rate(frame_rate)
   tab.set_gpu_drawing(draws is not :no_frames)
   tab.visit("/?seed={seed}")
   wait(frame_time * 3)
