@@ -40,7 +40,7 @@ pub view Player(scene: Scene) {
         class="ghost icon"
         aria-label="Later bolt"
         data-tip="Later bolt"
-        disabled={index == replay.reel.strokes.size - 1}
+        disabled={index == replay.reel.recordings.size - 1}
         on.click={replay.turn_to(index + 1)}
       >
         <Icon name={icons.chevron_right}/>

@@ -6,7 +6,7 @@ fn reel_after(seconds: Int) -> Reel {
   var storm = Storm(3), reel = Reel()
   for _ in 0..head_start_steps { _ = storm.step() }
   for _ in 0..seconds * 60 {
-    if storm.step() is some(strike) { reel.add(storm.stroke(strike)) }
+    if storm.step() is some(strike) { reel.add(storm.record(strike)) }
   }
 
   reel
@@ -27,10 +27,10 @@ test "a bolt's caption counts the grains reached, and its charges move only at 1
   }
 }
 
-test "the last eight bolts are kept, under their own numbers (seed 3)" {
+test "the last eight bolts are remembered, under their own numbers (seed 3)" {
   set_time_limit(2m)
   var reel = reel_after(22)
-  captions = List.filled_by(reel.strokes.size, index => {
+  captions = List.filled_by(reel.recordings.size, index => {
     reel.open(index, false)
     scene_of(reel).caption()
   })

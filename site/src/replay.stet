@@ -2,7 +2,7 @@
 // storm.
 import ./album
 import ./reel { Reel }
-import ./storm/storm { Stroke }
+import ./storm/storm { Recording }
 import ./storm/strike { Progress }
 
 pub var reel = Reel()
@@ -13,10 +13,10 @@ pub live is_open = @reel.open_at is not none
 
 pub fn prefers_less_motion() -> Bool { Window.matches_media("(prefers-reduced-motion: reduce)") }
 
-pub fn keep(take stroke: Stroke) {
-  proved require stroke.is_truthful()
+pub fn remember(take recording: Recording) {
+  proved require recording.is_truthful()
 
-  @reel.add(stroke)
+  @reel.add(recording)
 }
 
 pub fn forget() { @reel = Reel() }
@@ -25,7 +25,7 @@ pub fn toggle() {
   if @is_open {
     close()
   } else if @reel.count > 0 and album.open_index is none {
-    turn_to(@reel.strokes.size - 1)
+    turn_to(@reel.recordings.size - 1)
   }
 }
 

@@ -216,20 +216,20 @@ fn step(edit storm: Storm, edit painter: Painter, canvas: HTMLCanvasElement) {
   claim before album.count_flash(_) { Storm.step returned some(_) }
   claim Painter.add_flash.calls.size <= 1 and album.count_flash.calls.size <= 1
 
-  // That bolt, and no other, is kept for a replay.
-  claim after Storm.step returned some(_) { replay.keep called }
-  claim before replay.keep(kept) {
-    last Storm.step returned some(struck) and identical(kept.strike, struck)
+  // That bolt, and no other, is remembered for a replay.
+  claim after Storm.step returned some(_) { replay.remember called }
+  claim before replay.remember(recording) {
+    last Storm.step returned some(struck) and identical(recording.strike, struck)
   }
 
-  claim replay.keep.calls.size <= 1
+  claim replay.remember.calls.size <= 1
 
   if replace(edit @wants_blast, false) { storm.blast() }
   painter.step(step_seconds, @shows_charges)
   strike = storm.step() else return
   painter.add_flash(strike, replay.prefers_less_motion())
   album.count_flash(canvas)
-  replay.keep(storm.stroke(strike))
+  replay.remember(storm.record(strike))
   speaker.play_thunder(strike)
 }
 
@@ -242,7 +242,7 @@ fn draw_replay(
   painter.draw_replay(
     canvas,
     scene.still().snapshot,
-    scene.stroke.strike,
+    scene.recording.strike,
     scene.progress,
     replay.prefers_less_motion(),
     copy_to,
@@ -265,7 +265,8 @@ fn draw(storm: Storm, painter: Painter, canvas: HTMLCanvasElement) {
 // The plate gets its bolt early, and the storm and its own flash go on as they would have.
 fn wind_on_at_once(storm: Storm, painter: Painter, canvas: HTMLCanvasElement) {
   if painter.is_about_to_flash() {
-    latest = replay.reel.strokes.last() else panic("each flash's bolt is kept for a replay")
+    latest =
+      replay.reel.recordings.last() else panic("each flash's bolt is remembered for a replay")
     draw(storm, painter.at_peak_of(latest.strike, replay.prefers_less_motion()), canvas)
   } else {
     draw(storm, painter, canvas)

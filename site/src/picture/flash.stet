@@ -1,5 +1,5 @@
-// One stroke of lightning, as it's seen. A faint leader feels its way out, the whole channel
-// blazes, and then the trunk lingers as it cools.
+// One bolt, as it's seen. A faint leader feels its way out, the whole channel blazes, and then the
+// trunk lingers as it cools.
 import gpu
 import graphics { RenderPass }
 import random { Rng }

@@ -35,7 +35,7 @@ pub spec fn is_breaking_down(grain: Grain, field: Field) -> Bool {
   grain.is_aloft and field.strength_at(grain.at) > breakdown + uncertainty
 }
 
-pub fn strike(edit charges: Charges, grains: [Grain], field: Field, edit rng: Rng) -> Bolt? {
+pub fn make_bolt(edit charges: Charges, grains: [Grain], field: Field, edit rng: Rng) -> Bolt? {
   require grains.size == grain_count
   claim (result is none) == every grain in grains { not is_breaking_down(grain, field) }
   claim if result is none { identical(charges, old charges) }

@@ -59,11 +59,11 @@ pub data Reading { small_grains: Int, large_grains: Int, ground: Int, strongest_
 // All that's shown of the storm at one instant.
 pub data Still { snapshot: Snapshot, reading: Reading }
 
-// A bolt, with the storm as it found it and as it left it.
-pub data Stroke { strike: Strike, before: Still, after: Still }
+// What a replay needs: a strike, with the storm as its bolt found it and as it left it.
+pub data Recording { strike: Strike, before: Still, after: Still }
 
 // The charges sum to zero before and after. No grain moves, and only those on the branches differ.
-pub spec fn Stroke.is_truthful(self) -> Bool {
+pub spec fn Recording.is_truthful(self) -> Bool {
   (found, left) = (@before.snapshot.specks, @after.snapshot.specks)
   @before.reading.is_balanced()
     and @after.reading.is_balanced()
@@ -158,7 +158,7 @@ spec fn Storm.charge_of_large(self, charges: Charges, count: Int) -> Int {
 }
 
 // `strike` is what the latest step returned.
-export fn Storm.stroke(self, strike: Strike) -> Stroke {
+export fn Storm.record(self, strike: Strike) -> Recording {
   claim identical(result.strike, strike)
   claim @is_shown_as(@charges_before_bolt, result.before.snapshot)
     and @is_read_as(@charges_before_bolt, result.before.reading)
@@ -170,7 +170,7 @@ export fn Storm.stroke(self, strike: Strike) -> Stroke {
   var drained = copy @field
   drained.follow(@grains, @charges.grains)
   drained.settle()
-  Stroke {
+  Recording {
     strike,
     before: @still_with(@charges_before_bolt, @field),
     after: @still_with(@charges, drained),
@@ -211,7 +211,7 @@ export fn Storm.point(edit self, hand: Hand?, seconds: F32) {
   @hand = hand
 }
 
-// Returns the lightning that struck during the step, if any did.
+// Returns where the step's bolt went, if it had one.
 export fn Storm.step(edit self) -> Strike? {
   // Off the branches that the page is given, only landing and collisions change a grain's charge.
   claim last Crowd.hits returned hits and every id, grain in @grains {
@@ -232,14 +232,14 @@ export fn Storm.step(edit self) -> Strike? {
   // Those branches are the bolt's. It starts where the air breaks down, and discharges its grains,
   // which are all aloft.
   claim if result is some(strike) {
-    last lightning.strike returned some(bolt)
+    last lightning.make_bolt returned some(bolt)
       and strike.traces(bolt, @grains)
       and lightning.is_breaking_down(@grains[bolt.grains[0]], @field)
       and @charges.is_discharged(bolt)
       and every id in bolt.grains { @grains[id].is_aloft }
   }
 
-  // The charges that are kept for a replay are those after the collisions, and before the bolt.
+  // The charges that are recorded for a replay are those after the collisions, and before the bolt.
   claim if result is some(strike) {
     @is_left_by(strike) and last Crowd.hits returned hits and every id, grain in @grains {
       not grain.is_aloft
@@ -249,7 +249,7 @@ export fn Storm.step(edit self) -> Strike? {
 
   // The field that starts it was worked out from the grains and charges of that moment, and
   // settled.
-  claim before lightning.strike(charges, grains, field, _) {
+  claim before lightning.make_bolt(charges, grains, field, _) {
     last Field.follow(_, followed_grains, followed_charges) returned _
       and identical(followed_grains, grains)
       and followed_charges == charges.grains
@@ -260,12 +260,12 @@ export fn Storm.step(edit self) -> Strike? {
 
   // No grain moves or lands once the field has been worked out, and no charge moves after the bolt.
   claim last Field.follow(_, followed, _) returned _ and identical(followed, @grains[..])
-  claim every lightning.strike(left, _, _, _) returned _ { identical(left, @charges) }
+  claim every lightning.make_bolt(left, _, _, _) returned _ { identical(left, @charges) }
 
   // Bolts are at least 0.7 seconds apart, and the page is told of every one.
   claim @steps == old @steps + 1
   claim if result is none {
-    @rested_at == old @rested_at and lightning.strike never returned some(_)
+    @rested_at == old @rested_at and lightning.make_bolt never returned some(_)
   } else {
     @steps >= old @rested_at and @rested_at == @steps + 42
   }
@@ -288,13 +288,13 @@ export fn Storm.step(edit self) -> Strike? {
   @field.follow(@grains, @charges.grains)
   if @steps < @rested_at { return none }
 
-  bolt = try @strike()
+  bolt = try @make_bolt()
   @rested_at = @steps + rest_steps
   Strike(bolt, @grains)
 }
 
 // The field lags a little behind the charges, so it's settled before it's trusted to start a bolt.
-fn Storm.strike(edit self) -> Bolt? {
+fn Storm.make_bolt(edit self) -> Bolt? {
   claim if result is some(bolt) { lightning.is_breaking_down(@grains[bolt.grains[0]], @field) }
   claim result is none or identical(@charges_before_bolt, old @charges)
   claim every id in 0..grain_count {
@@ -305,7 +305,7 @@ fn Storm.strike(edit self) -> Bolt? {
   if not (lightning.strongest_field(@grains, @field).1 > breakdown) { return none }
   @field.settle()
   @charges_before_bolt = @charges
-  lightning.strike(edit @charges, @grains, @field, edit @rng)
+  lightning.make_bolt(edit @charges, @grains, @field, edit @rng)
 }
 
 fn Storm.time(self) -> F32 { F32(@steps) * step_seconds }

@@ -82,7 +82,7 @@ test "each bolt starts where a field worked out afresh passes the threshold" {
     var fresh = Field()
     for _ in 0..50 { fresh.follow(storm.grains, storm.charges.grains) }
     storm.field.follow(storm.grains, storm.charges.grains)
-    bolt = storm.strike() else continue
+    bolt = storm.make_bolt() else continue
     expect fresh.strength_at(storm.grains[bolt.grains[0]].at) > breakdown
     bolts += 1
   }
@@ -181,7 +181,7 @@ test "a field that lingers after its charges have gone starts no bolt" {
   for id in 0..200 { storm.charges.earth(id) }
   storm.field.follow(storm.grains, storm.charges.grains)
   expect storm.reading().strongest_field > breakdown
-  expect storm.strike() is none
+  expect storm.make_bolt() is none
 }
 
 // Strokes upward from the ground again and again, which keeps even large grains from landing.
@@ -274,16 +274,16 @@ fn expect_to_show(still: Still, grains: [Grain], charges: [Int]) {
   expect (F64(strongest_field) - strongest).abs() < 0.1
 }
 
-test "a stroke has the charges and the field from just before its bolt, and from just after" {
+test "a recording has the charges and the field from just before its bolt, and from just after" {
   set_time_limit(5m)
   stirring = each(Stirring.left_alone, :wild)
   var storm = Storm(3), rng = random.new(3), bolts = 0
   while bolts < 10 {
     stir(edit storm, stirring, edit rng)
     at_start = storm.charges.grains
-    stroke = storm.stroke(storm.step() else continue)
-    expect_to_show(stroke.before, storm.grains, charges_before_bolt(storm.grains, at_start))
-    expect_to_show(stroke.after, storm.grains, storm.charges.grains)
+    recording = storm.record(storm.step() else continue)
+    expect_to_show(recording.before, storm.grains, charges_before_bolt(storm.grains, at_start))
+    expect_to_show(recording.after, storm.grains, storm.charges.grains)
     bolts += 1
   }
 }
@@ -308,7 +308,7 @@ test "a field that's a hair under the threshold starts no bolt, and one just ove
   var has_struck = false
   for _ in 0..15 {
     storm.field.follow(storm.grains, storm.charges.grains)
-    if storm.strike() is not none { has_struck = true }
+    if storm.make_bolt() is not none { has_struck = true }
   }
 
   expect has_struck == starts_bolt

@@ -1,4 +1,5 @@
-// A record of where a bolt went, which stays put while its grains fly on.
+// A strike is where a bolt went. A `Bolt` names grains, which fly on, but its `Strike` has places,
+// which stay put.
 import shading { Vec2, vec2 }
 import ./bolt { Bolt }
 import ./grain { Grain }

@@ -2,7 +2,7 @@
 import shading { direction, vec2 }
 import test_tabs { BrowserTab, TestColor, becomes_true, css, role, wait }
 import ../storm/land
-import ../storm/storm { Speck, Stroke }
+import ../storm/storm { Recording, Speck }
 import ./helpers/colors {
   color_at, color_in_album, color_in_file, colors_at, is_channel, is_fiery, is_white,
   places_all_over,
@@ -11,7 +11,7 @@ import ./helpers/in_album { caption_of }
 import ./helpers/in_replay { bolt_caption_of, is_replaying, latest_bolt_of, progress_of }
 import ./helpers/in_storage { numbers_stored }
 import ./helpers/png
-import ./helpers/twins { first_trunk, places_only_on, trunk_of, twin_strokes }
+import ./helpers/twins { first_trunk, places_only_on, trunk_of, twin_recordings }
 import ./helpers/world {
   corner_of, draw_frame, figures_of, frame_time, interrupted, open_world, wait_for_eruption,
   wait_for_flash,
@@ -225,7 +225,7 @@ fn has_ring(tab: BrowserTab) -> Bool {
 
 test "a replay marks the start and the grains reached, and at 100 the bolt blazes in their place (seed 3)" {
   set_time_limit(12m)
-  strike = twin_strokes(4)[3].strike
+  strike = twin_recordings(4)[3].strike
   (trunk, foot) = (trunk_of(strike), vec2(-5.8, land.surface_y(-5.8) - 0.2))
   (early, late) = (strike.grains_reached(50), strike.grains_reached(75))
   clear_of_early = late.filter(at => early.all(other => (at - other).length() > 2))
@@ -274,7 +274,7 @@ fn shows_charge(tab: BrowserTab, speck: Speck) -> Bool {
 
 test "a replay's map shows the charges that the bolt found, and at 100 those that it left (seed 3)" {
   set_time_limit(12m)
-  Stroke { strike, before, after } = twin_strokes(4)[3]
+  Recording { strike, before, after } = twin_recordings(4)[3]
   specks = before.snapshot.specks
 
   // These grains are strongly charged, and no other charged grain is drawn over them.
@@ -314,7 +314,7 @@ test "a replay's map shows the charges that the bolt found, and at 100 those tha
 
 test "Save picture gives the scene as it's shown, with no other bolt, and leaves the album alone (seed 3)" {
   set_time_limit(12m)
-  strikes = twin_strokes(4).map(stroke => stroke.strike)
+  strikes = twin_recordings(4).map(recording => recording.strike)
   others =
     List.filled_by(3, k => places_only_on(strikes, k)).flat_map(own => own).filter(at => at.y < 55)
   places = trunk_of(strikes[3]) + places_all_over()

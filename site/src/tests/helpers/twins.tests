@@ -3,7 +3,7 @@ import shading { Vec2, vec2 }
 import ../../picture/patterns { distance_to_line }
 import ../../picture/stage
 import ../../session
-import ../../storm/storm { Storm, Stroke, step_seconds }
+import ../../storm/storm { Recording, Storm, step_seconds }
 import ../../storm/strike { Strike }
 import ../../storm/updraft { Hand }
 import ./world { height, width }
@@ -38,11 +38,11 @@ pub fn next_strike(edit twin: Storm) -> Strike {
 }
 
 // The first bolts of `/?seed=3`.
-pub fn twin_strokes(count: Size) -> List<Stroke> {
+pub fn twin_recordings(count: Size) -> List<Recording> {
   var twin = twin_storm(seed: 3)
   List.filled_by(count, _ => {
     strike = next_strike(edit twin)
-    twin.stroke(strike)
+    twin.record(strike)
   })
 }
 
