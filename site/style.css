@@ -10,9 +10,9 @@ main > header { position: fixed; top: 1rem; left: 1.25rem; max-width: 15rem; poi
 main > header h1 { margin: 0; font-size: 1.4rem; font-weight: 400; letter-spacing: 0.02em; color: #f1e7dc; }
 main > header p { margin: 0.25rem 0 0; font-size: 0.8rem; color: #b4bccf; }
 
-.print { position: fixed; right: 1.25rem; bottom: 1rem; width: min(15rem, 24vw); margin: 0; padding: 5px 5px 2px; display: block; border-radius: 2px; background: #cfc8ba; color: #27231f; font: italic 0.8rem/1.6 var(--font-heading); text-align: center; box-shadow: 0 6px 24px #000a; }
-.print canvas { display: block; width: 100%; max-height: 35dvh; object-fit: contain; }
-.print:hover { background: #eee7d8; }
+.corner { position: fixed; right: 1.25rem; bottom: 1rem; width: min(15rem, 24vw); margin: 0; padding: 5px 5px 2px; display: block; border-radius: 2px; background: #cfc8ba; color: #27231f; font: italic 0.8rem/1.6 var(--font-heading); text-align: center; box-shadow: 0 6px 24px #000a; }
+.corner canvas { display: block; width: 100%; max-height: 35dvh; object-fit: contain; }
+.corner:hover { background: #eee7d8; }
 
 dialog.album { --bar: 6rem; --notes: 0rem; width: fit-content; max-width: 98vw; max-height: 98dvh; padding: 0.75rem; }
 .album:has(p + p) { --notes: 1.5rem; }
@@ -117,4 +117,4 @@ dialog.album { --bar: 6rem; --notes: 0rem; width: fit-content; max-width: 98vw; 
   .actions button { width: 5.6rem; height: 2.75rem; white-space: normal; line-height: 1.1; }
 }
 
-@media (orientation: portrait) { .print { width: min(24vw, 11dvh); font-size: 0.65rem; } }
+@media (orientation: portrait) { .corner { width: min(24vw, 11dvh); font-size: 0.65rem; } }

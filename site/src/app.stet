@@ -6,10 +6,10 @@ import ./controls { Controls }
 import ./instruments { Instruments }
 import ./player { Player }
 import ./pointer
-import ./prints { Prints }
 import ./replay
 import ./session
 import ./shelf
+import ./viewer { Viewer }
 
 const config = site.Config { wasm: ["site/src/storm/storm"] }
 
@@ -58,7 +58,7 @@ view Page() {
         <Player scene={scene}/>
       } else {
         <Instruments reading={reading}/>
-        if not shelf.is_out_of_date { <Prints/> }
+        if not shelf.is_out_of_date { <Viewer/> }
       }
     }
   </main>

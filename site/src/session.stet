@@ -7,13 +7,13 @@ import tab
 import ./album
 import ./arrows
 import ./picture/painter { Painter }
-import ./picture/photograph { Photograph }
+import ./picture/plate { Plate }
 import ./pointer
-import ./prints
 import ./reel { Scene }
 import ./replay
 import ./speaker
 import ./storm/storm { Reading, Storm, step_seconds }
+import ./viewer
 
 // The plume is soft, so more pixels than this would only cost frames.
 const most_pixels = 2_400_000
@@ -58,10 +58,10 @@ task limit_wait_for_frames {
 // Keeping the photograph that's exposing finishes it. That doesn't wait for a frame, which might
 // bring another bolt, unless one that has been counted has yet to reach the plate.
 pub fn toggle_keep() {
-  claim before album.wind_on(_) { album.is_exposing_chosen returned true }
+  claim before album.wind_on(_) { album.is_exposing_kept returned true }
 
   album.toggle_keep()
-  if album.is_exposing_chosen() and @screen is some(canvas) {
+  if album.is_exposing_kept() and @screen is some(canvas) {
     start_new_exposure()
     wind_on_if_due(canvas)
   }
@@ -130,9 +130,9 @@ task play {
 
     // The replay may have moved on since Save picture was pressed, so that scene is drawn again.
     if @wanted_picture.take() is some(scene) {
-      picture = Photograph(canvas.width, canvas.height)
-      draw_replay(scene, painter, canvas, copy_to: picture)
-      download(picture, scene.number)
+      plate = Plate(canvas.width, canvas.height)
+      draw_replay(scene, painter, canvas, copy_to: plate)
+      download(plate, scene.number)
     }
 
     replay.play_for((now.floor() - before.floor()).to_int_clamped())
@@ -233,12 +233,7 @@ fn step(edit storm: Storm, edit painter: Painter, canvas: HTMLCanvasElement) {
   speaker.play_thunder(strike)
 }
 
-fn draw_replay(
-  scene: Scene,
-  painter: Painter,
-  canvas: HTMLCanvasElement,
-  copy_to: Photograph? = none,
-) {
+fn draw_replay(scene: Scene, painter: Painter, canvas: HTMLCanvasElement, copy_to: Plate? = none) {
   painter.draw_replay(
     canvas,
     scene.still().snapshot,
@@ -249,15 +244,15 @@ fn draw_replay(
   )
 }
 
-action download(picture: Photograph, number: Int) {
+action download(plate: Plate, number: Int) {
   overlap if running
 
-  await prints.download(await picture.develop(), "bolt-{number}")
+  await viewer.download(await plate.develop(), "bolt-{number}")
 }
 
 fn draw(storm: Storm, painter: Painter, canvas: HTMLCanvasElement) {
-  (photograph, flashes) = album.exposing()
-  painter.draw(canvas, storm.snapshot(), photograph, flashes)
+  (plate, flashes) = album.exposing()
+  painter.draw(canvas, storm.snapshot(), plate, flashes)
   @is_about_to_flash = painter.is_about_to_flash()
   wind_on_if_due(canvas)
 }

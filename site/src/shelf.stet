@@ -1,4 +1,4 @@
-// Keeps finished photographs in the browser's storage. Each is one file, so that a picture can't be
+// Holds finished photographs in the browser's storage. Each is one file, so that a picture can't be
 // parted from its caption: a SHA-256 of all the rest, a line with its label, and then its pixels.
 // They aren't compressed, since a busy page can take eight seconds to make a PNG. Keeping one
 // changes the file's name, and none of its bytes.
@@ -58,7 +58,7 @@ pub fn open() -> List<Finished> {
     }
 
     @names[key] = Files.name(file)
-    unpacked = await unpack(bytes, is_marked(file)) catch _ {
+    unpacked = await unpack(bytes, has_kept_name(file)) catch _ {
       pass_over(key)
       continue
     }
@@ -109,7 +109,7 @@ fn write_in_turn(key: Text, file: File?) -> Bool {
   stored = await Storage.files(key_prefix) else return false
   var others_kept = 0
   for (other_key, other) in stored {
-    if not is_marked(other) { continue }
+    if not has_kept_name(other) { continue }
     if other_key != key {
       others_kept += 1
     } else if Files.name(other) != name and Files.name(other) != @names.get(key) {
@@ -127,7 +127,7 @@ fn write_in_turn(key: Text, file: File?) -> Bool {
 
 fn key_of(number: Int) -> Text { "{key_prefix}{number}" }
 
-fn is_marked(file: File) -> Bool { Files.name(file).starts_with(kept_prefix) }
+fn has_kept_name(file: File) -> Bool { Files.name(file).starts_with(kept_prefix) }
 
 pub fn pack(finished: Finished) -> File {
   Finished { number, flashes, is_kept, pixels } = finished

@@ -99,7 +99,7 @@ let_hold("encoding", OffscreenCanvas, "convertToBlob")
 // Using the page.
 
 const texts = selector => [...document.querySelectorAll(selector)].map(found => found.textContent)
-const corner = () => texts(".print span")[0]
+const corner = () => texts(".corner span")[0]
 const caption = () => texts(".album h2")[0]
 const number_in = text => Number(text.split(" ")[1])
 

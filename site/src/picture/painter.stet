@@ -12,7 +12,7 @@ import ./flash { Flash }
 import ./lake
 import ./lens
 import ./marks
-import ./photograph { Photograph }
+import ./plate { Plate }
 import ./plume { Plume }
 import ./sky
 import ./sparks
@@ -51,13 +51,12 @@ pub fn Painter.fade_map(edit self, seconds: F32, shows_charges: Bool) {
   @map_strength = saturate(@map_strength + (if shows_charges { seconds } else { -seconds }) * 4)
 }
 
-// The photograph takes only the latest `flash_count` flashes, which struck since its shutter
-// opened.
+// The plate takes only the latest `flash_count` flashes, which struck since its shutter opened.
 pub fn Painter.draw(
   self,
   canvas: HTMLCanvasElement,
   storm: Snapshot,
-  photograph: Photograph,
+  plate: Plate,
   flash_count: Int,
 ) {
   var frame = Frame.new(canvas)
@@ -66,13 +65,13 @@ pub fn Painter.draw(
   specks = gpu.Buffer.of(storm.specks)
   layers = Layers(edit frame, stage, plume, @flashes, specks)
   if @flashes.size <= flash_count {
-    record(photograph, stage, layers)
+    expose_plate(plate, stage, layers)
   } else {
     // An earlier photograph's flash is still fading, so this one gets the scene without it.
     own_flashes = @flashes[@flashes.size - flash_count..]
     own_stage = stage_for(frame, storm, own_flashes)
     plume.relight(edit frame, own_stage, own_flashes)
-    record(photograph, own_stage, Layers(edit frame, own_stage, plume, own_flashes, specks))
+    expose_plate(plate, own_stage, Layers(edit frame, own_stage, plume, own_flashes, specks))
   }
 
   frame.render_to_screen(black, (edit pass) => @show(edit pass, stage, layers, storm, specks))
@@ -86,7 +85,7 @@ pub fn Painter.draw_replay(
   strike: Strike,
   progress: Progress,
   is_gentle: Bool,
-  copy_to: Photograph?,
+  copy_to: Plate?,
 ) {
   var frame = Frame.new(canvas), flashes = List<Flash>()
 
@@ -106,8 +105,8 @@ pub fn Painter.draw_replay(
     }
   })
 
-  if copy_to is some(picture) {
-    picture.plate.redraw(none, (edit pass) => fill_from(edit pass, whole))
+  if copy_to is some(plate) {
+    plate.texture.redraw(none, (edit pass) => fill_from(edit pass, whole))
   }
 
   frame.render_to_screen(black, (edit pass) => fill_from(edit pass, whole))
@@ -210,10 +209,10 @@ fn Layers.light_at(self, stage: Stage, at: Vec2) -> Rgb {
 }
 
 // The camera stops down during a flash, or the lit cloud would wash out the earlier bolts.
-fn record(photograph: Photograph, stage: Stage, layers: Layers) {
+fn expose_plate(plate: Plate, stage: Stage, layers: Layers) {
   aperture = 0.6 / (1 + stage.flash * 3)
-  photograph.plate.redraw(none, (edit pass) => {
-    pass.camera = photograph.camera
+  plate.texture.redraw(none, (edit pass) => {
+    pass.camera = plate.camera
 
     // The window may have changed shape since the shutter opened.
     pass.draw_quads(

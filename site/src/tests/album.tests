@@ -48,7 +48,7 @@ test "a swipe leafs by one, and New exposure finishes the newest whichever is op
 
 // --- Making room ---
 
-test "the album keeps the last twelve photographs" {
+test "the album holds the last twelve photographs" {
   set_time_limit(12m)
   tab = open_world()
   finish_until(tab, 13)

@@ -220,9 +220,9 @@ test "however one tab leaves and comes back, a stored photograph only ever goes 
     }
 
     if rng.chance(0.5) {
-      chosen = stored[rng.below(stored.size)].0
-      press_keep_on(tab, chosen)
-      if kept.has(chosen) { _ = kept.swap_remove(chosen) } else { kept.add(chosen) }
+      pressed_on = stored[rng.below(stored.size)].0
+      press_keep_on(tab, pressed_on)
+      if kept.has(pressed_on) { _ = kept.swap_remove(pressed_on) } else { kept.add(pressed_on) }
     }
 
     take_trip(tab, trip, 10 + step)
@@ -428,8 +428,8 @@ test "another tab neither replaces nor drops a kept photograph, even at the same
   tabs[1].click("New exposure")
   expect becomes_true(1s, () => is_shown_as_kept(tabs[0]))
   tabs[0].click("Close")
-  favorites = [look_at(tabs[0], 1), look_at(tabs[0], 2)]
-  expect favorites.all(seen => seen.notes == [])
+  both_kept = [look_at(tabs[0], 1), look_at(tabs[0], 2)]
+  expect both_kept.all(seen => seen.notes == [])
 
   press_keep_on(tabs[1], 2)
   expect look_at(tabs[1], 2).notes == [not_stored]
@@ -439,7 +439,7 @@ test "another tab neither replaces nor drops a kept photograph, even at the same
   expect contents_of(tabs[1]) == (from_to(3, 14), [])
   reload_later(tabs[1])
   expect contents_of(tabs[1]) == ([1, 2] + from_to(5, 14), [1, 2])
-  expect [look_at(tabs[1], 1), look_at(tabs[1], 2)] == favorites
+  expect [look_at(tabs[1], 1), look_at(tabs[1], 2)] == both_kept
 }
 
 test "two tabs that have the same photograph can both keep it, and either can let it go" {

@@ -5,7 +5,7 @@ import test_tabs { BrowserTab, TestColor, css }
 import ../../picture/stage
 import ./world { height, width }
 
-pub const corner_canvas = ".print canvas"
+pub const corner_canvas = ".corner canvas"
 pub const album_canvas = ".album canvas"
 
 // Where a place in the world is in the window.

@@ -83,7 +83,7 @@ pub fn only_text_of(tab: BrowserTab, selector: Str) -> Text {
 }
 
 // The caption of the photograph that's exposing.
-pub fn corner_of(tab: BrowserTab) -> Text { only_text_of(tab, ".print span") }
+pub fn corner_of(tab: BrowserTab) -> Text { only_text_of(tab, ".corner span") }
 
 // The instruments' four charges, and then the line about the field.
 pub fn figures_of(tab: BrowserTab) -> List<Text> { tab.texts(css(".instruments :is(dd, span)")) }

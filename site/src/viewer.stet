@@ -3,36 +3,38 @@ import browser
 import icons { Icon }
 import extra/zoomable { Zoomable }
 import widgets/dialog { Dialog }
-import ./album { Exposure, Picture }
+import ./album { Photograph, Picture }
 import ./session
 
-pub view Prints() {
-  latest = album.exposures.last() else return
+pub view Viewer() {
+  latest = album.photographs.last() else return
 
   <button
-    class="plain print"
+    class="plain corner"
     aria-label="Open the album"
-    on.click={album.turn_to(album.exposures.size - 1)}
+    on.click={album.turn_to(album.photographs.size - 1)}
   >
-    <Print exposure={latest} shrink={4} key={latest.number}/>
+    <PhotographCanvas photograph={latest} shrink={4} key={latest.number}/>
     <span>{latest.caption()}</span>
   </button>
-  if album.open_index is some(index) { <Album index={index} shown={album.exposures[index]}/> }
+  if album.open_index is some(index) {
+    <AlbumDialog index={index} shown={album.photographs[index]}/>
+  }
 }
 
-view Album(index: Size, shown: Exposure) {
+view AlbumDialog(index: Size, shown: Photograph) {
   (width, height) = shown.picture.size()
-  can_toggle = shown.is_chosen or album.can_keep_more
+  can_toggle = shown.is_kept or album.can_keep_more
 
   <Dialog class="album" aria-label="Album" on.close={album.close()}>
     <figure style.--shape={F64(width) / F64(height)}>
       <Zoomable
         label="Photograph"
         index={index}
-        count={album.exposures.size}
+        count={album.photographs.size}
         on.swipe={album.turn_to(value)}
       >
-        <Print exposure={shown} key={shown.number}/>
+        <PhotographCanvas photograph={shown} key={shown.number}/>
       </Zoomable>
     </figure>
     if shown.storing is :unstored { <p role="status">"Not stored. Save it before you leave."</p> }
@@ -53,7 +55,7 @@ view Album(index: Size, shown: Exposure) {
         <button
           class="ghost icon"
           aria-label="Later"
-          disabled={index == album.exposures.size - 1}
+          disabled={index == album.photographs.size - 1}
           on.click={album.turn_to(index + 1)}
         >
           <Icon name={icons.chevron_right}/>
@@ -73,8 +75,8 @@ view Album(index: Size, shown: Exposure) {
           <input
             type="checkbox"
             role="switch"
-            checked={shown.is_kept()}
-            aria-busy={shown.is_chosen and not shown.is_kept()}
+            checked={shown.is_shown_as_kept()}
+            aria-busy={shown.is_kept and not shown.is_shown_as_kept()}
             disabled={not can_toggle}
             on.change={session.toggle_keep()}
           />
@@ -94,15 +96,15 @@ view Album(index: Size, shown: Exposure) {
 }
 
 // It has its own copy of the photograph, so the album can move on, close or drop it.
-action save(id: Text, exposure: Exposure) {
+action save(id: Text, photograph: Photograph) {
   skip if running for id
 
-  pixels = match exposure.picture {
-    :plate(photograph) => await photograph.develop()
+  pixels = match photograph.picture {
+    :plate(plate) => await plate.develop()
     :print(developed) => developed
   }
 
-  await download(pixels, "{exposure.number}")
+  await download(pixels, "{photograph.number}")
 }
 
 pub fn download(pixels: ImageData, name: Text) {
@@ -113,24 +115,24 @@ pub fn download(pixels: ImageData, name: Text) {
   Files.download(File([png], "lightning-in-the-ash-{name}.png"))
 }
 
-view Print(exposure: Exposure, shrink: Int = 1) {
-  (width, height) = exposure.picture.size()
+view PhotographCanvas(photograph: Photograph, shrink: Int = 1) {
+  (width, height) = photograph.picture.size()
 
   <canvas
     role="img"
     aria-label="A long exposure of the eruption"
     width={width.ceil_div(shrink)}
     height={height.ceil_div(shrink)}
-    on.mount={await show(element, exposure.picture)}
+    on.mount={await show(element, photograph.picture)}
   ></canvas>
 }
 
 fn show(canvas: HTMLCanvasElement, picture: Picture) {
   match picture {
     // A plate may still be gathering light.
-    :plate(photograph) => loop {
+    :plate(plate) => loop {
       _ = await Window.next_frame()
-      photograph.print(canvas)
+      plate.draw_on(canvas)
     }
     :print(pixels) => {
       pen = canvas.get_context("2d") else panic("a new canvas has a 2D context")
