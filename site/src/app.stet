@@ -8,8 +8,8 @@ import ./player { Player }
 import ./pointer
 import ./replay
 import ./session
-import ./shelf
 import ./viewer { Viewer }
+import ./visit
 
 const config = site.Config { wasm: ["site/src/storm/storm"] }
 
@@ -58,7 +58,7 @@ view Page() {
         <Player scene={scene}/>
       } else {
         <Instruments reading={reading}/>
-        if not shelf.is_out_of_date { <Viewer/> }
+        if not visit.is_over { <Viewer/> }
       }
     }
   </main>

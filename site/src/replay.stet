@@ -1,6 +1,6 @@
 // The replay's state. It has its own copy of each bolt's moment, and knows nothing of the live
 // storm.
-import ./album
+import ./photographs
 import ./reel { Reel }
 import ./storm/storm { Recording }
 import ./storm/strike { Progress }
@@ -24,7 +24,7 @@ pub fn forget() { @reel = Reel() }
 pub fn toggle() {
   if @is_open {
     close()
-  } else if @reel.count > 0 and album.open_index is none {
+  } else if @reel.count > 0 and photographs.open_index is none {
     turn_to(@reel.recordings.size - 1)
   }
 }

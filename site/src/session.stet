@@ -4,8 +4,8 @@ import gpu
 import graphics
 import router
 import tab
-import ./album
 import ./arrows
+import ./photographs
 import ./picture/painter { Painter }
 import ./picture/plate { Plate }
 import ./pointer
@@ -49,7 +49,7 @@ pub fn start_new_exposure() { @winding = :in_a_frame }
 // A hidden tab gets no frames, a slow one gets few, and a replay's are no use. New exposure can
 // wait for a replay to end, but a choice has to be stored.
 task limit_wait_for_frames {
-  run while @winding is :in_a_frame and (album.is_exposing_awaited or not replay.is_open)
+  run while @winding is :in_a_frame and (photographs.is_exposing_awaited or not replay.is_open)
 
   await race(() => sleep(1s), () => { await until not tab.visible or replay.is_open })
   @winding = :at_once
@@ -58,10 +58,10 @@ task limit_wait_for_frames {
 // Keeping the photograph that's exposing finishes it. That doesn't wait for a frame, which might
 // bring another bolt, unless one that has been counted has yet to reach the plate.
 pub fn toggle_keep() {
-  claim before album.wind_on(_) { album.is_exposing_kept returned true }
+  claim before photographs.wind_on(_) { photographs.is_exposing_kept returned true }
 
-  album.toggle_keep()
-  if album.is_exposing_kept() and @screen is some(canvas) {
+  photographs.toggle_keep()
+  if photographs.is_exposing_kept() and @screen is some(canvas) {
     start_new_exposure()
     wind_on_if_due(canvas)
   }
@@ -94,7 +94,7 @@ task find_gpu {
       await gpu.lost()
       @gpu_status = :interrupted
       @reading = none
-      album.lose_plates()
+      photographs.lose_plates()
       @winding = :unasked
       replay.forget()
       @wanted_picture = none
@@ -111,10 +111,10 @@ task play {
   run while @gpu_status is :running and @screen is some(canvas)
 
   var storm = start_storm(), painter = Painter()
-  await until album.is_restored
+  await until photographs.is_restored
   @reading = storm.reading()
   graphics.resize_to_display(canvas, most_pixels)
-  album.wind_on(canvas)
+  photographs.wind_on(canvas)
 
   var last_frame = await Window.next_frame(), unspent = step_seconds / 4
   loop {
@@ -164,8 +164,8 @@ fn show_frame(
     identical(storm, old storm)
       and identical(unspent, old unspent)
       and painter.has_flashes_of(old painter)
-      and album.exposing never called
-      and album.wind_on never called
+      and photographs.exposing never called
+      and photographs.wind_on never called
       and speaker.play_thunder never called
   }
 
@@ -208,13 +208,16 @@ fn follow_hand(edit storm: Storm, seconds: F32) {
 fn step(edit storm: Storm, edit painter: Painter, canvas: HTMLCanvasElement) {
   // A step with a bolt makes one flash of it, which the album counts, and any other step makes
   // none.
-  claim after Storm.step returned some(_) { Painter.add_flash called and album.count_flash called }
+  claim after Storm.step returned some(_) {
+    Painter.add_flash called and photographs.count_flash called
+  }
+
   claim before Painter.add_flash(_, shown, _) {
     last Storm.step returned some(struck) and identical(shown, struck)
   }
 
-  claim before album.count_flash(_) { Storm.step returned some(_) }
-  claim Painter.add_flash.calls.size <= 1 and album.count_flash.calls.size <= 1
+  claim before photographs.count_flash(_) { Storm.step returned some(_) }
+  claim Painter.add_flash.calls.size <= 1 and photographs.count_flash.calls.size <= 1
 
   // That bolt, and no other, is remembered for a replay.
   claim after Storm.step returned some(_) { replay.remember called }
@@ -228,7 +231,7 @@ fn step(edit storm: Storm, edit painter: Painter, canvas: HTMLCanvasElement) {
   painter.step(step_seconds, @shows_charges)
   strike = storm.step() else return
   painter.add_flash(strike, replay.prefers_less_motion())
-  album.count_flash(canvas)
+  photographs.count_flash(canvas)
   replay.remember(storm.record(strike))
   speaker.play_thunder(strike)
 }
@@ -251,7 +254,7 @@ action download(plate: Plate, number: Int) {
 }
 
 fn draw(storm: Storm, painter: Painter, canvas: HTMLCanvasElement) {
-  (plate, flashes) = album.exposing()
+  (plate, flashes) = photographs.exposing()
   painter.draw(canvas, storm.snapshot(), plate, flashes)
   @is_about_to_flash = painter.is_about_to_flash()
   wind_on_if_due(canvas)
@@ -272,6 +275,6 @@ fn wind_on_if_due(canvas: HTMLCanvasElement) {
   // A bolt that has been counted has to reach its plate first.
   if @winding is not :unasked and not @is_about_to_flash {
     @winding = :unasked
-    album.wind_on(canvas)
+    photographs.wind_on(canvas)
   }
 }

@@ -7,6 +7,7 @@ import codec
 import graphics { Extent }
 import json { Json }
 import ./album
+import ./visit
 
 const key_prefix = "photograph/"
 const seal_size = 32
@@ -21,15 +22,6 @@ Label is Json { is_saved = true }
 
 // While it isn't known what the shelf holds, nothing on it is replaced or removed.
 var is_open = false
-
-// Back and Forward may resume a page that has been left, which knows nothing of later visits. So it
-// changes nothing more, even if it was about to, and makes way for a fresh one.
-pub var is_out_of_date = false
-
-task reload_on_return {
-  window.on_pagehide(_ => @is_out_of_date = true)
-  window.on_pageshow(event => if event.persisted { Nav.reload() })
-}
 
 // A photograph that the browser can't read today still has its number.
 pub var highest_unread = 0
@@ -120,7 +112,7 @@ fn write_in_turn(key: Text, file: File?) -> Bool {
 
   // An album couldn't bring back any more than this.
   if name.starts_with(kept_prefix) and others_kept >= album.most_kept { return false }
-  if @is_out_of_date or not await Storage.set_file(key, file) { return false }
+  if visit.is_over or not await Storage.set_file(key, file) { return false }
   @names[key] = name
   true
 }

@@ -4,35 +4,36 @@ import icons { Icon }
 import extra/zoomable { Zoomable }
 import widgets/dialog { Dialog }
 import ./album { Photograph, Picture }
+import ./photographs
 import ./session
 
 pub view Viewer() {
-  latest = album.photographs.last() else return
+  latest = photographs.all.last() else return
 
   <button
     class="plain corner"
     aria-label="Open the album"
-    on.click={album.turn_to(album.photographs.size - 1)}
+    on.click={photographs.turn_to(photographs.all.size - 1)}
   >
     <PhotographCanvas photograph={latest} shrink={4} key={latest.number}/>
     <span>{latest.caption()}</span>
   </button>
-  if album.open_index is some(index) {
-    <AlbumDialog index={index} shown={album.photographs[index]}/>
+  if photographs.open_index is some(index) {
+    <AlbumDialog index={index} shown={photographs.all[index]}/>
   }
 }
 
 view AlbumDialog(index: Size, shown: Photograph) {
   (width, height) = shown.picture.size()
-  can_toggle = shown.is_kept or album.can_keep_more
+  can_toggle = shown.is_kept or photographs.can_keep_more
 
-  <Dialog class="album" aria-label="Album" on.close={album.close()}>
+  <Dialog class="album" aria-label="Album" on.close={photographs.close()}>
     <figure style.--shape={F64(width) / F64(height)}>
       <Zoomable
         label="Photograph"
         index={index}
-        count={album.photographs.size}
-        on.swipe={album.turn_to(value)}
+        count={photographs.all.size}
+        on.swipe={photographs.turn_to(value)}
       >
         <PhotographCanvas photograph={shown} key={shown.number}/>
       </Zoomable>
@@ -47,7 +48,7 @@ view AlbumDialog(index: Size, shown: Photograph) {
           class="ghost icon"
           aria-label="Earlier"
           disabled={index == 0}
-          on.click={album.turn_to(index - 1)}
+          on.click={photographs.turn_to(index - 1)}
         >
           <Icon name={icons.chevron_left}/>
         </button>
@@ -55,8 +56,8 @@ view AlbumDialog(index: Size, shown: Photograph) {
         <button
           class="ghost icon"
           aria-label="Later"
-          disabled={index == album.photographs.size - 1}
-          on.click={album.turn_to(index + 1)}
+          disabled={index == photographs.all.size - 1}
+          on.click={photographs.turn_to(index + 1)}
         >
           <Icon name={icons.chevron_right}/>
         </button>
@@ -66,7 +67,7 @@ view AlbumDialog(index: Size, shown: Photograph) {
           class="ghost"
           on.click={
             session.start_new_exposure()
-            album.close()
+            photographs.close()
           }
         >
           <Icon name={icons.aperture}/>"New exposure"
@@ -89,7 +90,7 @@ view AlbumDialog(index: Size, shown: Photograph) {
         >
           <Icon name={icons.download}/>"Save"
         </button>
-        <button class="ghost" autofocus on.click={album.close()}>"Close"</button>
+        <button class="ghost" autofocus on.click={photographs.close()}>"Close"</button>
       </div>
     </div>
   </Dialog>
