@@ -19,10 +19,6 @@ pub fn Picture.size(self) -> (Int, Int) {
   }
 }
 
-// Once a photograph is finished, kept or let go, it's `waiting` until storage has it as it's shown.
-// It's `unstored` if storage refuses or takes too long, and the album then says so.
-pub type Storing = settled | waiting | unstored
-
 // A number is used again if its plate is lost, but an `id` never is. `is_kept` changes as soon as
 // Keep is pressed.
 pub data Photograph {
@@ -31,7 +27,6 @@ pub data Photograph {
   picture: Picture,
   flashes: Int = 0,
   is_kept: Bool = false,
-  storing: Storing = :settled,
 }
 
 // A plate could still be lost with the GPU, so only a print is shown as kept.
@@ -126,14 +121,6 @@ pub fn Album.toggle_keep(edit self, index: Size) {
   }
 
   @photographs[index].is_kept = not @photographs[index].is_kept and @can_keep_more()
-}
-
-pub fn Album.storing_of(self, number: Int) -> Storing? {
-  @photographs[try @index_of(number)].storing
-}
-
-pub fn Album.set_storing(edit self, number: Int, storing: Storing) {
-  if @index_of(number) is some(index) { @photographs[index].storing = storing }
 }
 
 pub fn Album.lose_plates(edit self) {

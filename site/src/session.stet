@@ -30,8 +30,8 @@ const reading_ms = 200.0
 // A GPU is `interrupted` if the page has had one, and `missing` if it never has.
 pub type GpuStatus = awaited | missing | running | interrupted
 
-// When the film is to wind on, if it has been asked to.
-type Winding = unasked | in_a_frame | at_once
+// Which button has asked for the film to wind on. It's `at_once` when it can't wait for frames.
+type Winding = unasked | for_new_exposure | for_keep | at_once
 
 pub var gpu_status = GpuStatus.awaited
 pub var reading: Reading? = none
@@ -44,12 +44,14 @@ var screen: HTMLCanvasElement? = none
 
 pub fn show_on(canvas: HTMLCanvasElement) { @screen = canvas }
 
-pub fn start_new_exposure() { @winding = :in_a_frame }
+pub fn start_new_exposure() {
+  if @winding is not :for_keep { @winding = :for_new_exposure }
+}
 
 // A hidden tab gets no frames, a slow one gets few, and a replay's are no use. New exposure can
 // wait for a replay to end, but a choice has to be stored.
 task limit_wait_for_frames {
-  run while @winding is :in_a_frame and (photographs.is_exposing_awaited or not replay.is_open)
+  run while @winding is :for_keep or (@winding is :for_new_exposure and not replay.is_open)
 
   await race(() => sleep(1s), () => { await until not tab.visible or replay.is_open })
   @winding = :at_once
@@ -62,7 +64,7 @@ pub fn toggle_keep() {
 
   photographs.toggle_keep()
   if photographs.is_exposing_kept() and @screen is some(canvas) {
-    start_new_exposure()
+    @winding = :for_keep
     wind_on_if_due(canvas)
   }
 }

@@ -6,6 +6,7 @@ import widgets/dialog { Dialog }
 import ./album { Photograph, Picture }
 import ./photographs
 import ./session
+import ./storing
 
 pub view Viewer() {
   latest = photographs.all.last() else return
@@ -38,7 +39,9 @@ view AlbumDialog(index: Size, shown: Photograph) {
         <PhotographCanvas photograph={shown} key={shown.number}/>
       </Zoomable>
     </figure>
-    if shown.storing is :unstored { <p role="status">"Not stored. Save it before you leave."</p> }
+    if storing.is_overdue(shown.number) {
+      <p role="status">"Not stored. Save it before you leave."</p>
+    }
     if not can_toggle {
       <p role="status">"{album.most_kept} are kept. Let one go to keep this one."</p>
     }
