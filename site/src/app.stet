@@ -7,6 +7,7 @@ import ./instruments { Instruments }
 import ./player { Player }
 import ./pointer
 import ./replay
+import ./screen
 import ./session
 import ./viewer { Viewer }
 import ./visit
@@ -27,7 +28,7 @@ view Page() {
       id="world"
       role="img"
       aria-label="A volcano erupts at night, beyond a lake."
-      on.mount={session.show_on(element)}
+      on.mount={screen.show_on(element)}
       on.pointerdown={pointer.press(event)}
       on.pointermove={pointer.move(event)}
       on.pointerup={pointer.let_go(event)}
@@ -43,7 +44,7 @@ view Page() {
           "Sweep through the plume to stir it. Press and hold, or use the arrow keys, to steer its updraft."
         </p>
       }
-      match session.gpu_status {
+      match screen.gpu_status {
         :missing => <p role="alert">"This page needs a browser with WebGPU."</p>
         :interrupted => <p role="alert">
           "The graphics were interrupted. The eruption will start again when they're back."

@@ -2,6 +2,7 @@
 import icons { Icon }
 import widgets/shortcuts { Command }
 import widgets/tooltips { Tooltips }
+import ./blast
 import ./replay
 import ./session
 import ./speaker
@@ -30,7 +31,7 @@ pub fn press_key(event: KeyEvent) {
   control = @listener.press(event, available) else return
   if event.repeat and control is not :step_back | :step_on { return }
   match control {
-    :blast => session.blast()
+    :blast => blast.set_off()
     :charges => session.toggle_charges()
     :thunder => speaker.toggle()
     :replay => replay.toggle()
@@ -53,8 +54,8 @@ pub view Controls() {
     <button
       data-tip="Set off an explosion in the crater"
       data-tip-keys="B"
-      aria-disabled={session.blast.running or replay.is_open}
-      on.click={session.blast()}
+      aria-disabled={blast.set_off.running or replay.is_open}
+      on.click={blast.set_off()}
     >
       <Icon name={icons.flame}/>"Blast"
     </button>

@@ -2,7 +2,7 @@
 import icons { Icon }
 import ./reel { Scene }
 import ./replay
-import ./session
+import ./saving
 
 pub view Player(scene: Scene) {
   index = replay.reel.open_at else return
@@ -47,7 +47,7 @@ pub view Player(scene: Scene) {
       </button>
     </div>
     <div class="actions">
-      <button on.click={session.save_picture(scene)}>
+      <button on.click={saving.save_scene(scene)}>
         <Icon name={icons.download}/>"Save picture"
       </button>
       <button on.click={replay.close()}><Icon name={icons.undo_2}/>"Back to the storm"</button>

@@ -1,7 +1,10 @@
 // The replay's state. It has its own copy of each bolt's moment, and knows nothing of the live
 // storm.
+import browser
 import ./photographs
-import ./reel { Reel }
+import ./picture/painter { Painter }
+import ./picture/plate { Plate }
+import ./reel { Reel, Scene }
 import ./storm/storm { Recording }
 import ./storm/strike { Progress }
 
@@ -46,3 +49,14 @@ pub fn play_or_pause() { @reel.play_or_pause() }
 pub fn seek(progress: Progress) { @reel.seek(progress) }
 
 pub fn step_by(steps: Int) { seek((@reel.progress() + steps).clamp(0, 100)) }
+
+pub fn draw(shown: Scene, painter: Painter, canvas: HTMLCanvasElement, copy_to: Plate? = none) {
+  painter.draw_replay(
+    canvas,
+    shown.still().snapshot,
+    shown.recording.strike,
+    shown.progress,
+    prefers_less_motion(),
+    copy_to,
+  )
+}

@@ -1,22 +1,18 @@
 // The page's state, and the loop that moves and draws the world.
 import browser
-import gpu
-import graphics
 import router
 import tab
 import ./arrows
+import ./blast
 import ./photographs
 import ./picture/painter { Painter }
-import ./picture/plate { Plate }
 import ./pointer
 import ./reel { Scene }
 import ./replay
+import ./saving
+import ./screen
 import ./speaker
 import ./storm/storm { Reading, Storm, step_seconds }
-import ./viewer
-
-// The plume is soft, so more pixels than this would only cost frames.
-const most_pixels = 2_400_000
 
 // The eruption is already under way when the page opens.
 pub const head_start_steps = 480
@@ -27,22 +23,13 @@ pub const most_steps_a_frame = 4
 // Figures that changed more often than this would be a blur.
 const reading_ms = 200.0
 
-// A GPU is `interrupted` if the page has had one, and `missing` if it never has.
-pub type GpuStatus = awaited | missing | running | interrupted
-
 // Which button has asked for the film to wind on. It's `at_once` when it can't wait for frames.
 type Winding = unasked | for_new_exposure | for_keep | at_once
 
-pub var gpu_status = GpuStatus.awaited
 pub var reading: Reading? = none
 pub var shows_charges = false
-var wants_blast = false
 var winding = Winding.unasked
 var is_about_to_flash = false
-var wanted_picture: Scene? = none
-var screen: HTMLCanvasElement? = none
-
-pub fn show_on(canvas: HTMLCanvasElement) { @screen = canvas }
 
 pub fn start_new_exposure() {
   if @winding is not :for_keep { @winding = :for_new_exposure }
@@ -63,59 +50,32 @@ pub fn toggle_keep() {
   claim before photographs.wind_on(_) { photographs.is_exposing_kept returned true }
 
   photographs.toggle_keep()
-  if photographs.is_exposing_kept() and @screen is some(canvas) {
+  if photographs.is_exposing_kept() and screen.canvas is some(canvas) {
     @winding = :for_keep
     wind_on_if_due(canvas)
   }
 }
 
-pub fn save_picture(scene: Scene) { @wanted_picture = scene }
-
 pub fn toggle_charges() { @shows_charges = not @shows_charges }
 
-// The volcano takes a few seconds to build up pressure again, not counting those spent in replays.
-pub action blast() {
-  skip if running
-
-  if replay.is_open { return }
-  @wants_blast = true
-  var rest = 4s
-  while rest > 0s {
-    await until not replay.is_open
-    since = Clock.monotonic()
-    await race(() => sleep(rest), () => { await until replay.is_open })
-    rest -= Clock.monotonic() - since
-  }
-}
-
-// A browser may take its GPU away, as after a long sleep, and then have none for a while.
-task find_gpu {
-  loop {
-    if await gpu.start() {
-      @gpu_status = :running
-      await gpu.lost()
-      @gpu_status = :interrupted
-      @reading = none
-      photographs.lose_plates()
-      @winding = :unasked
-      replay.forget()
-      @wanted_picture = none
-      download.stop()
-    } else if @gpu_status is :awaited {
-      @gpu_status = :missing
-    }
-
-    await sleep(2s)
-  }
+// An eruption lasts as long as its GPU.
+task forget_with_gpu {
+  await screen.find_gpus(() => {
+    @reading = none
+    photographs.lose_plates()
+    @winding = :unasked
+    replay.forget()
+    saving.forget_scenes()
+  })
 }
 
 task play {
-  run while @gpu_status is :running and @screen is some(canvas)
+  run while screen.gpu_status is :running and screen.canvas is some(canvas)
 
   var storm = start_storm(), painter = Painter()
   await until photographs.is_restored
   @reading = storm.reading()
-  graphics.resize_to_display(canvas, most_pixels)
+  screen.fit_window(canvas)
   photographs.wind_on(canvas)
 
   var last_frame = await Window.next_frame(), unspent = step_seconds / 4
@@ -128,15 +88,8 @@ task play {
     before = replace(edit last_frame, now)
     seconds = F32((now - before) / 1000)
     if (now / reading_ms).floor() > (before / reading_ms).floor() { @reading = storm.reading() }
-    graphics.resize_to_display(canvas, most_pixels)
-
-    // The replay may have moved on since Save picture was pressed, so that scene is drawn again.
-    if @wanted_picture.take() is some(scene) {
-      plate = Plate(canvas.width, canvas.height)
-      draw_replay(scene, painter, canvas, copy_to: plate)
-      download(plate, scene.number)
-    }
-
+    screen.fit_window(canvas)
+    saving.draw_wanted_scene(painter, canvas)
     replay.play_for((now.floor() - before.floor()).to_int_clamped())
     show_frame(replay.scene, edit storm, edit painter, edit unspent, seconds, canvas)
   }
@@ -173,7 +126,7 @@ fn show_frame(
 
   if replayed is some(scene) {
     painter.fade_map(seconds, @shows_charges)
-    draw_replay(scene, painter, canvas)
+    replay.draw(scene, painter, canvas)
     return
   }
 
@@ -229,30 +182,13 @@ fn step(edit storm: Storm, edit painter: Painter, canvas: HTMLCanvasElement) {
 
   claim replay.remember.calls.size <= 1
 
-  if replace(edit @wants_blast, false) { storm.blast() }
+  if blast.has_just_been_set_off() { storm.blast() }
   painter.step(step_seconds, @shows_charges)
   strike = storm.step() else return
   painter.add_flash(strike, replay.prefers_less_motion())
   photographs.count_flash(canvas)
   replay.remember(storm.record(strike))
   speaker.play_thunder(strike)
-}
-
-fn draw_replay(scene: Scene, painter: Painter, canvas: HTMLCanvasElement, copy_to: Plate? = none) {
-  painter.draw_replay(
-    canvas,
-    scene.still().snapshot,
-    scene.recording.strike,
-    scene.progress,
-    replay.prefers_less_motion(),
-    copy_to,
-  )
-}
-
-action download(plate: Plate, number: Int) {
-  overlap if running
-
-  await viewer.download(await plate.develop(), "bolt-{number}")
 }
 
 fn draw(storm: Storm, painter: Painter, canvas: HTMLCanvasElement) {

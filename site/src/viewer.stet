@@ -5,6 +5,7 @@ import extra/zoomable { Zoomable }
 import widgets/dialog { Dialog }
 import ./album { Photograph, Picture }
 import ./photographs
+import ./saving
 import ./session
 import ./storing
 
@@ -88,8 +89,8 @@ view AlbumDialog(index: Size, shown: Photograph) {
         </label>
         <button
           class="primary"
-          aria-busy={save.running_for(shown.id)}
-          on.click={save(shown.id, shown)}
+          aria-busy={saving.save_photograph.running_for(shown.id)}
+          on.click={saving.save_photograph(shown.id, shown)}
         >
           <Icon name={icons.download}/>"Save"
         </button>
@@ -97,26 +98,6 @@ view AlbumDialog(index: Size, shown: Photograph) {
       </div>
     </div>
   </Dialog>
-}
-
-// It has its own copy of the photograph, so the album can move on, close or drop it.
-action save(id: Text, photograph: Photograph) {
-  skip if running for id
-
-  pixels = match photograph.picture {
-    :plate(plate) => await plate.develop()
-    :print(developed) => developed
-  }
-
-  await download(pixels, "{photograph.number}")
-}
-
-pub fn download(pixels: ImageData, name: Text) {
-  paper = OffscreenCanvas(pixels.width, pixels.height)
-  pen = paper.get_context("2d") else panic("a new canvas has a 2D context")
-  pen.put_image_data(pixels, 0, 0)
-  png = await paper.convert_to_blob(type: "image/png")
-  Files.download(File([png], "lightning-in-the-ash-{name}.png"))
 }
 
 view PhotographCanvas(photograph: Photograph, shrink: Int = 1) {
