@@ -6,9 +6,6 @@ import ./picture/plate { Plate }
 import ./shelf { Finished }
 import ./storing
 
-// With more flashes than this, a photograph turns into a white tangle.
-const most_flashes = 8
-
 var album = Album()
 
 pub live all = @album.photographs
@@ -61,7 +58,8 @@ pub fn lose_plates() {
   storing.forget_plates()
 }
 
-// Closes the shutter, and opens it on a fresh plate that has the canvas's shape.
+// Closes the shutter, and opens it on a fresh plate that has the canvas's shape. film.stet says
+// when.
 pub fn wind_on(canvas: HTMLCanvasElement) {
   if @all.last() is some(finished) and finished.picture is :plate(plate) {
     storing.store(finished)
@@ -91,10 +89,4 @@ pub fn exposing() -> (Plate, Int) {
   (plate, latest.flashes)
 }
 
-// A photograph stays on show until a flash needs a new one, because it's full or because the window
-// now shows another part of the sky.
-pub fn count_flash(canvas: HTMLCanvasElement) {
-  (plate, flashes) = exposing()
-  if flashes == most_flashes or not plate.has_shape_of(canvas) { wind_on(canvas) }
-  @album.count_flash()
-}
+pub fn count_flash() { @album.count_flash() }

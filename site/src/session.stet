@@ -1,9 +1,9 @@
-// The page's state, and the loop that moves and draws the world.
+// Runs an eruption: the loop that steps the storm and draws it, or draws a replay in its place.
 import browser
 import router
-import tab
 import ./arrows
 import ./blast
+import ./film
 import ./photographs
 import ./picture/painter { Painter }
 import ./pointer
@@ -20,41 +20,16 @@ pub const head_start_steps = 480
 // On a slower screen than this allows for, the storm slows down.
 pub const most_steps_a_frame = 4
 
+// A frame often lasts a whole number of steps, give or take a little. With no time left over, some
+// frames would fall just short of a step and the next would catch up, so the plume would stutter.
+// So this much is left over at the start, and again after a long gap.
+const slack_steps: F32 = 0.25
+
 // Figures that changed more often than this would be a blur.
 const reading_ms = 200.0
 
-// Which button has asked for the film to wind on. It's `at_once` when it can't wait for frames.
-type Winding = unasked | for_new_exposure | for_keep | at_once
-
 pub var reading: Reading? = none
 pub var shows_charges = false
-var winding = Winding.unasked
-var is_about_to_flash = false
-
-pub fn start_new_exposure() {
-  if @winding is not :for_keep { @winding = :for_new_exposure }
-}
-
-// A hidden tab gets no frames, a slow one gets few, and a replay's are no use. New exposure can
-// wait for a replay to end, but a choice has to be stored.
-task limit_wait_for_frames {
-  run while @winding is :for_keep or (@winding is :for_new_exposure and not replay.is_open)
-
-  await race(() => sleep(1s), () => { await until not tab.visible or replay.is_open })
-  @winding = :at_once
-}
-
-// Keeping the photograph that's exposing finishes it. That doesn't wait for a frame, which might
-// bring another bolt, unless one that has been counted has yet to reach the plate.
-pub fn toggle_keep() {
-  claim before photographs.wind_on(_) { photographs.is_exposing_kept returned true }
-
-  photographs.toggle_keep()
-  if photographs.is_exposing_kept() and screen.canvas is some(canvas) {
-    @winding = :for_keep
-    wind_on_if_due(canvas)
-  }
-}
 
 pub fn toggle_charges() { @shows_charges = not @shows_charges }
 
@@ -63,7 +38,7 @@ task forget_with_gpu {
   await screen.find_gpus(() => {
     @reading = none
     photographs.lose_plates()
-    @winding = :unasked
+    film.end_eruption()
     replay.forget()
     saving.forget_scenes()
   })
@@ -76,12 +51,12 @@ task play {
   await until photographs.is_restored
   @reading = storm.reading()
   screen.fit_window(canvas)
-  photographs.wind_on(canvas)
+  film.start_eruption(canvas)
 
-  var last_frame = await Window.next_frame(), unspent = step_seconds / 4
+  var last_frame = await Window.next_frame(), unspent = slack_steps * step_seconds
   loop {
-    now = await next_frame_unless_hurried() else {
-      wind_on_at_once(storm, painter, canvas)
+    now = await film.next_frame_unless_hurried() else {
+      film.wind_on_in_a_hurry(storm, painter, canvas)
       continue
     }
 
@@ -93,16 +68,6 @@ task play {
     replay.play_for((now.floor() - before.floor()).to_int_clamped())
     show_frame(replay.scene, edit storm, edit painter, edit unspent, seconds, canvas)
   }
-}
-
-fn next_frame_unless_hurried() -> F64? {
-  await race(
-    () => some(await Window.next_frame()),
-    () => {
-      await until @winding is :at_once
-      none
-    },
-  )
 }
 
 // `unspent` is the time that's left over from the storm's steps.
@@ -133,13 +98,14 @@ fn show_frame(
   follow_hand(edit storm, seconds)
 
   // Steps are all the same length. A hidden tab gets no frames, so the gap is limited.
-  unspent = min(unspent + seconds, (F32(most_steps_a_frame) + 0.25) * step_seconds)
+  unspent = min(unspent + seconds, (F32(most_steps_a_frame) + slack_steps) * step_seconds)
   while unspent >= step_seconds {
     step(edit storm, edit painter, canvas)
     unspent -= step_seconds
   }
 
-  draw(storm, painter, canvas)
+  film.draw_and_expose(storm, painter, canvas)
+  film.wind_on_if_due(canvas)
 }
 
 // An address such as /?seed=7 always gives the same eruption.
@@ -171,7 +137,7 @@ fn step(edit storm: Storm, edit painter: Painter, canvas: HTMLCanvasElement) {
     last Storm.step returned some(struck) and identical(shown, struck)
   }
 
-  claim before photographs.count_flash(_) { Storm.step returned some(_) }
+  claim before photographs.count_flash() { Storm.step returned some(_) }
   claim Painter.add_flash.calls.size <= 1 and photographs.count_flash.calls.size <= 1
 
   // That bolt, and no other, is remembered for a replay.
@@ -186,33 +152,7 @@ fn step(edit storm: Storm, edit painter: Painter, canvas: HTMLCanvasElement) {
   painter.step(step_seconds, @shows_charges)
   strike = storm.step() else return
   painter.add_flash(strike, replay.prefers_less_motion())
-  photographs.count_flash(canvas)
+  film.count_flash(canvas)
   replay.remember(storm.record(strike))
   speaker.play_thunder(strike)
-}
-
-fn draw(storm: Storm, painter: Painter, canvas: HTMLCanvasElement) {
-  (plate, flashes) = photographs.exposing()
-  painter.draw(canvas, storm.snapshot(), plate, flashes)
-  @is_about_to_flash = painter.is_about_to_flash()
-  wind_on_if_due(canvas)
-}
-
-// The plate gets its bolt early, and the storm and its own flash go on as they would have.
-fn wind_on_at_once(storm: Storm, painter: Painter, canvas: HTMLCanvasElement) {
-  if painter.is_about_to_flash() {
-    latest =
-      replay.reel.recordings.last() else panic("each flash's bolt is remembered for a replay")
-    draw(storm, painter.at_peak_of(latest.strike, replay.prefers_less_motion()), canvas)
-  } else {
-    draw(storm, painter, canvas)
-  }
-}
-
-fn wind_on_if_due(canvas: HTMLCanvasElement) {
-  // A bolt that has been counted has to reach its plate first.
-  if @winding is not :unasked and not @is_about_to_flash {
-    @winding = :unasked
-    photographs.wind_on(canvas)
-  }
 }

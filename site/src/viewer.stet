@@ -4,9 +4,9 @@ import icons { Icon }
 import extra/zoomable { Zoomable }
 import widgets/dialog { Dialog }
 import ./album { Photograph, Picture }
+import ./film
 import ./photographs
 import ./saving
-import ./session
 import ./storing
 
 pub view Viewer() {
@@ -70,7 +70,7 @@ view AlbumDialog(index: Size, shown: Photograph) {
         <button
           class="ghost"
           on.click={
-            session.start_new_exposure()
+            film.start_new_exposure()
             photographs.close()
           }
         >
@@ -83,7 +83,7 @@ view AlbumDialog(index: Size, shown: Photograph) {
             checked={shown.is_shown_as_kept()}
             aria-busy={shown.is_kept and not shown.is_shown_as_kept()}
             disabled={not can_toggle}
-            on.change={session.toggle_keep()}
+            on.change={film.toggle_keep()}
           />
           "Keep"
         </label>
