@@ -414,7 +414,7 @@ test "a pointer that has moved during a replay makes no gust, however short the 
   expect next_bolt_of(tab)[1..4] == ["−169,440", "+85,970", "+83,470"]
 }
 
-test "a blast and a held arrow go on after a replay just as they would have, and so does Blast's rest" {
+test "a blast and a held arrow go on after a replay just as they would have, and so does Blast's rest (seed 3)" {
   set_time_limit(12m)
   bolts = [false, true].map(replays => {
     tab = open_world(seed: 3, at: 3s)
