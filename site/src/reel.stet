@@ -32,7 +32,7 @@ pub fn Reel.add(edit self, take recording: Recording) {
   claim @count == old @count + 1
     and identical(@recordings[@recordings.size - 1], Frozen.of(recording))
 
-  // The others keep their numbers, and only the oldest of eight goes.
+  // The others stay under their numbers, and only the oldest of eight goes.
   claim identical(
     @recordings[..@recordings.size - 1],
     (old @recordings)[max(old @recordings.size - 7, 0)..],

@@ -5,7 +5,9 @@ import ./helpers/colors {
   album_canvas, color_at, color_in_album, color_in_file, colors_in_album, corner_canvas, is_channel,
   is_white, places_all_over,
 }
-import ./helpers/in_album { caption_of, contents_of, is_shown_as_kept, notes_of, open_at }
+import ./helpers/in_album {
+  caption_of, contents_of, is_shown_as_kept, notes_of, open_at, save_and_close_tab,
+}
 import ./helpers/in_replay { bolt_caption_of }
 import ./helpers/in_storage { numbers_stored }
 import ./helpers/png
@@ -26,13 +28,7 @@ test "the map of charges is on no photograph (seed 3)" {
     tab.set_gpu_drawing(false)
     tab.click("Open the album")
     expect caption_of(tab) == "No. 1 · 1 flash"
-
-    // A whole number of frames lets the next tab open at the same point between two.
-    tab.click("Save")
-    wait(frame_time * 10)
-    file = tab.downloads()[0]
-    tab.close()
-    file
+    save_and_close_tab(tab)
   })
 
   expect files[0] == files[1] and Set.of(png.pixels_of(files[0].body)).size > 100

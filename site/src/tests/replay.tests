@@ -7,7 +7,7 @@ import ./helpers/colors {
   color_at, color_in_album, color_in_file, colors_at, is_channel, is_fiery, is_white,
   places_all_over,
 }
-import ./helpers/in_album { caption_of }
+import ./helpers/in_album { caption_of, save_and_close_tab }
 import ./helpers/in_replay { bolt_caption_of, is_replaying, latest_bolt_of, progress_of }
 import ./helpers/in_storage { numbers_stored }
 import ./helpers/png
@@ -472,13 +472,7 @@ test "a flash that's under way waits for a replay, and its photograph is just as
     tab.click("Open the album")
     draw_frame(tab)
     expect trunk.all(at => is_channel(color_in_album(tab, at)))
-
-    // A whole number of frames lets the next tab open at the same point between two.
-    tab.click("Save")
-    wait(frame_time * 10)
-    file = tab.downloads()[0]
-    tab.close()
-    file
+    save_and_close_tab(tab)
   })
 
   expect photographs[0] == photographs[1]

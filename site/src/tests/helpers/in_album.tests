@@ -1,7 +1,7 @@
 // Finishing photographs, working the album, and reading what it shows.
-import test_tabs { BrowserTab, TestFile, becomes_true, css }
+import test_tabs { BrowserTab, TestFile, becomes_true, css, wait }
 import ./colors { album_canvas }
-import ./world { corner_of, draw_frame, number_in, only_text_of, size_of }
+import ./world { corner_of, draw_frame, frame_time, number_in, only_text_of, size_of }
 
 pub const not_stored = "Not stored. Save it before you leave."
 pub const no_room = "10 are kept. Let one go to keep this one."
@@ -59,6 +59,15 @@ pub fn save_shown(tab: BrowserTab) -> TestFile {
   tab.click("Save")
   expect becomes_true(2s, () => tab.downloads().size > earlier)
   tab.downloads()[earlier]
+}
+
+// This takes a whole number of frames, so the next tab opens at the same point between two.
+pub fn save_and_close_tab(tab: BrowserTab) -> TestFile {
+  tab.click("Save")
+  wait(frame_time * 10)
+  file = tab.downloads()[0]
+  tab.close()
+  file
 }
 
 // All that can be seen of a finished photograph. `notes` are what the album says under it.
